@@ -1,0 +1,47 @@
+// The stands, the flights, and the limits on where a flight can park. Stands and flights are
+// referred to by their positions in their lists.
+import ./clock { Minute, Minutes }
+
+pub type Meters = Decimal(2)
+pub type Wingspan = Meters where it > 0
+
+pub data Stand {
+  name: Text,
+  max_wingspan: Wingspan,
+  tow_on: Minutes = 0,         // kept clear before an arrival
+  tow_off: Minutes = 0,        // kept clear after a departure
+  neighbors: List<Size> = [],  // It's enough for one of two neighbors to list the other.
+}
+
+pub data Flight {
+  name: Text,
+  aircraft: Text,
+  wingspan: Wingspan,
+  arrives: Minute,
+  departs: Minute,
+  preferred: List<Size> = [],  // The first choice comes first.
+} where arrives < departs
+
+pub data Airport {
+  stands: List<Stand>,
+  incompatible: Set<(Text, Text)> = Set(),  // pairs of aircraft, in either order
+}
+
+// The time for which a flight holds a stand. The minute `until` is free again.
+pub data Hold { from: Int, until: Int }
+
+pub fn Hold.overlaps(self, other: Hold) -> Bool { @from < other.until and other.from < @until }
+
+pub fn Stand.fits(self, flight: Flight) -> Bool { flight.wingspan <= @max_wingspan }
+
+pub fn Stand.hold(self, flight: Flight) -> Hold {
+  Hold { from: flight.arrives - @tow_on, until: flight.departs + @tow_off }
+}
+
+pub fn Airport.are_neighbors(self, a: Size, b: Size) -> Bool {
+  a != b and (@stands[a].neighbors.has(b) or @stands[b].neighbors.has(a))
+}
+
+pub fn Airport.are_incompatible(self, a: Str, b: Str) -> Bool {
+  @incompatible.has((a, b)) or @incompatible.has((b, a))
+}

@@ -1,0 +1,117 @@
+// A plan that can't break the airport's limits. Only this module can put a flight on a stand.
+import ./airport { Airport, Flight, Stand }
+
+pub type Plan {
+  pub readonly airport: Airport,
+  pub readonly flights: List<Flight>,
+  pub readonly stand_of: List<Size?>,  // for each flight
+}
+  claim @stand_of.size == @flights.size
+  claim every f in 0..@flights.size {
+    if @stand_of[f] is some(s) {
+      s < @airport.stands.size and @flights[f].wingspan <= @airport.stands[s].max_wingspan
+    }
+  }
+  claim every f in 0..@flights.size {
+    every g in 0..@flights.size {
+      if f != g and @stand_of[f] is some(s) and @stand_of[g] is some(t) {
+        not share_stand(@airport, @flights[f], s, @flights[g], t)
+          and not are_bad_neighbors(@airport, @flights[f], s, @flights[g], t)
+      }
+    }
+  }
+
+// The claims use these, and not the code's versions in airport.stet, so that one slip can't change
+// both.
+spec fn at_same_time(a: Flight, on_a: Stand, b: Flight, on_b: Stand) -> Bool {
+  max(a.arrives - on_a.tow_on, b.arrives - on_b.tow_on)
+    < min(a.departs + on_a.tow_off, b.departs + on_b.tow_off)
+}
+
+spec fn share_stand(airport: Airport, a: Flight, s: Int, b: Flight, t: Int) -> Bool {
+  s == t
+    and 0 <= s < airport.stands.size
+    and at_same_time(a, airport.stands[s], b, airport.stands[s])
+}
+
+spec fn are_bad_neighbors(airport: Airport, a: Flight, s: Size, b: Flight, t: Size) -> Bool {
+  s != t
+    and s < airport.stands.size
+    and t < airport.stands.size
+    and (airport.stands[s].neighbors.has(t) or airport.stands[t].neighbors.has(s))
+    and (airport.incompatible.has((a.aircraft, b.aircraft))
+      or airport.incompatible.has((b.aircraft, a.aircraft)))
+    and at_same_time(a, airport.stands[s], b, airport.stands[t])
+}
+
+// Something that keeps a flight off a stand.
+pub type Obstacle =
+  | too_small
+  | taken_by(flight: Size)
+  | beside(flight: Size)  // an incompatible aircraft on a neighboring stand
+
+// Whether the obstacle really keeps flight f off stand s.
+spec fn rules_out(plan: Plan, obstacle: Obstacle, f: Size, s: Size) -> Bool {
+  f < plan.flights.size and s < plan.airport.stands.size and match obstacle {
+    :too_small => plan.flights[f].wingspan > plan.airport.stands[s].max_wingspan
+    :taken_by(g) => g < plan.flights.size
+      and plan.stand_of[g] is some(t)
+      and share_stand(plan.airport, plan.flights[f], s, plan.flights[g], t)
+    :beside(g) => g < plan.flights.size
+      and plan.stand_of[g] is some(t)
+      and are_bad_neighbors(plan.airport, plan.flights[f], s, plan.flights[g], t)
+  }
+}
+
+spec fn is_open(plan: Plan, f: Size, s: Size) -> Bool {
+  not rules_out(plan, :too_small, f, s) and every g in 0..plan.flights.size {
+    not rules_out(plan, :taken_by(g), f, s) and not rules_out(plan, :beside(g), f, s)
+  }
+}
+
+// Returns a plan in which no flight has a stand yet.
+pub fn Plan.new(take airport: Airport, take flights: List<Flight>) -> Plan {
+  stand_of = List<Size?>.filled(flights.size, none)
+  Plan { airport, flights, stand_of }
+}
+
+// Returns what keeps a flight off a stand. If the stand is too small, that's all that it says.
+pub fn Plan.obstacles(self, flight: Size, stand: Size) -> List<Obstacle> {
+  require flight < @flights.size, stand < @airport.stands.size
+
+  claim every obstacle in result { rules_out(self, obstacle, flight, stand) }
+  claim result.is_empty() == is_open(self, flight, stand)
+
+  wanted = @airport.stands[stand]
+  if not wanted.fits(@flights[flight]) { return [:too_small] }
+
+  hold = wanted.hold(@flights[flight])
+  var found = List<Obstacle>()
+  for other, other_flight in @flights {
+    other_stand = @stand_of[other] else continue
+    if not hold.overlaps(@airport.stands[other_stand].hold(other_flight)) { continue }
+    if other_stand == stand {
+      found.push(:taken_by(other))
+    } else if @airport.are_neighbors(stand, other_stand)
+        and @airport.are_incompatible(@flights[flight].aircraft, other_flight.aircraft) {
+      found.push(:beside(other))
+    }
+  }
+
+  found
+}
+
+// Gives a flight its stand and returns true, unless something is in the way.
+pub fn Plan.place(edit self, flight: Size, stand: Size) -> Bool {
+  require flight < @flights.size, stand < @airport.stands.size, @stand_of[flight] is none
+
+  claim result == is_open(old self, flight, stand)
+  claim identical(@airport, old @airport) and identical(@flights, old @flights)
+  claim every f in 0..@flights.size {
+    @stand_of[f] == if result and f == flight { some(stand) } else { (old @stand_of)[f] }
+  }
+
+  if not @obstacles(flight, stand).is_empty() { return false }
+  @stand_of[flight] = stand
+  true
+}

@@ -44,6 +44,31 @@ spec fn are_bad_neighbors(airport: Airport, a: Flight, s: Size, b: Flight, t: Si
     and at_same_time(a, airport.stands[s], b, airport.stands[t])
 }
 
+// What the ground crew relies on, minute by minute: while an aircraft is parked or under tow, no
+// other is on its stand, and none that's incompatible is on the next one.
+pub proof fn no_minute_is_unsafe(plan: Plan, f: Size, g: Size, minute: Int) {
+  require f < plan.flights.size, g < plan.flights.size, f != g
+
+  claim if plan.stand_of[f] is some(s) and plan.stand_of[g] is some(t) {
+    if is_there(plan, f, s, minute) and is_there(plan, g, t, minute) {
+      s != t
+        and if plan.airport.stands[s].neighbors.has(t) {
+          not plan.airport.incompatible.has((plan.flights[f].aircraft, plan.flights[g].aircraft))
+            and not plan.airport.incompatible.has(
+              (plan.flights[g].aircraft, plan.flights[f].aircraft)
+            )
+        }
+    }
+  }
+}
+
+spec fn is_there(plan: Plan, f: Size, s: Size, minute: Int) -> Bool {
+  f < plan.flights.size
+    and s < plan.airport.stands.size
+    and minute + plan.airport.stands[s].tow_on >= plan.flights[f].arrives
+    and minute - plan.airport.stands[s].tow_off < plan.flights[f].departs
+}
+
 // Something that keeps a flight off a stand.
 pub type Obstacle =
   | too_small
@@ -114,4 +139,43 @@ pub fn Plan.place(edit self, flight: Size, stand: Size) -> Bool {
   if not @obstacles(flight, stand).is_empty() { return false }
   @stand_of[flight] = stand
   true
+}
+
+// Puts each flight that has no stand on the first one that's open to it, if there is one.
+pub fn Plan.fill(edit self) {
+  claim is_full(self)
+  claim identical(@airport, old @airport) and identical(@flights, old @flights)
+  claim every f in 0..@flights.size {
+    if (old @stand_of)[f] is not none { @stand_of[f] == (old @stand_of)[f] }
+  }
+
+  for flight in 0..@flights.size {
+    if @stand_of[flight] is not none { continue }
+    for stand in 0..@airport.stands.size {
+      if @place(flight, stand) { break }
+    }
+  }
+}
+
+// No flight is left out while a stand is open to it.
+pub spec fn is_full(plan: Plan) -> Bool {
+  every f in 0..plan.flights.size {
+    every s in 0..plan.airport.stands.size {
+      plan.stand_of[f] is not none or not is_open(plan, f, s)
+    }
+  }
+}
+
+// Returns, for each stand, what keeps an unplaced flight off it.
+pub fn Plan.explain(self, flight: Size) -> List<List<Obstacle>> {
+  require flight < @flights.size, @stand_of[flight] is none
+  proved require is_full(self)
+
+  claim result.size == @airport.stands.size
+  claim every stand in 0..result.size {
+    not result[stand].is_empty()
+      and every obstacle in result[stand] { rules_out(self, obstacle, flight, stand) }
+  }
+
+  List.filled_by(@airport.stands.size, stand => @obstacles(flight, stand))
 }

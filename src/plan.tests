@@ -57,3 +57,11 @@ test "other aircraft may be neighbors, and incompatible ones may be further apar
   expect obstacles_after(first, 0, flight("B777", 100, 160), 1).is_empty()
   expect obstacles_after(first, 0, flight("A350", 100, 160), 2).is_empty()
 }
+
+test "a flight that's left out has every stand ruled out" {
+  wide = Flight { ..flight("A350", 130, 170), wingspan: 64.75 }
+  var plan = Plan.new(apron(), [flight("B777", 100, 140), flight("A320", 160, 200), wide])
+  plan.fill()
+  expect plan.stand_of == [0, 0, none]
+  expect plan.explain(2) == [[:taken_by(0), :taken_by(1)], [:beside(0)], [:too_small]]
+}

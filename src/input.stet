@@ -1,0 +1,100 @@
+// Reads the files that describe an airport and its flights.
+import unicode
+import ./airport { Airport, Flight, Meters, Stand, Wingspan }
+import ./clock { Minute, Minutes }
+import ./sheet { Row }
+
+// The positions of the stands or the flights, by name.
+pub type Names { kind: Text, positions: Map<Text, Size> = Map() }
+
+pub fn Names.of_stands(stands: [Stand]) -> Names {
+  var names = Names { kind: "stand" }
+  for position, stand in stands { names.positions[stand.name] = position }
+  names
+}
+
+fn Names.add(edit self, row: Row) -> Text {
+  name = row.required(@kind)
+  if @positions.has(name) { fail row.mistake("{@kind} {name} is listed twice") }
+  @positions[name] = @positions.size
+  name
+}
+
+pub fn Names.find(self, row: Row, name: Str) -> Size {
+  @positions.get(name) else fail row.mistake("there's no {@kind} called {name}")
+}
+
+// Reads a cell that lists names with spaces between them.
+fn Names.find_all(self, row: Row, column: Str) -> List<Size> {
+  row.cell(column).words().map(name => @find(row, name))
+}
+
+pub fn read_airport(stands: Str, incompatible: Str) -> Airport {
+  var airport = Airport { stands: read_stands(stands) }
+  for row in sheet.rows("incompatible.csv", incompatible, ["aircraft", "beside"]) {
+    airport.incompatible.add((aircraft(row, "aircraft"), aircraft(row, "beside")))
+  }
+
+  airport
+}
+
+fn read_stands(text: Str) -> List<Stand> {
+  rows = sheet.rows("stands.csv", text, ["stand", "max_wingspan", "tow_on", "tow_off", "neighbors"])
+
+  // A stand may list a neighbor that's further down, so the names come first.
+  var names = Names { kind: "stand" }
+  for row in rows {
+    if names.add(row).has(' ') { fail row.mistake("a stand's name can't have a space in it") }
+  }
+
+  var stands = List<Stand>()
+  for position, row in rows {
+    neighbors = names.find_all(row, "neighbors")
+    if neighbors.has(position) { fail row.mistake("a stand can't be its own neighbor") }
+    stands.push(Stand {
+      name: row.cell("stand"),
+      max_wingspan: wingspan(row, "max_wingspan"),
+      tow_on: minutes(row, "tow_on"),
+      tow_off: minutes(row, "tow_off"),
+      neighbors,
+    })
+  }
+
+  stands
+}
+
+pub fn read_flights(text: Str, stands: [Stand]) -> List<Flight> {
+  columns = ["flight", "aircraft", "wingspan", "arrives", "departs", "preferred"]
+  stand_names = Names.of_stands(stands)
+  var names = Names { kind: "flight" }, flights = List<Flight>()
+  for row in sheet.rows("flights.csv", text, columns) {
+    name = names.add(row)
+    (arrives, departs) = (minute(row, "arrives"), minute(row, "departs"))
+    if departs <= arrives { fail row.mistake("{name} has to depart after it arrives") }
+    flights.push(Flight {
+      name,
+      aircraft: aircraft(row, "aircraft"),
+      wingspan: wingspan(row, "wingspan"),
+      arrives,
+      departs,
+      preferred: stand_names.find_all(row, "preferred"),
+    })
+  }
+
+  flights
+}
+
+// Case is ignored, so that a rule about the A380 can't miss an a380.
+fn aircraft(row: Row, column: Str) -> Text { unicode.upper(unicode.name_key(row.required(column))) }
+
+fn wingspan(row: Row, column: Str) -> Wingspan {
+  row.parsed(column, "meters above 0, such as 35.80", cell => Wingspan.of(try Meters.read(cell)))
+}
+
+fn minutes(row: Row, column: Str) -> Minutes {
+  row.parsed(column, "whole minutes, 0 or more", cell => Minutes.of(try cell.to_int()))
+}
+
+fn minute(row: Row, column: Str) -> Minute {
+  row.parsed(column, "a time such as 2027-01-06 08:30", clock.parse)
+}

@@ -1,0 +1,78 @@
+const stands_header = "stand,max_wingspan,tow_on,tow_off,neighbors\n"
+const flights_header = "flight,aircraft,wingspan,arrives,departs,preferred\n"
+const two_stands = "{stands_header}A,65,10,5,B\nB,36.5,0,3,\n"
+
+fn stands_mistake(rows: Str) -> Text {
+  _ = read_stands("{stands_header}{rows}") catch e { return "{e.line}: {e.message}" }
+  "none"
+}
+
+fn flights_mistake(rows: Str) -> Text {
+  _ = read_flights("{flights_header}{rows}", read_stands(two_stands)) catch e {
+    return "{e.line}: {e.message}"
+  }
+
+  "none"
+}
+
+test "an airport and its flights are read" {
+  airport = read_airport(two_stands, "aircraft,beside\nb777, A350\n")
+  expect airport.stands == [
+    Stand { name: "A", max_wingspan: 65, tow_on: 10, tow_off: 5, neighbors: [1] },
+    Stand { name: "B", max_wingspan: 36.5, tow_off: 3 },
+  ]
+
+  rows = "BA 1,a350,64.75,1970-01-01 23:00,1970-01-02 01:00,B A\n"
+  expect read_flights("{flights_header}{rows}", airport.stands) == [
+    Flight {
+      name: "BA 1",
+      aircraft: "A350",
+      wingspan: 64.75,
+      arrives: 1380,
+      departs: 1500,
+      preferred: [1, 0],
+    },
+  ]
+  expect airport.are_incompatible("A350", "B777")
+}
+
+test "mistakes in the stands" {
+  expect stands_mistake("A,36,0,0,\nA,36,0,0,") == "3: stand A is listed twice"
+  expect stands_mistake("A 1,36,0,0,") == "2: a stand's name can't have a space in it"
+  expect stands_mistake("A,36,0,0,Z") == "2: there's no stand called Z"
+  expect stands_mistake("A,36,0,0,A") == "2: a stand can't be its own neighbor"
+  expect stands_mistake("A,36,,0,") == "2: tow_on is blank"
+  tow = each("-1", "1.5", "9223372036854775807")
+  expect stands_mistake("A,36,0,{tow},")
+    == "2: tow_off should be whole minutes, 0 or more, but it's {tow}"
+}
+
+test "a wingspan is never rounded or guessed" {
+  span = each("0", "-36", "36.001", "36m", "1e999")
+  expect stands_mistake("A,{span},0,0,")
+    == "2: max_wingspan should be meters above 0, such as 35.80, but it's {span}"
+}
+
+test "mistakes in the flights" {
+  good = "F,A320,36,2027-01-06 08:00,2027-01-06 09:00,"
+  expect flights_mistake(good) == "none"
+  expect flights_mistake("{good}\n{good}") == "3: flight F is listed twice"
+  expect flights_mistake("{good}Z") == "2: there's no stand called Z"
+  expect flights_mistake(good.replace("A320", "")) == "2: aircraft is blank"
+  expect flights_mistake(good.replace("09:00", each("08:00", "07:00")))
+    == "2: F has to depart after it arrives"
+  expect flights_mistake(good.replace("2027-01-06 08", "08"))
+    == "2: arrives should be a time such as 2027-01-06 08:30, but it's 08:00"
+}
+
+test "a damaged file is read or refused, and never crashes the reader" (at: u8, byte: u8?) {
+  var flights = copy "{flights_header}F,A320,36,2027-01-06 08:00,2027-01-06 09:00,A B\n".bytes
+  var stands = copy two_stands.bytes
+  edit damaged = if each(true, false) { flights } else { stands }
+  index = Int(at) % damaged.size
+  if byte is some(new) { damaged[index] = new } else { damaged.truncate(index) }
+  _ = read_flights(flights.utf8_lossy(), read_stands(stands.utf8_lossy())) catch e {
+    expect e.line >= 1 and not e.message.is_empty()
+    return
+  }
+}

@@ -1,0 +1,72 @@
+// Reads a CSV file by its column names, and says where any mistake in it is.
+import csv
+import unicode
+
+pub data Mistake { file: Text, line: Int, message: Text }
+
+// One row's cells, without the spaces around them.
+pub type Row { file: Text, line: Int, cells: Map<Text, Text> }
+
+// The header has to have all the `columns`, so that a misspelled one can't drop a limit. Other
+// columns are ignored, and so are rows whose cells are all blank.
+pub fn rows(file: Str, text: Str, columns: [Str]) -> List<Row> {
+  read_rows(file, text, columns) catch csv.ParseError(e) {
+    fail Mistake { file, line: e.line, message: "{e.kind.message()}" }
+  }
+}
+
+fn read_rows(file: Str, text: Str, columns: [Str]) -> List<Row> {
+  var reader = csv.named_reader(text, ',')
+  reader.rename_columns(unicode.name_key)
+  for column in columns {
+    if not reader.names.any(name => name == column) {
+      fail Mistake { file, line: 1, message: "there's no column called {column}" }
+    }
+  }
+
+  var found = List<Row>()
+  while reader.next() {
+    if reader.row.all(cell => cell.is_blank()) { continue }
+    var row = Row { file, line: reader.line, cells: Map() }
+    for column in columns {
+      cell = unicode.trim(reader.get(column) else panic("the header has the column"))
+      if cell.char_list().any(c => c.is_unsafe_to_print()) {
+        fail row.mistake("{column} has a control character in it")
+      }
+
+      row.cells[column] = cell
+    }
+
+    found.push(row)
+  }
+
+  found
+}
+
+pub fn Row.mistake(self, message: Str) -> Mistake { Mistake { file: @file, line: @line, message } }
+
+// Returns a cell that may be blank.
+pub fn Row.cell(self, column: Str) -> Str {
+  @cells.get(column) else panic("the column was asked for")
+}
+
+pub fn Row.required(self, column: Str) -> Str {
+  cell = @cell(column)
+  if cell.is_empty() { fail @mistake("{column} is blank") }
+  cell
+}
+
+// Reads a cell with `parse`. If that refuses it, the mistake says what was `expected`.
+pub fn Row.parsed<T: Plain>(self, column: Str, expected: Str, parse: fn(Str) -> T?) -> T {
+  cell = @required(column)
+  parse(cell) else fail @mistake("{column} should be {expected}, but it's {cell}")
+}
+
+test "columns are found by name, however a spreadsheet saved them" {
+  found = rows("f", "\u{feff}Note, B ,a\r\nx, 2 ,\"1,5\"\r\n,,\r\n", ["a", "b"])
+  expect found.map(row => (row.line, row.cell("a"), row.cell("b"))) == [(2, "1,5", "2")]
+}
+
+expect rows("f", "a,bb\n", ["a", "b"]) fails Mistake { message: "there's no column called b", .. }
+expect rows("f", "a,b\n1,2\n3\n", ["a"]) fails Mistake { line: 3, .. }
+expect rows("f", "a\n\u{1b}[2J\n", ["a"]) fails Mistake { line: 2, .. }

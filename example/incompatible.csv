@@ -1,0 +1,3 @@
+aircraft,beside
+A388,B77W
+A388,A359

@@ -1,0 +1,58 @@
+// Puts the reasons why a flight has no stand into words.
+import ./airport { Flight, Stand }
+import ./clock { Minute }
+import ./plan { Obstacle, Plan, is_full }
+
+// Stands that are ruled out for the same reason share a line.
+pub fn explain(plan: Plan, unplaced: Size) -> Text {
+  proved require is_full(plan)
+
+  var stands_by_reason = Map<Text, List<Text>>()
+  for stand, obstacles in plan.explain(unplaced) {
+    reason = obstacles.map(obstacle => describe(plan, unplaced, stand, obstacle)).join("; ")
+    stands_by_reason.get_or_insert(reason, []).push(plan.airport.stands[stand].name)
+  }
+
+  flight = plan.flights[unplaced]
+  var text = "{flight.name} ({flight.aircraft}, {flight.wingspan} m, "
+  text.add("{clock.format(flight.arrives)} to {brief(flight.departs, flight)}) can't be placed:\n")
+  for reason, stands in stands_by_reason { text.add("  {stands.join(", ")}: {reason}\n") }
+  if stands_by_reason.is_empty() { text.add("  the airport has no stands\n") }
+  text
+}
+
+fn describe(plan: Plan, unplaced: Size, stand: Size, obstacle: Obstacle) -> Text {
+  flight = plan.flights[unplaced]
+  wanted = plan.airport.stands[stand]
+  match obstacle {
+    :too_small => "too small, at {wanted.max_wingspan} m"
+    :taken_by(other) => {
+      rival = plan.flights[other]
+      "taken by {rival.name} {clash(flight, wanted, rival, wanted)}"
+    }
+    :beside(other) => {
+      rival = plan.flights[other]
+      neighbor = plan.airport.stands[plan.stand_of[other] else panic("an obstacle has a stand")]
+      times = clash(flight, wanted, rival, neighbor)
+      "next to {rival.name}, an incompatible {rival.aircraft} on {neighbor.name} {times}"
+    }
+  }
+}
+
+// Gives the rival's times, and the tow buffers too if the two flights only clash because of those.
+fn clash(flight: Flight, wanted: Stand, rival: Flight, rivals_stand: Stand) -> Text {
+  times = "from {brief(rival.arrives, flight)} to {brief(rival.departs, flight)}"
+  (gap, towing) = if rival.arrives < flight.arrives {
+    (flight.arrives - rival.departs, rivals_stand.tow_off + wanted.tow_on)
+  } else {
+    (rival.arrives - flight.departs, wanted.tow_off + rivals_stand.tow_on)
+  }
+
+  if gap < 0 { times } else { "{times} (towing needs {towing} min, and the gap is {gap})" }
+}
+
+// Leaves out the date if it's the day on which the flight arrives.
+fn brief(minute: Minute, flight: Flight) -> Text {
+  (day, _) = clock.format(flight.arrives).cut(' ')
+  clock.format(minute).trim_prefix("{day} ")
+}

@@ -1,0 +1,28 @@
+import ./airport { Airport }
+
+fn stay(name: Str, arrives: Int, departs: Int) -> Flight {
+  Flight { name, aircraft: "A320", wingspan: 35.8, arrives, departs }
+}
+
+fn explain_last(stands: [Stand], flights: [Flight]) -> Text {
+  var plan = Plan.new(Airport { stands }, flights)
+  plan.fill()
+  explain(plan, flights.size - 1)
+}
+
+test "every flight in the way is named, and stands with one reason share a line" {
+  stands = [
+    Stand { name: "S1", max_wingspan: 30 },
+    Stand { name: "A", max_wingspan: 36, tow_on: 10, tow_off: 5 },
+    Stand { name: "S2", max_wingspan: 30 },
+  ]
+  flights = [stay("EARLY", -60, 70), stay("LATE", 120, 1500), stay("F", 60, 120)]
+  expect explain_last(stands, flights).lines() == [
+    "F (A320, 35.80 m, 1970-01-01 01:00 to 02:00) can't be placed:",
+    "  S1, S2: too small, at 30.00 m",
+    "  A: taken by EARLY from 1969-12-31 23:00 to 01:10; "
+      + "taken by LATE from 02:00 to 1970-01-02 01:00 (towing needs 15 min, and the gap is 0)",
+  ]
+}
+
+expect explain_last([], [stay("F", 0, 1)]).ends_with("placed:\n  the airport has no stands\n")

@@ -6,6 +6,7 @@ import ./input
 import ./plan { Plan }
 import ./report
 import ./sheet { Mistake }
+import ./solve
 
 // Assigns arriving aircraft to parking stands.
 // FOLDER has stands.csv, incompatible.csv and flights.csv.
@@ -27,9 +28,7 @@ fn make_plan(folder: Path) -> Plan {
   stands = io.read_text("{folder}/stands.csv")
   airport = input.read_airport(stands, io.read_text("{folder}/incompatible.csv"))
   flights = input.read_flights(io.read_text("{folder}/flights.csv"), airport.stands)
-  var made = Plan.new(airport, flights)
-  made.fill()
-  made
+  solve.solve(airport, flights)
 }
 
 fn stop(exit: Exit, message: Str) -> u8 {

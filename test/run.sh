@@ -21,7 +21,7 @@ expect_text() {
 example=$(dirname "$0")/../example
 
 expect_exit 1 "$PROGRAM" plan "$example"
-expect_text out 'Placed 8 of 10 flights'
+expect_text out 'Placed 9 of 10 flights'
 expect_text out "can't be placed"
 
 expect_exit 2 "$PROGRAM" plan missing

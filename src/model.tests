@@ -1,0 +1,81 @@
+// Small random airports, and a slow model of the spec that calls none of the search's code.
+import random
+import ./airport { Airport, Flight, Stand, Wingspan }
+
+pub data Day { airport: Airport, flights: List<Flight> }
+
+const spans: [Wingspan; 3] = [36, 65, 80]
+const aircraft: [Str; 3] = ["X", "Y", "Z"]
+
+// The day is crowded, so most have flights that can't be placed, and many have ties.
+pub fn random_day(seed: Int, stand_count: Size, flight_count: Size) -> Day {
+  var rng = random.new(seed)
+  var airport = Airport { stands: [] }, flights = List<Flight>()
+  for s in 0..stand_count {
+    airport.stands.push(Stand {
+      name: "S{s}",
+      max_wingspan: spans[max(rng.below(3), rng.below(3))],
+      tow_on: rng.below(3),
+      tow_off: rng.below(2),
+      neighbors: some_stands(edit rng, stand_count).filter(t => t != s),
+    })
+  }
+
+  for _ in 0..rng.below(5) {
+    airport.incompatible.add((aircraft[rng.below(3)], aircraft[rng.below(3)]))
+  }
+
+  for f in 0..flight_count {
+    arrives = rng.below(1 + 6 * flight_count / max(stand_count, 1))
+    flights.push(Flight {
+      name: "F{f}",
+      aircraft: aircraft[rng.below(3)],
+      wingspan: spans[min(rng.below(3), rng.below(3))],
+      arrives,
+      departs: arrives + 1 + rng.below(8),
+      preferred: some_stands(edit rng, stand_count),
+    })
+  }
+
+  Day { airport, flights }
+}
+
+fn some_stands(edit rng: random.Rng, stand_count: Size) -> List<Size> {
+  count = rng.below(min(stand_count, 2) + 1)
+  rng.sample(List<Size>.filled_by(stand_count, s => s), count)
+}
+
+// Whether flight f may be on stand s, given where the others are. It tries every minute.
+pub fn Day.allows(self, stand_of: [Size?], f: Size, s: Size) -> Bool {
+  (flight, stand) = (@flights[f], @airport.stands[s])
+  if flight.wingspan > stand.max_wingspan { return false }
+  for g, placed in stand_of {
+    t = placed else continue
+    (other, others_stand) = (@flights[g], @airport.stands[t])
+    is_beside = stand.neighbors.has(t) or others_stand.neighbors.has(s)
+    is_incompatible = @airport.incompatible.has((flight.aircraft, other.aircraft))
+      or @airport.incompatible.has((other.aircraft, flight.aircraft))
+    if g == f or not (s == t or (is_beside and is_incompatible)) { continue }
+    for minute in flight.arrives - stand.tow_on..flight.departs + stand.tow_off {
+      if other.arrives - others_stand.tow_on <= minute < other.departs + others_stand.tow_off {
+        return false
+      }
+    }
+  }
+
+  true
+}
+
+// The flights placed, and the preference points.
+pub fn Day.score(self, stand_of: [Size?]) -> List<Int> {
+  var placed = 0, points = 0
+  for f, stand in stand_of {
+    s = stand else continue
+    placed += 1
+    if @flights[f].preferred.find(s) is some(rank) {
+      points += if rank == 0 { 2 } else { 1 }
+    }
+  }
+
+  [placed, points]
+}

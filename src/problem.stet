@@ -1,0 +1,74 @@
+// The search's view of the job: a list of choices, each of which puts one flight on one stand that
+// it fits, and what each choice is worth.
+import ./airport { Airport, Flight, Hold }
+
+// In order of importance. No gain in a later goal makes up for a loss in an earlier one.
+pub type Goal = placed | preferred
+pub const goal_count = 2
+
+// The points for each goal. A greater score is a better plan.
+pub type Score = [Int; goal_count]
+
+pub data Choice { flight: Size, stand: Size, hold: Hold, kind: Size, points: [u8; goal_count] }
+
+pub type Problem {
+  pub readonly choices: List<Choice>,
+  pub readonly choices_of: List<List<Size>>,  // for each flight
+  pub readonly neighbors: List<List<Size>>,   // for each stand
+  // For each pair of kinds. Kind 0 is for all the aircraft that may be beside any other.
+  pub readonly incompatible: List<List<Bool>>,
+}
+
+// A first choice is worth 2 points, and any other preferred stand 1.
+pub fn preference_points(flight: Flight, stand: Size) -> u8 {
+  if flight.preferred.first() == stand { 2 } else if flight.preferred.has(stand) { 1 } else { 0 }
+}
+
+pub fn Problem.new(airport: Airport, flights: [Flight]) -> Problem {
+  kinds = restricted_aircraft(airport, flights)
+  var choices = List<Choice>(), choices_of = List<List<Size>>()
+  for f, flight in flights {
+    kind = kinds.find(flight.aircraft).map(at => at + 1) else 0
+    var own = List<Size>()
+    for s, stand in airport.stands {
+      if not stand.fits(flight) { continue }
+      own.push(choices.size)
+      points = [1, preference_points(flight, s)]
+      choices.push(Choice { flight: f, stand: s, hold: stand.hold(flight), kind, points })
+    }
+
+    choices_of.push(own)
+  }
+
+  incompatible = List.filled_by(kinds.size + 1, a => List.filled_by(kinds.size + 1, b => {
+    a > 0 and b > 0 and airport.are_incompatible(kinds[a - 1], kinds[b - 1])
+  }))
+
+  Problem { choices, choices_of, neighbors: mutual_neighbors(airport), incompatible }
+}
+
+fn restricted_aircraft(airport: Airport, flights: [Flight]) -> List<Text> {
+  var named = Set<Text>()
+  for (one, other) in airport.incompatible { named.extend([one, other]) }
+  Set.of(flights.map(flight => flight.aircraft)).intersection(named).keys()
+}
+
+fn mutual_neighbors(airport: Airport) -> List<List<Size>> {
+  var neighbors = List.filled(airport.stands.size, List<Size>())
+  for s, stand in airport.stands {
+    for t in stand.neighbors {
+      if s == t { continue }
+      neighbors[s].push_unique(t)
+      neighbors[t].push_unique(s)
+    }
+  }
+
+  neighbors
+}
+
+// The most points that a flight could get for a goal, if it had the airport to itself.
+pub fn Problem.most_points(self, flight: Size, goal: Goal) -> Int {
+  var most = 0
+  for choice in @choices_of[flight] { most = max(most, @choices[choice].points[Int(goal)]) }
+  most
+}

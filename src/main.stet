@@ -8,12 +8,20 @@ import ./report
 import ./sheet { Mistake }
 import ./solve
 
+const steps_per_effort = 10_000_000
+type Effort = Int where 0 <= it <= Int.max_value() / steps_per_effort
+
 // Assigns arriving aircraft to parking stands.
 // FOLDER has stands.csv, incompatible.csv and flights.csv.
+data Options {
+  effort: Effort = 10,  // how long to search, if no plan is proven best
+  command: Command,
+}
+
 type Command =
   | plan(folder: cli.File)  // make a plan
 
-Command is cli.Cli
+Options is cli.Cli { effort as "--effort N", command as "COMMAND" }
 
 table Exit    | code: u8 {
   all_placed  | 0
@@ -22,13 +30,13 @@ table Exit    | code: u8 {
   output_lost | 3
 }
 
-fn make_plan(folder: Path) -> Plan {
+fn make_plan(folder: Path, effort: Effort) -> Plan {
   claim if succeeds { plan.is_full(result) }
 
   stands = io.read_text("{folder}/stands.csv")
   airport = input.read_airport(stands, io.read_text("{folder}/incompatible.csv"))
   flights = input.read_flights(io.read_text("{folder}/flights.csv"), airport.stands)
-  solve.solve(airport, flights)
+  solve.solve(airport, flights, effort * steps_per_effort)
 }
 
 fn stop(exit: Exit, message: Str) -> u8 {
@@ -36,9 +44,9 @@ fn stop(exit: Exit, message: Str) -> u8 {
 }
 
 fn main() -> u8 {
-  command = cli.read<Command>("stands") catch e { return cli.report(e) }
-  :plan(folder) = command
-  made = make_plan(folder.path()) catch e {
+  options = cli.read<Options>("stands") catch e { return cli.report(e) }
+  :plan(folder) = options.command
+  made = make_plan(folder.path(), options.effort) catch e {
     return match e {
       Mistake(m) => stop(:bad_input, "{m.file}, line {m.line}: {m.message}")
       io.Error(problem) => stop(:bad_input, problem.unquoted())

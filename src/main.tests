@@ -31,7 +31,7 @@ fn refusal(message: Str) -> CommandResult {
 
 test "a plan that places every flight" with scenarios {
   with_tool(() => {
-    expect run_command("plan day") == CommandResult {
+    expect run_command("plan day --effort 0") == CommandResult {
       stdout: """
         Placed 3 of 3 flights.
 
@@ -48,7 +48,7 @@ test "a plan that places every flight" with scenarios {
 test "a flight that's left out is explained, and the exit code is 1" with scenarios {
   with_tool(() => {
     write_file("day/flights.csv", flights.replace("10:15", "10:14"))
-    run = run_command("plan day")
+    run = run_command("plan day --effort 0")
     expect run.exit_code == 1
     expect run.stdout.ends_with("""
       WIDE (B77W, 64.80 m, 2027-01-06 10:14 to 12:00) can't be placed:
@@ -63,7 +63,8 @@ test "a flight that's left out is explained, and the exit code is 1" with scenar
 test "an incompatible aircraft that matches no flight is pointed out" with scenarios {
   with_tool(() => {
     write_file("day/incompatible.csv", "aircraft,beside\nA380,B77W\n")
-    expect run_command("plan day").stdout.contains("names aircraft that no flight has: A380.\n")
+    expect run_command("plan day --effort 0").stdout
+      .contains("names aircraft that no flight has: A380.\n")
   })
 }
 

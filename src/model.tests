@@ -79,3 +79,23 @@ pub fn Day.score(self, stand_of: [Size?]) -> List<Int> {
 
   [placed, points]
 }
+
+// Tries every plan.
+pub fn Day.best_score(self) -> List<Int> {
+  var stand_of = List<Size?>.filled(@flights.size, none)
+  @best_score_from(0, edit stand_of)
+}
+
+fn Day.best_score_from(self, f: Size, edit stand_of: List<Size?>) -> List<Int> {
+  if f == @flights.size { return @score(stand_of) }
+  var best = @best_score_from(f + 1, edit stand_of)
+  for s in 0..@airport.stands.size {
+    if not @allows(stand_of, f, s) { continue }
+    stand_of[f] = s
+    score = @best_score_from(f + 1, edit stand_of)
+    if score > best { best = score }
+    stand_of[f] = none
+  }
+
+  best
+}

@@ -66,9 +66,7 @@ fn mutual_neighbors(airport: Airport) -> List<List<Size>> {
   neighbors
 }
 
-// The most points that a flight could get for a goal, if it had the airport to itself.
-pub fn Problem.most_points(self, flight: Size, goal: Goal) -> Int {
-  var most = 0
-  for choice in @choices_of[flight] { most = max(most, @choices[choice].points[Int(goal)]) }
-  most
+// The points for a goal if each flight had the airport to itself. No plan has more.
+pub fn Problem.ceiling(self, goal: Goal) -> Int {
+  @choices_of.sum(ids => Int(ids.map(id => @choices[id].points[Int(goal)]).max() else 0))
 }

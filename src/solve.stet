@@ -1,16 +1,22 @@
 // Searches for the best plan. The search only proposes stands, and a Plan checks each of them.
 import arrays
 import ./airport { Airport, Flight }
+import ./anneal
 import ./board { Board }
 import ./plan { Plan, is_full }
-import ./problem { Problem }
+import ./problem { Goal, Problem }
 
-pub fn solve(airport: Airport, flights: [Flight]) -> Plan {
+// `budget` limits the work on each goal. It counts steps and not time, so a run can be repeated.
+pub fn solve(airport: Airport, flights: [Flight], budget: Int) -> Plan {
   claim is_full(result)
   claim identical(result.airport, airport) and result.flights == flights
 
   problem = Problem.new(airport, flights)
-  board = first_board(problem)
+  var board = first_board(problem)
+  for goal in Goal.all {
+    anneal.improve(problem, edit board, goal, problem.ceiling(goal), budget)
+  }
+
   var plan = Plan.new(airport, flights)
   for flight, chosen in board.chosen {
     id = chosen else continue

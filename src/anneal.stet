@@ -2,18 +2,14 @@
 // flights that it evicts take others, and so on. This finds good plans, but proves nothing.
 import random
 import ./board { Board }
-import ./problem { Goal, Problem, goal_count }
+import ./problem { Goal, Problem, worth }
 
 const max_chain = 12  // the most flights that one move can place
-
-// A point in one goal weighs as much as this many in the next. That only steers the moves, since
-// the best plan is chosen by its exact score.
-const goal_ratio = 16.0
 
 // In points of the goal that's being improved.
 const first_temperature = 0.3
 const last_temperature = 0.08
-const eviction_cost = 0.5
+const eviction_cost = 0.25  // for each change so far, so that a long chain looks for a free stand
 const noise = 1.0
 
 type Annealer {
@@ -33,6 +29,7 @@ type Annealer {
 // Replaces `best` with any better plan that it finds. It stops once `goal` reaches `ceiling`, or it
 // has looked at about `budget` choices.
 pub fn improve(problem: Problem, edit best: Board, goal: Goal, ceiling: Int, budget: Int) {
+  if best.score[Int(goal)] >= ceiling { return }
   var annealer = Annealer.new(problem, best, goal, seed: budget)
   while annealer.work < budget and best.score[Int(goal)] < ceiling {
     progress = F64(annealer.work) / F64(budget)
@@ -45,14 +42,8 @@ pub fn improve(problem: Problem, edit best: Board, goal: Goal, ceiling: Int, bud
 }
 
 fn Annealer.new(problem: Problem, take board: Board, goal: Goal, seed: Int) -> Annealer {
-  weights = problem.choices.map(choice => {
-    var weight = 0.0
-    for g in 0..goal_count {
-      weight += F64(choice.points[g]) * goal_ratio.powi(Int(goal) - g)
-    }
-
-    weight
-  })
+  per_point = problem.weights_for(goal)
+  weights = problem.choices.map(choice => worth(choice.points, per_point))
 
   // A flight that fits no stand has no weight to gain or lose.
   least_weight = problem.choices_of.map(ids => ids.map(id => weights[id]).min() else 0.0)
@@ -101,7 +92,9 @@ fn Annealer.pick(edit self, problem: Problem, flight: Size) -> Size? {
       value -= if @placed_in_move[blocker] == @move {
         F64.infinity()
       } else {
-        eviction_cost + @weight(@board.chosen[blocker]) - @least_weight[blocker]
+        eviction_cost * F64(@undo.size + 1)
+          + @weight(@board.chosen[blocker])
+          - @least_weight[blocker]
       }
     })
 

@@ -71,3 +71,21 @@ pub fn Board.take_free(edit self, problem: Problem, ids: [Size]) {
     }
   }
 }
+
+// Moves flights to better choices that are free, until there are none.
+pub fn Board.take_better(edit self, problem: Problem) {
+  loop {
+    before = @score
+    for id, choice in problem.choices {
+      is_better = if @chosen[choice.flight] is some(held) {
+        choice.points > problem.choices[held].points
+      } else {
+        true
+      }
+
+      if is_better and @is_free(problem, choice) { @set(problem, choice.flight, id) }
+    }
+
+    if @score == before { return }
+  }
+}

@@ -3,13 +3,10 @@ import cli
 import io
 import system
 import ./input
-import ./plan { Plan }
+import ./plan
 import ./report
 import ./sheet { Mistake }
-import ./solve
-
-const steps_per_effort = 10_000_000
-type Effort = Int where 0 <= it <= Int.max_value() / steps_per_effort
+import ./solve { Effort, Solution }
 
 // Assigns arriving aircraft to parking stands.
 // FOLDER has stands.csv, incompatible.csv and flights.csv.
@@ -30,13 +27,13 @@ table Exit    | code: u8 {
   output_lost | 3
 }
 
-fn make_plan(folder: Path, effort: Effort) -> Plan {
-  claim if succeeds { plan.is_full(result) }
+fn make_plan(folder: Path, effort: Effort) -> Solution {
+  claim if succeeds { plan.is_full(result.plan) }
 
   stands = io.read_text("{folder}/stands.csv")
   airport = input.read_airport(stands, io.read_text("{folder}/incompatible.csv"))
   flights = input.read_flights(io.read_text("{folder}/flights.csv"), airport.stands)
-  solve.solve(airport, flights, effort * steps_per_effort)
+  solve.solve(airport, flights, effort)
 }
 
 fn stop(exit: Exit, message: Str) -> u8 {
@@ -57,5 +54,5 @@ fn main() -> u8 {
     return stop(:output_lost, "the report is incomplete: {e.unquoted()}")
   }
 
-  if made.stand_of.has(none) { Exit.some_left.code } else { Exit.all_placed.code }
+  if made.plan.stand_of.has(none) { Exit.some_left.code } else { Exit.all_placed.code }
 }

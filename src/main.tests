@@ -31,9 +31,11 @@ fn refusal(message: Str) -> CommandResult {
 
 test "a plan that places every flight" with scenarios {
   with_tool(() => {
-    expect run_command("plan day --effort 0") == CommandResult {
+    expect run_command("plan day") == CommandResult {
       stdout: """
         Placed 3 of 3 flights.
+        Preference points: 6 (3 on a first choice, 0 on another preferred stand).
+        This plan is proven best.
 
         Flight  Aircraft  Arrives           Departs           Stand
         BIG     A388      2027-01-06 08:00  2027-01-06 10:00  A
@@ -48,7 +50,7 @@ test "a plan that places every flight" with scenarios {
 test "a flight that's left out is explained, and the exit code is 1" with scenarios {
   with_tool(() => {
     write_file("day/flights.csv", flights.replace("10:15", "10:14"))
-    run = run_command("plan day --effort 0")
+    run = run_command("plan day")
     expect run.exit_code == 1
     expect run.stdout.ends_with("""
       WIDE (B77W, 64.80 m, 2027-01-06 10:14 to 12:00) can't be placed:
@@ -63,8 +65,7 @@ test "a flight that's left out is explained, and the exit code is 1" with scenar
 test "an incompatible aircraft that matches no flight is pointed out" with scenarios {
   with_tool(() => {
     write_file("day/incompatible.csv", "aircraft,beside\nA380,B77W\n")
-    expect run_command("plan day --effort 0").stdout
-      .contains("names aircraft that no flight has: A380.\n")
+    expect run_command("plan day").stdout.contains("names aircraft that no flight has: A380.\n")
   })
 }
 
@@ -73,5 +74,14 @@ test "bad input is refused, with its file and line" with scenarios {
     expect run_command("plan night") == refusal("night/stands.csv: no such file or folder")
     write_file("day/flights.csv", flights.replace("B C", "D"))
     expect run_command("plan day") == refusal("flights.csv, line 3: there's no stand called D")
+  })
+}
+
+test "a plan that isn't proven best says so, and how far off it could be" with scenarios {
+  with_tool(() => {
+    write_file("day/flights.csv", flights.replace("10:15", "10:14"))
+    expect run_command("plan day").stdout.contains("This plan is proven best.")
+    expect run_command("plan day --effort 0").stdout
+      .contains("This plan is NOT proven best. Another might place up to 1 more flight.")
   })
 }

@@ -80,22 +80,26 @@ pub fn Day.score(self, stand_of: [Size?]) -> List<Int> {
   [placed, points]
 }
 
+pub fn Day.best_score(self) -> List<Int> { @score(@best_plan()) }
+
 // Tries every plan.
-pub fn Day.best_score(self) -> List<Int> {
-  var stand_of = List<Size?>.filled(@flights.size, none)
-  @best_score_from(0, edit stand_of)
+pub fn Day.best_plan(self) -> List<Size?> {
+  var stand_of = List<Size?>.filled(@flights.size, none), best = copy stand_of
+  @try_plans(0, edit stand_of, edit best)
+  best
 }
 
-fn Day.best_score_from(self, f: Size, edit stand_of: List<Size?>) -> List<Int> {
-  if f == @flights.size { return @score(stand_of) }
-  var best = @best_score_from(f + 1, edit stand_of)
+fn Day.try_plans(self, f: Size, edit stand_of: List<Size?>, edit best: List<Size?>) {
+  if f == @flights.size {
+    if @score(stand_of) > @score(best) { best = copy stand_of }
+    return
+  }
+
+  @try_plans(f + 1, edit stand_of, edit best)
   for s in 0..@airport.stands.size {
     if not @allows(stand_of, f, s) { continue }
     stand_of[f] = s
-    score = @best_score_from(f + 1, edit stand_of)
-    if score > best { best = score }
+    @try_plans(f + 1, edit stand_of, edit best)
     stand_of[f] = none
   }
-
-  best
 }

@@ -1,5 +1,6 @@
 // The search's view of the job: a list of choices, each of which puts one flight on one stand that
 // it fits, and what each choice is worth.
+import arrays
 import ./airport { Airport, Flight, Hold }
 
 // In order of importance. No gain in a later goal makes up for a loss in an earlier one.
@@ -9,7 +10,13 @@ pub const goal_count = 2
 // The points for each goal. A greater score is a better plan.
 pub type Score = [Int; goal_count]
 
-pub data Choice { flight: Size, stand: Size, hold: Hold, kind: Size, points: [u8; goal_count] }
+pub type Points = [u8; goal_count]
+
+// Weights only steer the search. Plans are always compared by their exact scores.
+pub type Weights = [F64; goal_count]
+const weights: Weights = [30, 1]
+
+pub data Choice { flight: Size, stand: Size, hold: Hold, kind: Size, points: Points }
 
 pub type Problem {
   pub readonly choices: List<Choice>,
@@ -17,6 +24,9 @@ pub type Problem {
   pub readonly neighbors: List<List<Size>>,   // for each stand
   // For each pair of kinds. Kind 0 is for all the aircraft that may be beside any other.
   pub readonly incompatible: List<List<Bool>>,
+  // Pairs of sets of kinds, such that none in the first can be beside any in the second.
+  pub readonly rivalries: List<(List<Bool>, List<Bool>)>,
+  weights: Weights,
 }
 
 // A first choice is worth 2 points, and any other preferred stand 1.
@@ -44,7 +54,14 @@ pub fn Problem.new(airport: Airport, flights: [Flight]) -> Problem {
     a > 0 and b > 0 and airport.are_incompatible(kinds[a - 1], kinds[b - 1])
   }))
 
-  Problem { choices, choices_of, neighbors: mutual_neighbors(airport), incompatible }
+  Problem {
+    choices,
+    choices_of,
+    neighbors: mutual_neighbors(airport),
+    rivalries: rivalries(incompatible),
+    incompatible,
+    weights,
+  }
 }
 
 fn restricted_aircraft(airport: Airport, flights: [Flight]) -> List<Text> {
@@ -69,4 +86,28 @@ fn mutual_neighbors(airport: Airport) -> List<List<Size>> {
 // The points for a goal if each flight had the airport to itself. No plan has more.
 pub fn Problem.ceiling(self, goal: Goal) -> Int {
   @choices_of.sum(ids => Int(ids.map(id => @choices[id].points[Int(goal)]).max() else 0))
+}
+
+// Pairs each kind's rivals with all the kinds that can't be beside any of them.
+fn rivalries(incompatible: [List<Bool>]) -> List<(List<Bool>, List<Bool>)> {
+  var found = List<(List<Bool>, List<Bool>)>()
+  for rivals in incompatible {
+    if not rivals.has(true) { continue }
+    allies = incompatible.map(row => every k in 0..row.size { row[k] or not rivals[k] })
+    found.push_unique((allies, rivals))
+    found.push_unique((rivals, allies))
+  }
+
+  found
+}
+
+// Scales the weights so that a point in this goal weighs 1.
+pub fn Problem.weights_for(self, goal: Goal) -> Weights {
+  arrays.map(@weights, weight => weight / @weights[Int(goal)])
+}
+
+pub inline fn worth(points: Points, per_point: Weights) -> F64 {
+  var total = 0.0
+  for g in 0..goal_count { total += per_point[g] * F64(points[g]) }
+  total
 }

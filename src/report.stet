@@ -3,12 +3,14 @@ import unicode
 import ./clock
 import ./explanation
 import ./plan { Plan, is_full }
+import ./problem { preference_points }
+import ./solve { Solution, Verdict }
 
-pub fn report(plan: Plan) -> Text {
-  proved require is_full(plan)
+pub fn report(solution: Solution) -> Text {
+  proved require is_full(solution.plan)
 
-  placed = plan.stand_of.count(stand => stand is not none)
-  var text = "Placed {placed} of {plan.flights.size.with_noun("flight", "flights")}.\n"
+  plan = solution.plan
+  var text = "{summary(plan)}{verdict_text(solution.verdict)}\n"
   text.add(unmatched_aircraft(plan))
   text.add("\n{flight_table(plan)}")
   for flight in by_arrival(plan) {
@@ -16,6 +18,34 @@ pub fn report(plan: Plan) -> Text {
   }
 
   text
+}
+
+fn summary(plan: Plan) -> Text {
+  var with_points = [0; 3]
+  for f, stand in plan.stand_of {
+    if stand is some(s) { with_points[preference_points(plan.flights[f], s)] += 1 }
+  }
+
+  [others, preferred, first] = with_points
+  flights = plan.flights.size.with_noun("flight", "flights")
+  """
+    Placed {(others + preferred + first).with_commas()} of {flights}.
+    Preference points: {2 * first + preferred} ({first} on a first choice, {preferred} on another preferred stand).
+
+    """
+}
+
+fn verdict_text(verdict: Verdict) -> Text {
+  :unproven(goal, gap) = verdict else return "This plan is proven best."
+  doubt = match goal {
+    :placed => "Another might place up to {gap.with_noun("more flight", "more flights")}"
+    :preferred => {
+      points = gap.with_noun("more preference point", "more preference points")
+      "None places more flights, but another might have up to {points}"
+    }
+  }
+
+  "This plan is NOT proven best. {doubt}. A higher --effort searches for longer."
 }
 
 // A rule whose aircraft is misspelled protects nothing, so say which ones matched no flight.

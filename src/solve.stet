@@ -3,20 +3,35 @@ import arrays
 import ./airport { Airport, Flight }
 import ./anneal
 import ./board { Board }
+import ./branch
+import ./dive
 import ./plan { Plan, is_full }
 import ./problem { Goal, Problem }
 
-// `budget` limits the work on each goal. It counts steps and not time, so a run can be repeated.
-pub fn solve(airport: Airport, flights: [Flight], budget: Int) -> Plan {
-  claim is_full(result)
-  claim identical(result.airport, airport) and result.flights == flights
+// Effort counts steps and not time, so the same input always gives the same plan.
+pub type Effort = Int where 0 <= it <= 1_000_000
+const steps_per_effort = 5_000_000
+const steps_per_effort_and_choice = 30
+
+// Most days are easy, so the search starts with a small budget, and multiplies it by this.
+const growth = 8
+const least_budget = 2000
+
+pub type Verdict =
+  | proven_best
+  // The plan is proven best in the goals before this one, and in this one no plan beats it by more
+  // than `gap` points.
+  | unproven(goal: Goal, gap: Int)
+
+pub data Solution { plan: Plan, verdict: Verdict }
+
+pub fn solve(airport: Airport, flights: [Flight], effort: Effort) -> Solution {
+  claim is_full(result.plan)
+  claim identical(result.plan.airport, airport) and result.plan.flights == flights
 
   problem = Problem.new(airport, flights)
-  var board = first_board(problem)
-  for goal in Goal.all {
-    anneal.improve(problem, edit board, goal, problem.ceiling(goal), budget)
-  }
-
+  budget = effort * (steps_per_effort + steps_per_effort_and_choice * problem.choices.size)
+  (board, verdict) = search(problem, budget)
   var plan = Plan.new(airport, flights)
   for flight, chosen in board.chosen {
     id = chosen else continue
@@ -24,20 +39,61 @@ pub fn solve(airport: Airport, flights: [Flight], budget: Int) -> Plan {
   }
 
   plan.fill()
-  plan
+  Solution { plan, verdict }
 }
 
-// Makes the most valuable choices first. Among equals, it starts with those that end soonest, and
-// with the flights that fit the fewest stands.
+fn search(problem: Problem, most_budget: Int) -> (Board, Verdict) {
+  var best = first_board(problem), ceilings = Goal.all.map(goal => problem.ceiling(goal))
+  for budget in growing_budgets(most_budget) {
+    if judge(best, ceilings) is :proven_best { break }
+    rounds = budget / (3 * problem.choices.size)
+    if rounds >= dive.min_rounds {
+      dived = dive.dive(problem, rounds)
+      if dived.score > best.score { best = dived }
+    }
+
+    for g, goal in Goal.all {
+      anneal.improve(problem, edit best, goal, ceilings[g], budget / 2)
+
+      // A ceiling only means something once the earlier goals are proven.
+      if judge(best, ceilings) is :unproven(first, _) and first == goal {
+        ceilings[g] = min(ceilings[g], branch.search(problem, edit best, goal, budget))
+      }
+    }
+  }
+
+  best.take_better(problem)
+  verdict = judge(best, ceilings)
+  (best, verdict)
+}
+
+fn growing_budgets(most: Int) -> List<Int> {
+  var budgets = List<Int>(), budget = most
+  while budget >= least_budget {
+    budgets.insert(0, budget)
+    budget /= growth
+  }
+
+  budgets
+}
+
+fn judge(board: Board, ceilings: [Int]) -> Verdict {
+  for g, goal in Goal.all {
+    if board.score[g] > ceilings[g] { panic("a plan beat its ceiling") }
+    if board.score[g] < ceilings[g] { return :unproven(goal, ceilings[g] - board.score[g]) }
+  }
+
+  :proven_best
+}
+
+// Makes the most valuable choices first. Among equals, it starts with the flights that fit the
+// fewest stands, and then with those that leave soonest.
 fn first_board(problem: Problem) -> Board {
   var ids = List<Size>.filled_by(problem.choices.size, id => id)
   ids.sort_by(id => {
     choice = problem.choices[id]
-    (
-      arrays.map(choice.points, p => -Int(p)),
-      problem.choices_of[choice.flight].size,
-      choice.hold.until,
-    )
+    value = arrays.map(choice.points, points => -Int(points))
+    (value, problem.choices_of[choice.flight].size, choice.hold.until)
   })
 
   var board = Board.new(problem)

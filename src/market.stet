@@ -1,0 +1,226 @@
+// A Lagrangian relaxation of the problem, which guides the search and gives it its ceilings.
+//
+// The only rule that it keeps is that stays on one stand don't overlap, so each stand can be
+// scheduled by itself. Every other rule is a limit with a price, which a choice has to pay. Prices
+// rise while a limit is overused, and fall while it isn't.
+//
+// Stands don't just take their most profitable schedule, since then similar stands would all chase
+// the same flights. They spread over the good ones, more widely at a higher temperature. That gives
+// each choice a share from 0 to 1, which is high if the best plans are likely to make it.
+import ./problem { Choice, Goal, Points, Problem, Score, Weights, goal_count, worth }
+
+// These were tuned on made-up days of 50 to 1,400 flights. No values can make a ceiling wrong.
+const damping = 0.5
+const momentum = 0.9
+const rounds_between_limits = 8
+const reward_pace = 0.1
+const least_reward = 0.01
+const most_reward = 10_000.0
+
+// An open choice. `before` counts the slots on its stand that end before it starts.
+pub data Slot { id: Size, flight: Size, before: Size, points: Points }
+
+// A limit is a set of choices of which a plan can make only one. The first limits are the flights.
+// The others keep incompatible aircraft apart, and are added once the shares break them.
+pub type Market {
+  pub readonly goal: Goal,
+  pub readonly lanes: List<List<Slot>>,     // for each stand, in order of when they end
+  pub readonly limits_of: List<List<u32>>,  // for each choice, apart from its flight
+  pub readonly prices: List<F64>,           // for each limit
+  pub readonly rewards: Weights,            // for a point in each goal
+  pub readonly shares: List<F64>,           // for each choice
+  pub readonly work: Int = 0,
+  by_end: List<List<Size>>,  // each stand's choices, open or not
+  known_limits: Set<(Size, Size, Int, Size)> = Set(),
+}
+
+// What the shares add up to on one limit. `overlap` weighs each by the priced limits that it's in.
+data Use { amount: F64 = 0, overlap: F64 = 0 }
+
+pub type Snapshot { prices: List<F64>, rewards: Weights }
+
+// Every choice starts open. A point in `goal` earns 1, and a point in a later goal nothing.
+pub fn Market.new(problem: Problem, goal: Goal) -> Market {
+  var by_end = List.filled(problem.neighbors.size, List<Size>())
+  for id, choice in problem.choices { by_end[choice.stand].push(id) }
+  for edit ids in by_end { ids.sort_by_int(id => problem.choices[id].hold.until) }
+
+  var rewards = problem.weights_for(goal)
+  for later in Int(goal) + 1..goal_count { rewards[later] = 0 }
+  prices = problem.choices_of.map(ids => {
+    ids.map(id => worth(problem.choices[id].points, rewards)).max() else 0.0
+  })
+
+  limits_of = List.filled(problem.choices.size, List<u32>())
+  shares = List.filled(problem.choices.size, 0.0)
+  var market = Market { goal, lanes: [], limits_of, prices, rewards, shares, by_end }
+  market.open_only(problem, List.filled(problem.choices.size, true))
+  market
+}
+
+// A temperature at which the first prices can move as far as they need to.
+pub fn Market.hot(self) -> F64 { max(@rewards[0] / 15.0, 0.5) }
+
+pub fn Market.snapshot(self) -> Snapshot { Snapshot { prices: @prices, rewards: @rewards } }
+
+// Limits that were added since the snapshot stay, with no price.
+pub fn Market.restore(edit self, take snapshot: Snapshot) {
+  limit_count = @prices.size
+  Snapshot { prices, rewards } = take snapshot
+  (@prices, @rewards) = (prices, rewards)
+  @prices.grow_to(limit_count, 0.0)
+}
+
+pub fn Market.open_only(edit self, problem: Problem, is_open: [Bool]) {
+  @work += problem.choices.size / 4
+  @lanes = @by_end.map(ids => {
+    open = ids.filter(id => is_open[id])
+    ends = open.map(id => problem.choices[id].hold.until)
+    open.map(id => {
+      choice = problem.choices[id]
+      before = ends.partition_point(end => end <= choice.hold.from)
+      Slot { id, flight: choice.flight, before, points: choice.points }
+    })
+  })
+}
+
+// Adjusts the prices while the temperature falls from `hot` to `cold`. With `floors`, it also
+// adjusts the rewards for the earlier goals, so that the shares just reach that score in them.
+pub fn Market.settle(
+  edit self,
+  problem: Problem,
+  hot: F64,
+  cold: F64,
+  rounds: Int,
+  floors: Score?,
+) {
+  var speeds = List<F64>()
+  for round in 0..rounds {
+    temperature = hot * (cold / hot).pow(F64(round + 1) / F64(rounds))
+    if round % rounds_between_limits == rounds_between_limits - 1 { @add_broken_limits(problem) }
+    var used = List.filled(@prices.size, Use {})
+    for stand in 0..@lanes.size { @share_out(stand, temperature, edit used) }
+
+    speeds.grow_to(@prices.size, 0.0)
+
+    // Limits that overlap all push on the same choices, so each pushes less.
+    for limit, use in used {
+      overlap = if use.amount > 0.001 { use.overlap / use.amount } else { 1.0 }
+      push = damping * temperature * use.amount.clamp(0.1, 10.0).ln() / overlap
+      speeds[limit] = max(push + momentum * speeds[limit], -@prices[limit])
+      @prices[limit] = max(@prices[limit] + speeds[limit], 0.0)
+    }
+
+    @work += @prices.size
+    if floors is some(score) { @adjust_rewards(score, temperature) }
+  }
+}
+
+// Works out a stand's shares, and adds them to what's `used` of each limit. A schedule's weight is
+// exp(profit / temperature), and a slot's share is that of the schedules that include it.
+fn Market.share_out(edit self, stand: Size, temperature: F64, edit used: [Use]) {
+  lane = @lanes[stand]
+  @work += lane.size
+
+  // Among schedules of the first i slots: the logarithm of their weight, and how much of it ends
+  // with slot i - 1.
+  var log_weight = List.filled(lane.size + 1, 0.0), ending = List.filled(lane.size + 1, 0.0)
+  for at, slot in lane {
+    var profit = worth(slot.points, @rewards) - @prices[slot.flight]
+    for limit in @limits_of[slot.id] { profit -= @prices[limit] }
+    log_odds = profit / temperature + log_weight[slot.before] - log_weight[at]
+    log_weight[at + 1] = log_weight[at]
+
+    // Most odds are overwhelming one way or the other, and exp and ln are slow.
+    if log_odds > 12.0 {
+      ending[at + 1] = 1.0
+      log_weight[at + 1] += log_odds
+    } else if log_odds > -12.0 {
+      odds = log_odds.exp()
+      ending[at + 1] = odds / (1.0 + odds)
+      log_weight[at + 1] += (1.0 + odds).ln()
+    }
+  }
+
+  var reaching = List.filled(lane.size + 1, 0.0)
+  reaching[lane.size] = 1.0
+  for at, slot in reverse lane {
+    share = reaching[at + 1] * ending[at + 1]
+    reaching[slot.before] += share
+    reaching[at] += reaching[at + 1] - share
+    @shares[slot.id] = share
+    if share == 0 { continue }
+    priced = 1 + @limits_of[slot.id].count(limit => @prices[limit] > 0)
+    used[slot.flight].add(share, priced)
+    for limit in @limits_of[slot.id] { used[limit].add(share, priced) }
+  }
+}
+
+fn Use.add(edit self, share: F64, priced_limits: Int) {
+  @amount += share
+  @overlap += share * F64(priced_limits)
+}
+
+// The prices are scaled along with the rewards, or every limit would have to settle again.
+fn Market.adjust_rewards(edit self, floors: Score, temperature: F64) {
+  if @goal is :placed { return }
+  var earlier = copy @rewards, shortfall = 0.0
+  earlier[Int(@goal)] = 0
+  for g, floor in floors { shortfall += earlier[g] * F64(floor) }
+  for lane in @lanes {
+    for slot in lane { shortfall -= @shares[slot.id] * worth(slot.points, earlier) }
+  }
+
+  push = reward_pace * min(temperature, 1.0) * (shortfall / earlier[0] / 3.0).clamp(-1.0, 1.0)
+  scale = (earlier[0] * push.exp()).clamp(least_reward, most_reward) / earlier[0]
+  for g in 0..Int(@goal) { @rewards[g] *= scale }
+  for edit price in @prices { price *= scale }
+}
+
+fn Market.add_broken_limits(edit self, problem: Problem) {
+  likely = @lanes.map(lane => {
+    ids = lane.filter(slot => @shares[slot.id] > 0.01).map(slot => slot.id)
+    ids.filter(id => problem.choices[id].kind != 0)
+  })
+
+  // The busiest minute is one at which some stay starts.
+  for ids in likely {
+    for id in ids { @add_limits_at_start(problem, problem.choices[id], likely) }
+  }
+}
+
+// A limit covers one minute on two neighboring stands, with one side of a rivalry on each.
+fn Market.add_limits_at_start(edit self, problem: Problem, choice: Choice, likely: [List<Size>]) {
+  (stand, minute) = (choice.stand, choice.hold.from)
+  for rivalry, (here, there) in problem.rivalries {
+    if not here[choice.kind] { continue }
+    used_here = @used_at(problem, likely[stand], here, minute)
+    for neighbor in problem.neighbors[stand] {
+      used = used_here + @used_at(problem, likely[neighbor], there, minute)
+      if used > 1.02 and @known_limits.add((stand, neighbor, minute, rivalry)) {
+        @prices.push(0.0)
+        @join_last_limit(problem, stand, here, minute)
+        @join_last_limit(problem, neighbor, there, minute)
+      }
+    }
+  }
+}
+
+fn is_among(choice: Choice, kinds: [Bool], minute: Int) -> Bool {
+  kinds[choice.kind] and choice.hold.from <= minute < choice.hold.until
+}
+
+fn Market.used_at(self, problem: Problem, ids: [Size], kinds: [Bool], minute: Int) -> F64 {
+  var used = 0.0
+  for id in ids {
+    if is_among(problem.choices[id], kinds, minute) { used += @shares[id] }
+  }
+
+  used
+}
+
+fn Market.join_last_limit(edit self, problem: Problem, stand: Size, kinds: [Bool], minute: Int) {
+  for id in @by_end[stand] {
+    if is_among(problem.choices[id], kinds, minute) { @limits_of[id].push(u32(@prices.size - 1)) }
+  }
+}

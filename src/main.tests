@@ -1,5 +1,5 @@
 // These tests run the real main on a simulated machine.
-import server/scenarios { CommandResult, run_command, write_file }
+import server/scenarios { CommandResult, check_all_or_nothing, read_file, run_command, write_file }
 
 const stands = """
   stand,max_wingspan,tow_on,tow_off,neighbors
@@ -83,5 +83,29 @@ test "a plan that isn't proven best says so, and how far off it could be" with s
     expect run_command("plan day").stdout.contains("This plan is proven best.")
     expect run_command("plan day --effort 0").stdout
       .contains("This plan is NOT proven best. Another might place up to 1 more flight.")
+  })
+}
+
+test "--out saves the plan, but never over an input" with scenarios {
+  with_tool(() => {
+    expect run_command("plan day --out plan.csv").exit_code == 0
+    expect read_file("plan.csv") == """
+      flight,stand,arrives,departs
+      BIG,A,2027-01-06 08:00,2027-01-06 10:00
+      SMALL,B,2027-01-06 08:30,2027-01-06 09:30
+      WIDE,A,2027-01-06 10:15,2027-01-06 12:00
+
+      """
+    expect run_command("plan day --out day/flights.csv")
+      == refusal("--out would overwrite one of the inputs")
+    expect read_file("day/flights.csv") == flights
+    expect run_command("plan day --out nowhere/plan.csv").exit_code == 3
+  })
+}
+
+test "whatever fails, the saved plan is the old one or the new one" with scenarios {
+  with_tool(() => {
+    write_file("plan.csv", "an old plan")
+    check_all_or_nothing("plan day --out plan.csv")
   })
 }

@@ -20,7 +20,29 @@ pub data Flight {
   arrives: Minute,
   departs: Minute,
   preferred: List<Size> = [],  // The first choice comes first.
+  delay: Delay = Delay {},     // The times above already include it.
 } where arrives < departs
+
+// Minutes behind the schedule, or ahead of it if they're negative.
+pub data Delay { arrival: Int = 0, departure: Int = 0 }
+
+pub type BadDelay = out_of_order | off_calendar
+
+// The new delay replaces the old one, so applying a list of delays twice does no harm.
+pub fn Flight.with_delay(self, delay: Delay) -> Flight {
+  claim if succeeds {
+    result.arrives - delay.arrival == @arrives - @delay.arrival
+      and result.departs - delay.departure == @departs - @delay.departure
+      and result == Flight { ..self, arrives: result.arrives, departs: result.departs, delay }
+  }
+
+  arrives =
+    Minute.of(i128(@arrives) - @delay.arrival + delay.arrival) else fail BadDelay.off_calendar
+  departs =
+    Minute.of(i128(@departs) - @delay.departure + delay.departure) else fail BadDelay.off_calendar
+  if departs <= arrives { fail BadDelay.out_of_order }
+  Flight { ..self, arrives, departs, delay }
+}
 
 pub data Airport {
   stands: List<Stand>,

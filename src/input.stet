@@ -13,6 +13,12 @@ pub fn Names.of_stands(stands: [Stand]) -> Names {
   names
 }
 
+pub fn Names.of_flights(flights: [Flight]) -> Names {
+  var names = Names { kind: "flight" }
+  for position, flight in flights { names.positions[flight.name] = position }
+  names
+}
+
 fn Names.add(edit self, row: Row) -> Text {
   name = row.required(@kind)
   if @positions.has(name) { fail row.mistake("{@kind} {name} is listed twice") }
@@ -22,6 +28,12 @@ fn Names.add(edit self, row: Row) -> Text {
 
 pub fn Names.find(self, row: Row, name: Str) -> Size {
   @positions.get(name) else fail row.mistake("there's no {@kind} called {name}")
+}
+
+// Returns the position of what each row is about, and refuses a second row about the same one.
+pub fn Names.find_each_once(self, rows: [Row]) -> List<Size> {
+  var seen = Names { kind: @kind }
+  rows.map(row => @find(row, seen.add(row)))
 }
 
 // Reads a cell that lists names with spaces between them.

@@ -90,10 +90,10 @@ test "--out saves the plan, but never over an input" with scenarios {
   with_tool(() => {
     expect run_command("plan day --out plan.csv").exit_code == 0
     expect read_file("plan.csv") == """
-      flight,stand,arrives,departs
-      BIG,A,2027-01-06 08:00,2027-01-06 10:00
-      SMALL,B,2027-01-06 08:30,2027-01-06 09:30
-      WIDE,A,2027-01-06 10:15,2027-01-06 12:00
+      flight,stand,arrives,departs,arrival_delay,departure_delay
+      BIG,A,2027-01-06 08:00,2027-01-06 10:00,0,0
+      SMALL,B,2027-01-06 08:30,2027-01-06 09:30,0,0
+      WIDE,A,2027-01-06 10:15,2027-01-06 12:00,0,0
 
       """
     expect run_command("plan day --out day/flights.csv")

@@ -45,6 +45,11 @@ fn read_rows(file: Str, text: Str, columns: [Str]) -> List<Row> {
 
 pub fn Row.mistake(self, message: Str) -> Mistake { Mistake { file: @file, line: @line, message } }
 
+// Removes the marks that stop a spreadsheet from running a cell as a formula.
+pub fn Row.unescape_formulas(edit self) {
+  for _, edit cell in @cells { cell = csv.unescape_formula(cell) }
+}
+
 // Returns a cell that may be blank.
 pub fn Row.cell(self, column: Str) -> Str {
   @cells.get(column) else panic("the column was asked for")

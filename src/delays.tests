@@ -1,0 +1,33 @@
+fn delayed(lists: [Str]) -> List<(Int, Int)> {
+  var flights = ["F", "G"].map(name => {
+    Flight { name, aircraft: "A320", wingspan: 36, arrives: 100, departs: 160 }
+  })
+
+  for rows in lists {
+    apply_file(edit flights, "d", "flight,arrival_delay,departure_delay\n{rows}")
+  }
+
+  flights.map(flight => (flight.arrives, flight.departs))
+}
+
+fn mistake(rows: Str) -> Text {
+  _ = delayed([rows]) catch e { return "{e.line}: {e.message}" }
+  "none"
+}
+
+expect delayed(["G,-10,45"]) == [(100, 160), (90, 205)]
+
+test "a later delay replaces the flight's earlier one, and leaves the others" {
+  expect delayed(["F,30,30\nG,5,5", "F,40,20"]) == [(140, 180), (105, 165)]
+}
+
+test "mistakes in the delays" {
+  expect mistake("H,5,5") == "2: there's no flight called H"
+  expect mistake("F,5,5\nF,6,6") == "3: flight F is listed twice"
+  expect mistake("F,5,") == "2: departure_delay is blank"
+  expect mistake("F,1h,5") == "2: arrival_delay should be whole minutes, but it's 1h"
+  expect mistake("F,59,0") == "none"
+  expect mistake("F,60,0") == "2: with these delays, F wouldn't depart after it arrives"
+  expect mistake(each("F,0,9223372036854775807", "F,-9223372036854775808,0"))
+    == "2: with these delays, F would be outside the years 0 to 9999"
+}

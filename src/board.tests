@@ -5,7 +5,7 @@ test "a board agrees with the model about what's free, and about the score" (
   steps: List<u8>,
 ) {
   day = model.random_day(seed, 3, 6)
-  problem = Problem.new(day.airport, day.flights)
+  problem = Problem.new(day.airport, day.flights, day.before)
   if problem.choices.is_empty() { return }
   var board = Board.new(problem), stand_of = List<Size?>.filled(6, none)
   for step in steps {

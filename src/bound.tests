@@ -3,7 +3,7 @@ import ./problem { Goal, Problem }
 
 test "at any prices, the best plan is under the ceiling and makes no hopeless choice" {
   day = model.random_day(each(0..40), 3, 7)
-  problem = Problem.new(day.airport, day.flights)
+  problem = Problem.new(day.airport, day.flights, day.before)
   best_plan = day.best_plan()
   best = day.score(best_plan)
   for g, goal in Goal.all {

@@ -44,6 +44,7 @@ fn cold(problem: Problem) -> F64 { 0.2 / F64(problem.choices_of.size + 10) }
 fn Search.explore(edit self, problem: Problem, edit best: Board, known_ceiling: Int) {
   var ceiling = known_ceiling
   loop {
+    if not @can_match_earlier_goals(problem, best) { return }
     limits = bound.bound(@market, best.score)
     ceiling = min(ceiling, limits.ceiling)
     if ceiling <= best.score[Int(@goal)] { return }
@@ -66,6 +67,14 @@ fn Search.explore(edit self, problem: Problem, edit best: Board, known_ceiling: 
     @close(id)
     @resettle(problem, best)
   }
+}
+
+// The market only sees slowly that a branch has given up a point in an earlier goal. This sees it
+// at once, if it's because a flight has no good choice left.
+fn Search.can_match_earlier_goals(self, problem: Problem, best: Board) -> Bool {
+  Goal.all[..Int(@goal)].all(
+    goal => problem.ceiling_among(goal, id => @is_open[id]) >= best.score[Int(goal)]
+  )
 }
 
 fn Search.explore_with(edit self, problem: Problem, edit best: Board, id: Size, ceiling: Int) {

@@ -3,7 +3,7 @@ import ./model
 // A dive never takes a choice back, so it can miss the best plan even on a small day.
 test "on a crowded day, a dive gives a legal plan that beats taking the earliest departures" {
   day = model.random_day(each(0..5), 10, 80)
-  problem = Problem.new(day.airport, day.flights)
+  problem = Problem.new(day.airport, day.flights, day.before)
   board = dive(problem, 200)
   stand_of = board.chosen.map(chosen => chosen.map(id => problem.choices[id].stand))
   for f, stand in stand_of {

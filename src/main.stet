@@ -2,6 +2,8 @@
 import cli
 import io
 import system
+import ./airport { Airport, Flight }
+import ./delays
 import ./input
 import ./plan
 import ./report
@@ -18,7 +20,8 @@ data Options {
 }
 
 type Command =
-  | plan(folder: cli.File)  // make a plan
+  | plan(folder: cli.File)                                      // make a plan
+  | replan(folder: cli.File, plan: cli.File, delays: cli.File)  // repair a saved plan after delays
 
 Options is cli.Cli {
   effort as "--effort N", out as "-o --out FILE", command as "COMMAND"
@@ -31,15 +34,26 @@ table Exit    | code: u8 {
   output_lost | 3
 }
 
-fn make_plan(options: Options) -> Solution {
-  claim if succeeds { plan.is_full(result.plan) }
+data Job { airport: Airport, flights: List<Flight>, before: List<Size?>? }
 
-  :plan(folder) = options.command
-  out = options.out?.path()
-  stands = read("{folder.path()}/stands.csv", out)
-  airport = input.read_airport(stands, read("{folder.path()}/incompatible.csv", out))
-  flights = input.read_flights(read("{folder.path()}/flights.csv", out), airport.stands)
-  solve.solve(airport, flights, options.effort)
+fn read_job(command: Command, out: Path?) -> Job {
+  match command {
+    :plan(folder) => read_folder(folder.path(), out)
+    :replan(folder, plan_file, delays_file) => {
+      var job = read_folder(folder.path(), out)
+      old_plan = read(plan_file.path(), out)
+      job.before = saved.read(edit job.flights, job.airport.stands, plan_file.text(), old_plan)
+      delays.apply_file(edit job.flights, delays_file.text(), read(delays_file.path(), out))
+      job
+    }
+  }
+}
+
+fn read_folder(folder: Path, out: Path?) -> Job {
+  stands = read("{folder}/stands.csv", out)
+  airport = input.read_airport(stands, read("{folder}/incompatible.csv", out))
+  flights = input.read_flights(read("{folder}/flights.csv", out), airport.stands)
+  Job { airport, flights, before: none }
 }
 
 type OutIsAnInput {}
@@ -57,7 +71,7 @@ fn stop(exit: Exit, message: Str) -> u8 {
 
 fn main() -> u8 {
   options = cli.read<Options>("stands") catch e { return cli.report(e) }
-  solution = make_plan(options) catch e {
+  job = read_job(options.command, options.out?.path()) catch e {
     return match e {
       Mistake(m) => stop(:bad_input, "{m.file}, line {m.line}: {m.message}")
       io.Error(problem) => stop(:bad_input, problem.unquoted())
@@ -65,13 +79,15 @@ fn main() -> u8 {
     }
   }
 
+  before = job.before else List<Size?>.filled(job.flights.size, none)
+  solution = solve.solve(job.airport, job.flights, before, options.effort)
   if options.out is some(file) {
     io.save(file.path(), saved.write(solution.plan)) catch e {
       return stop(:output_lost, "the plan wasn't saved: {e.unquoted()}")
     }
   }
 
-  io.with_stdout(add => add(report.report(solution))) catch e {
+  io.with_stdout(add => add(report.report(solution, job.before))) catch e {
     return stop(:output_lost, "the report is incomplete: {e.unquoted()}")
   }
 

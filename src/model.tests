@@ -2,7 +2,7 @@
 import random
 import ./airport { Airport, Flight, Stand, Wingspan }
 
-pub data Day { airport: Airport, flights: List<Flight> }
+pub data Day { airport: Airport, flights: List<Flight>, before: List<Size?> }
 
 const spans: [Wingspan; 3] = [36, 65, 80]
 const aircraft: [Str; 3] = ["X", "Y", "Z"]
@@ -37,7 +37,13 @@ pub fn random_day(seed: Int, stand_count: Size, flight_count: Size) -> Day {
     })
   }
 
-  Day { airport, flights }
+  // Half the days are repairs, of a plan that's often no longer legal.
+  is_repair = stand_count > 0 and seed % 2 == 1
+  before = List<Size?>.filled_by(flight_count, _ => {
+    if is_repair and rng.chance(0.8) { rng.below(stand_count) } else { none }
+  })
+
+  Day { airport, flights, before }
 }
 
 fn some_stands(edit rng: random.Rng, stand_count: Size) -> List<Size> {
@@ -66,18 +72,20 @@ pub fn Day.allows(self, stand_of: [Size?], f: Size, s: Size) -> Bool {
   true
 }
 
-// The flights placed, and the preference points.
+// The flights placed, those that still have a stand, those not moved, and the preference points.
 pub fn Day.score(self, stand_of: [Size?]) -> List<Int> {
-  var placed = 0, points = 0
+  var placed = 0, retained = 0, unmoved = 0, points = 0
   for f, stand in stand_of {
     s = stand else continue
     placed += 1
+    if @before[f] is not none { retained += 1 }
+    if @before[f] == s { unmoved += 1 }
     if @flights[f].preferred.find(s) is some(rank) {
       points += if rank == 0 { 2 } else { 1 }
     }
   }
 
-  [placed, points]
+  [placed, retained, unmoved, points]
 }
 
 pub fn Day.best_score(self) -> List<Int> { @score(@best_plan()) }

@@ -4,8 +4,13 @@ import arrays
 import ./airport { Airport, Flight, Hold }
 
 // In order of importance. No gain in a later goal makes up for a loss in an earlier one.
-pub type Goal = placed | preferred
-pub const goal_count = 2
+pub type Goal =
+  | placed     // a point for each flight with a stand
+  | retained   // for each flight that had a stand before a repair, and still has one
+  | unmoved    // for each flight that has the same stand as before
+  | preferred  // see `preference_points`
+
+pub const goal_count = 4
 
 // The points for each goal. A greater score is a better plan.
 pub type Score = [Int; goal_count]
@@ -14,7 +19,8 @@ pub type Points = [u8; goal_count]
 
 // Weights only steer the search. Plans are always compared by their exact scores.
 pub type Weights = [F64; goal_count]
-const weights: Weights = [30, 1]
+const planning_weights: Weights = [30, 1, 1, 1]
+const repair_weights: Weights = [150, 50, 8, 1]
 
 pub data Choice { flight: Size, stand: Size, hold: Hold, kind: Size, points: Points }
 
@@ -34,7 +40,10 @@ pub fn preference_points(flight: Flight, stand: Size) -> u8 {
   if flight.preferred.first() == stand { 2 } else if flight.preferred.has(stand) { 1 } else { 0 }
 }
 
-pub fn Problem.new(airport: Airport, flights: [Flight]) -> Problem {
+// `before` has each flight's stand in the plan that's being repaired. A first plan has none.
+pub fn Problem.new(airport: Airport, flights: [Flight], before: [Size?]) -> Problem {
+  require before.size == flights.size
+
   kinds = restricted_aircraft(airport, flights)
   var choices = List<Choice>(), choices_of = List<List<Size>>()
   for f, flight in flights {
@@ -43,7 +52,12 @@ pub fn Problem.new(airport: Airport, flights: [Flight]) -> Problem {
     for s, stand in airport.stands {
       if not stand.fits(flight) { continue }
       own.push(choices.size)
-      points = [1, preference_points(flight, s)]
+      points = [
+        1,
+        u8(Int(before[f] is not none)),
+        u8(Int(before[f] == s)),
+        preference_points(flight, s),
+      ]
       choices.push(Choice { flight: f, stand: s, hold: stand.hold(flight), kind, points })
     }
 
@@ -60,7 +74,7 @@ pub fn Problem.new(airport: Airport, flights: [Flight]) -> Problem {
     neighbors: mutual_neighbors(airport),
     rivalries: rivalries(incompatible),
     incompatible,
-    weights,
+    weights: if before.any(stand => stand is not none) { repair_weights } else { planning_weights },
   }
 }
 
@@ -84,8 +98,20 @@ fn mutual_neighbors(airport: Airport) -> List<List<Size>> {
 }
 
 // The points for a goal if each flight had the airport to itself. No plan has more.
-pub fn Problem.ceiling(self, goal: Goal) -> Int {
-  @choices_of.sum(ids => Int(ids.map(id => @choices[id].points[Int(goal)]).max() else 0))
+pub fn Problem.ceiling(self, goal: Goal) -> Int { @ceiling_among(goal, _ => true) }
+
+pub fn Problem.ceiling_among(self, goal: Goal, is_open: fn(Size) -> Bool) -> Int {
+  var total = 0
+  for ids in @choices_of {
+    var most = 0
+    for id in ids {
+      if is_open(id) { most = max(most, @choices[id].points[Int(goal)]) }
+    }
+
+    total += most
+  }
+
+  total
 }
 
 // Pairs each kind's rivals with all the kinds that can't be beside any of them.

@@ -1,18 +1,22 @@
 // What the planner reads: a summary, the plan, and why any flight is left out.
 import unicode
+import ./airport { Delay }
 import ./clock
 import ./explanation
 import ./plan { Plan, is_full }
 import ./problem { preference_points }
 import ./solve { Solution, Verdict }
 
-pub fn report(solution: Solution) -> Text {
+// For a repair, `before` has each flight's stand in the old plan.
+pub fn report(solution: Solution, before: List<Size?>?) -> Text {
   proved require is_full(solution.plan)
 
   plan = solution.plan
-  var text = "{summary(plan)}{verdict_text(solution.verdict)}\n"
+  var text = summary(plan)
+  if before is some(old_stands) { text.add(change_summary(plan, old_stands)) }
+  text.add("{verdict_text(solution.verdict, is_repair: before is not none)}\n")
   text.add(unmatched_aircraft(plan))
-  text.add("\n{flight_table(plan)}")
+  text.add("\n{flight_table(plan, before)}")
   for flight in by_arrival(plan) {
     if plan.stand_of[flight] is none { text.add("\n{explanation.explain(plan, flight)}") }
   }
@@ -35,17 +39,35 @@ fn summary(plan: Plan) -> Text {
     """
 }
 
-fn verdict_text(verdict: Verdict) -> Text {
+fn change_summary(plan: Plan, before: [Size?]) -> Text {
+  var moved = 0, lost = 0
+  for f, old_stand in before {
+    if old_stand is none or plan.stand_of[f] == old_stand { continue }
+    if plan.stand_of[f] is none { lost += 1 } else { moved += 1 }
+  }
+
+  "Changes: {moved} moved to another stand, {lost} lost a stand.\n"
+}
+
+fn verdict_text(verdict: Verdict, is_repair: Bool) -> Text {
   :unproven(goal, gap) = verdict else return "This plan is proven best."
   doubt = match goal {
     :placed => "Another might place up to {gap.with_noun("more flight", "more flights")}"
+    :retained => "None places more flights, but another might take a stand from up to {gap} fewer"
+    :unmoved => "None places more flights, but another might move up to {gap} fewer"
     :preferred => {
+      settled = if is_repair {
+        "places more flights or changes fewer"
+      } else {
+        "places more flights"
+      }
+
       points = gap.with_noun("more preference point", "more preference points")
-      "None places more flights, but another might have up to {points}"
+      "None {settled}, but another might have up to {points}"
     }
   }
 
-  "This plan is NOT proven best. {doubt}. A higher --effort searches for longer."
+  "This plan is NOT proven best. {doubt}.\nA higher --effort searches for longer."
 }
 
 // A rule whose aircraft is misspelled protects nothing, so say which ones matched no flight.
@@ -61,14 +83,36 @@ fn by_arrival(plan: Plan) -> List<Int> {
   List.filled_by(plan.flights.size, f => f).sorted_by(f => plan.flights[f].arrives)
 }
 
-fn flight_table(plan: Plan) -> Text {
+fn flight_table(plan: Plan, before: List<Size?>?) -> Text {
   var rows: List<List<Text>> = [["Flight", "Aircraft", "Arrives", "Departs", "Stand"]]
+  if before is not none { rows[0].extend(["Was", "Delay (in/out)"]) }
   for f in by_arrival(plan) {
     flight = plan.flights[f]
-    stand = if plan.stand_of[f] is some(s) { plan.airport.stands[s].name } else { "(none)" }
     (arrives, departs) = (clock.format(flight.arrives), clock.format(flight.departs))
-    rows.push([flight.name, flight.aircraft, arrives, departs, stand])
+    var row: List<Text> = [
+      flight.name,
+      flight.aircraft,
+      arrives,
+      departs,
+      stand_name(plan, plan.stand_of[f]),
+    ]
+    if before is some(old_stands) {
+      row.push(if old_stands[f] == plan.stand_of[f] { "" } else { stand_name(plan, old_stands[f]) })
+      row.push(
+        if flight.delay == Delay {} {
+          ""
+        } else {
+          "{flight.delay.arrival}/{flight.delay.departure} min"
+        }
+      )
+    }
+
+    rows.push(row)
   }
 
   unicode.format_table(rows, [])
+}
+
+fn stand_name(plan: Plan, stand: Size?) -> Text {
+  if stand is some(s) { plan.airport.stands[s].name } else { "(none)" }
 }

@@ -25,11 +25,12 @@ pub type Verdict =
 
 pub data Solution { plan: Plan, verdict: Verdict }
 
-pub fn solve(airport: Airport, flights: [Flight], effort: Effort) -> Solution {
+// `before` has each flight's stand in the plan that's being repaired. A first plan has none.
+pub fn solve(airport: Airport, flights: [Flight], before: [Size?], effort: Effort) -> Solution {
   claim is_full(result.plan)
   claim identical(result.plan.airport, airport) and result.plan.flights == flights
 
-  problem = Problem.new(airport, flights)
+  problem = Problem.new(airport, flights, before)
   budget = effort * (steps_per_effort + steps_per_effort_and_choice * problem.choices.size)
   (board, verdict) = search(problem, budget)
   var plan = Plan.new(airport, flights)

@@ -2,7 +2,7 @@ import ./model
 
 test "a small day gets the best plan, which is proven best" {
   day = model.random_day(each(0..25), each(0, 1, 2, 4), each(0, 1, 6))
-  solution = solve(day.airport, day.flights, 1)
+  solution = solve(day.airport, day.flights, day.before, 1)
   expect day.score(solution.plan.stand_of) == day.best_score()
   expect solution.verdict == :proven_best
 }
@@ -11,12 +11,20 @@ test "a verdict is true however soon the search stops" {
   day = model.random_day(each(0..60), 3, 8)
   best = day.best_score()
   for budget in [0, 2000, 6000] {
-    (board, verdict) = search(Problem.new(day.airport, day.flights), budget)
+    (board, verdict) = search(Problem.new(day.airport, day.flights, day.before), budget)
     if verdict is :unproven(goal, gap) {
       g = Int(goal)
       expect board.score[..g] == best[..g] and gap > 0 and best[g] <= board.score[g] + gap
     } else {
       expect board.score == best
     }
+  }
+}
+
+test "even with no search, a flight isn't moved from a stand that's still open to it" {
+  day = model.random_day(2 * each(0..40) + 1, 5, 20)
+  stand_of = solve(day.airport, day.flights, day.before, 0).plan.stand_of
+  for f, stand in day.before {
+    if stand is some(s) and stand_of[f] != s { expect not day.allows(stand_of, f, s) }
   }
 }

@@ -49,10 +49,16 @@ def make_day(folder, stand_count, flights_per_day, days, seed):
         preferred = " ".join(rng.sample(fitting, min(3, len(fitting))))
         flights.append((f"F{f}", kind, span, clock(arrives), clock(departs), preferred))
 
+    delays = []
+    for flight in rng.sample(flights, len(flights) // 10):
+        late = rng.randrange(5, 60)
+        delays.append((flight[0], late, late + rng.choice([0, 0, 15])))
+
     os.makedirs(folder, exist_ok=True)
     write(folder, "stands.csv", "stand max_wingspan tow_on tow_off neighbors", stands)
     write(folder, "incompatible.csv", "aircraft beside", INCOMPATIBLE)
     write(folder, "flights.csv", "flight aircraft wingspan arrives departs preferred", flights)
+    write(folder, "delays.csv", "flight arrival_delay departure_delay", delays)
 
 
 if __name__ == "__main__":

@@ -20,9 +20,13 @@ expect_text() {
 
 example=$(dirname "$0")/../example
 
-expect_exit 1 "$PROGRAM" plan "$example"
+expect_exit 1 "$PROGRAM" plan "$example" --out plan.csv
 expect_text out 'Placed 9 of 10 flights'
 expect_text out "can't be placed"
+
+expect_exit 1 "$PROGRAM" replan "$example" plan.csv "$example/delays.csv"
+expect_text out 'Changes: 1 moved to another stand, 0 lost a stand'
+expect_text out 'This plan is proven best'
 
 expect_exit 2 "$PROGRAM" plan missing
 expect_text err 'no such file or folder'

@@ -1,0 +1,3 @@
+flight,arrival_delay,departure_delay
+EI152,25,25
+UA934,0,30

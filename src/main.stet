@@ -3,6 +3,7 @@ import cli
 import io
 import system
 import ./airport { Airport, Flight }
+import ./clock { Minute }
 import ./delays
 import ./input
 import ./plan
@@ -20,8 +21,17 @@ data Options {
 }
 
 type Command =
-  | plan(folder: cli.File)                                      // make a plan
-  | replan(folder: cli.File, plan: cli.File, delays: cli.File)  // repair a saved plan after delays
+  | plan(folder: cli.File)  // make a plan
+  // repair a saved plan after delays
+  | replan(folder: cli.File, plan: cli.File, delays: cli.File, Repair)
+
+data Repair {
+  now: Time?,  // leave aircraft that have parked by then, as in 2027-01-06T08:30
+}
+
+type Time = Text where clock.parse(it) is not none, "should be a time such as 2027-01-06T08:30"
+
+Repair is cli.Cli { now as "--now TIME" }
 
 Options is cli.Cli {
   effort as "--effort N", out as "-o --out FILE", command as "COMMAND"
@@ -34,16 +44,22 @@ table Exit    | code: u8 {
   output_lost | 3
 }
 
-data Job { airport: Airport, flights: List<Flight>, before: List<Size?>? }
+data Job {
+  airport: Airport,
+  flights: List<Flight>,
+  before: List<Size?>? = none,
+  now: Minute? = none,
+}
 
 fn read_job(command: Command, out: Path?) -> Job {
   match command {
     :plan(folder) => read_folder(folder.path(), out)
-    :replan(folder, plan_file, delays_file) => {
+    :replan(folder, plan_file, delays_file, repair) => {
       var job = read_folder(folder.path(), out)
       old_plan = read(plan_file.path(), out)
       job.before = saved.read(edit job.flights, job.airport.stands, plan_file.text(), old_plan)
       delays.apply_file(edit job.flights, delays_file.text(), read(delays_file.path(), out))
+      if repair.now is some(time) { job.now = clock.parse(time) }
       job
     }
   }
@@ -53,7 +69,7 @@ fn read_folder(folder: Path, out: Path?) -> Job {
   stands = read("{folder}/stands.csv", out)
   airport = input.read_airport(stands, read("{folder}/incompatible.csv", out))
   flights = input.read_flights(read("{folder}/flights.csv", out), airport.stands)
-  Job { airport, flights, before: none }
+  Job { airport, flights }
 }
 
 type OutIsAnInput {}
@@ -80,7 +96,7 @@ fn main() -> u8 {
   }
 
   before = job.before else List<Size?>.filled(job.flights.size, none)
-  solution = solve.solve(job.airport, job.flights, before, options.effort)
+  solution = solve.solve(job.airport, job.flights, before, job.now, options.effort)
   if options.out is some(file) {
     io.save(file.path(), saved.write(solution.plan)) catch e {
       return stop(:output_lost, "the plan wasn't saved: {e.unquoted()}")

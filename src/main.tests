@@ -160,3 +160,13 @@ test "a second repair remembers the first one's delays" with scenarios {
     expect replan("HUGE,0,0") == refusal("delays.csv, line 2: there's no flight called HUGE")
   })
 }
+
+test "--now keeps a parked aircraft where it is, even at the cost of a flight" with scenarios {
+  with_tool(() => {
+    write_file("plan.csv", "flight,stand,arrival_delay,departure_delay\nSMALL,A,0,0\n")
+    expect replan("BIG,60,0", "--now 2027-01-06T08:29").exit_code == 0
+    run = replan("BIG,60,0", "--now 2027-01-06T08:30")
+    expect run.exit_code == 1 and run.stdout.contains("A: taken by SMALL from 08:30 to 09:30")
+    expect replan("", "--now 08:30").stderr.contains("should be a time such as")
+  })
+}

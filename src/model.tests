@@ -2,7 +2,7 @@
 import random
 import ./airport { Airport, Flight, Stand, Wingspan }
 
-pub data Day { airport: Airport, flights: List<Flight>, before: List<Size?> }
+pub data Day { airport: Airport, flights: List<Flight>, before: List<Size?>, now: Int? = none }
 
 const spans: [Wingspan; 3] = [36, 65, 80]
 const aircraft: [Str; 3] = ["X", "Y", "Z"]
@@ -90,9 +90,24 @@ pub fn Day.score(self, stand_of: [Size?]) -> List<Int> {
 
 pub fn Day.best_score(self) -> List<Int> { @score(@best_plan()) }
 
-// Tries every plan.
+// Plays the old plan up to now: each flight that arrives takes its stand, if it can.
+pub fn Day.parked(self) -> List<Size?> {
+  var stand_of = List<Size?>.filled(@flights.size, none)
+  now = @now else return stand_of
+  for minute in 0..=now {
+    for f, flight in @flights {
+      if flight.arrives == minute and @before[f] is some(s) and @allows(stand_of, f, s) {
+        stand_of[f] = s
+      }
+    }
+  }
+
+  stand_of
+}
+
+// Tries every plan that leaves the parked flights alone.
 pub fn Day.best_plan(self) -> List<Size?> {
-  var stand_of = List<Size?>.filled(@flights.size, none), best = copy stand_of
+  var stand_of = @parked(), best = copy stand_of
   @try_plans(0, edit stand_of, edit best)
   best
 }
@@ -104,6 +119,7 @@ fn Day.try_plans(self, f: Size, edit stand_of: List<Size?>, edit best: List<Size
   }
 
   @try_plans(f + 1, edit stand_of, edit best)
+  if stand_of[f] is not none { return }
   for s in 0..@airport.stands.size {
     if not @allows(stand_of, f, s) { continue }
     stand_of[f] = s

@@ -78,6 +78,16 @@ pub fn Problem.new(airport: Airport, flights: [Flight], before: [Size?]) -> Prob
   }
 }
 
+// This renumbers the choices, so a Board from before it no longer applies.
+pub fn Problem.keep_only(edit self, is_kept: [Bool]) {
+  for edit ids in @choices_of { ids.clear() }
+  for old_id, choice in replace(edit @choices, []) {
+    if not is_kept[old_id] { continue }
+    @choices_of[choice.flight].push(@choices.size)
+    @choices.push(choice)
+  }
+}
+
 fn restricted_aircraft(airport: Airport, flights: [Flight]) -> List<Text> {
   var named = Set<Text>()
   for (one, other) in airport.incompatible { named.extend([one, other]) }

@@ -4,6 +4,7 @@ import ./airport { Airport, Flight }
 import ./anneal
 import ./board { Board }
 import ./branch
+import ./clock { Minute }
 import ./dive
 import ./plan { Plan, is_full }
 import ./problem { Goal, Problem }
@@ -26,11 +27,19 @@ pub type Verdict =
 pub data Solution { plan: Plan, verdict: Verdict }
 
 // `before` has each flight's stand in the plan that's being repaired. A first plan has none.
-pub fn solve(airport: Airport, flights: [Flight], before: [Size?], effort: Effort) -> Solution {
+// Flights that have parked by `now` stay where they are.
+pub fn solve(
+  airport: Airport,
+  flights: [Flight],
+  before: [Size?],
+  now: Minute?,
+  effort: Effort,
+) -> Solution {
   claim is_full(result.plan)
   claim identical(result.plan.airport, airport) and result.plan.flights == flights
 
-  problem = Problem.new(airport, flights, before)
+  var problem = Problem.new(airport, flights, before)
+  if now is some(minute) { pin_parked(edit problem, flights, before, minute) }
   budget = effort * (steps_per_effort + steps_per_effort_and_choice * problem.choices.size)
   (board, verdict) = search(problem, budget)
   var plan = Plan.new(airport, flights)
@@ -41,6 +50,28 @@ pub fn solve(airport: Airport, flights: [Flight], before: [Size?], effort: Effor
 
   plan.fill()
   Solution { plan, verdict }
+}
+
+// A flight has parked if it has arrived, unless an earlier one was still in the way of its stand.
+// Its stand becomes its only choice, and nothing that could displace it is left.
+fn pin_parked(edit problem: Problem, flights: [Flight], before: [Size?], now: Minute) {
+  var arrived = List<Size>()
+  for id, choice in problem.choices {
+    if flights[choice.flight].arrives <= now and before[choice.flight] == choice.stand {
+      arrived.push(id)
+    }
+  }
+
+  var parked = Board.new(problem)
+  parked.take_free(problem, arrived.sorted_by(id => flights[problem.choices[id].flight].arrives))
+  problem.keep_only(List.filled_by(problem.choices.size, id => {
+    choice = problem.choices[id]
+    if parked.chosen[choice.flight] is some(own) {
+      id == own
+    } else {
+      parked.is_free(problem, choice)
+    }
+  }))
 }
 
 fn search(problem: Problem, most_budget: Int) -> (Board, Verdict) {

@@ -2,7 +2,7 @@ import ./model
 
 test "a small day gets the best plan, which is proven best" {
   day = model.random_day(each(0..25), each(0, 1, 2, 4), each(0, 1, 6))
-  solution = solve(day.airport, day.flights, day.before, 1)
+  solution = solve(day.airport, day.flights, day.before, none, 1)
   expect day.score(solution.plan.stand_of) == day.best_score()
   expect solution.verdict == :proven_best
 }
@@ -23,8 +23,23 @@ test "a verdict is true however soon the search stops" {
 
 test "even with no search, a flight isn't moved from a stand that's still open to it" {
   day = model.random_day(2 * each(0..40) + 1, 5, 20)
-  stand_of = solve(day.airport, day.flights, day.before, 0).plan.stand_of
+  stand_of = solve(day.airport, day.flights, day.before, none, 0).plan.stand_of
   for f, stand in day.before {
     if stand is some(s) and stand_of[f] != s { expect not day.allows(stand_of, f, s) }
+  }
+}
+
+test "parked flights stay, and the others get the best plan around them" {
+  now = each(0, 6, 100)
+  day = model.Day { ..model.random_day(2 * each(0..30) + 1, 3, 7), now }
+  effort = each(0, 1)
+  solution = solve(day.airport, day.flights, day.before, now, effort)
+  for f, stand in day.parked() {
+    if stand is not none { expect solution.plan.stand_of[f] == stand }
+  }
+
+  if effort > 0 {
+    expect day.score(solution.plan.stand_of) == day.best_score()
+      and solution.verdict == :proven_best
   }
 }

@@ -88,7 +88,9 @@ fn Annealer.pick(edit self, problem: Problem, flight: Size) -> Size? {
   for id in problem.choices_of[flight] {
     var value = @weights[id] + noise * @rng.float()
     if value <= best_value or @board.chosen[flight] == id { continue }
-    @board.each_blocker(problem, problem.choices[id], blocker => {
+    choice = problem.choices[id]
+    if choice.kind != 0 { @work += problem.neighbors[choice.stand].size }
+    @board.each_blocker(problem, choice, blocker => {
       value -= if @placed_in_move[blocker] == @move {
         F64.infinity()
       } else {

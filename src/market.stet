@@ -17,6 +17,13 @@ const reward_pace = 0.1
 const least_reward = 0.01
 const most_reward = 10_000.0
 
+// A unit of work is one slot in one round, or this many simpler steps.
+const cheap_steps = 4
+
+// Where there are many limits, rounds cost more. Settling is hurried so that it takes at most this
+// many times the work of plain rounds.
+const overrun = 3
+
 // An open choice. `before` counts the slots on its stand that end before it starts.
 pub data Slot { id: Size, flight: Size, before: Size, points: Points }
 
@@ -32,6 +39,7 @@ pub type Market {
   pub readonly work: Int = 0,
   by_end: List<List<Size>>,  // each stand's choices, open or not
   known_limits: Set<(Size, Size, Int, Size)> = Set(),
+  next_stand: Size = 0,  // where to look for broken limits next
 }
 
 // What the shares add up to on one limit. `overlap` weighs each by the priced limits that it's in.
@@ -72,7 +80,7 @@ pub fn Market.restore(edit self, take snapshot: Snapshot) {
 }
 
 pub fn Market.open_only(edit self, problem: Problem, is_open: [Bool]) {
-  @work += problem.choices.size / 4
+  @work += problem.choices.size / cheap_steps
   @lanes = @by_end.map(ids => {
     open = ids.filter(id => is_open[id])
     ends = open.map(id => problem.choices[id].hold.until)
@@ -94,10 +102,17 @@ pub fn Market.settle(
   rounds: Int,
   floors: Score?,
 ) {
+  round_work = @lanes.sum(lane => lane.size) + problem.choices_of.size + 1
+  (first_work, allowance) = (@work, F64(overrun * rounds * round_work))
   var speeds = List<F64>()
   for round in 0..rounds {
-    temperature = hot * (cold / hot).pow(F64(round + 1) / F64(rounds))
-    if round % rounds_between_limits == rounds_between_limits - 1 { @add_broken_limits(problem) }
+    spent = F64(@work - first_work) / allowance
+    if spent >= 1 { break }
+    temperature = hot * (cold / hot).pow(max(F64(round + 1) / F64(rounds), spent))
+    if round % rounds_between_limits == rounds_between_limits - 1 {
+      @add_broken_limits(problem, allowance: rounds_between_limits * round_work)
+    }
+
     var used = List.filled(@prices.size, Use {})
     for stand in 0..@lanes.size { @share_out(stand, temperature, edit used) }
 
@@ -120,7 +135,7 @@ pub fn Market.settle(
 // exp(profit / temperature), and a slot's share is that of the schedules that include it.
 fn Market.share_out(edit self, stand: Size, temperature: F64, edit used: [Use]) {
   lane = @lanes[stand]
-  @work += lane.size
+  var limit_count = 0
 
   // Among schedules of the first i slots: the logarithm of their weight, and how much of it ends
   // with slot i - 1.
@@ -128,6 +143,7 @@ fn Market.share_out(edit self, stand: Size, temperature: F64, edit used: [Use]) 
   for at, slot in lane {
     var profit = worth(slot.points, @rewards) - @prices[slot.flight]
     for limit in @limits_of[slot.id] { profit -= @prices[limit] }
+    limit_count += @limits_of[slot.id].size
     log_odds = profit / temperature + log_weight[slot.before] - log_weight[at]
     log_weight[at + 1] = log_weight[at]
 
@@ -142,6 +158,7 @@ fn Market.share_out(edit self, stand: Size, temperature: F64, edit used: [Use]) 
     }
   }
 
+  @work += lane.size + limit_count / cheap_steps
   var reaching = List.filled(lane.size + 1, 0.0)
   reaching[lane.size] = 1.0
   for at, slot in reverse lane {
@@ -177,15 +194,20 @@ fn Market.adjust_rewards(edit self, floors: Score, temperature: F64) {
   for edit price in @prices { price *= scale }
 }
 
-fn Market.add_broken_limits(edit self, problem: Problem) {
+// If it runs out of its allowance of work, the next call carries on from the same stand.
+fn Market.add_broken_limits(edit self, problem: Problem, allowance: Int) {
   likely = @lanes.map(lane => {
     ids = lane.filter(slot => @shares[slot.id] > 0.01).map(slot => slot.id)
     ids.filter(id => problem.choices[id].kind != 0)
   })
 
-  // The busiest minute is one at which some stay starts.
-  for ids in likely {
-    for id in ids { @add_limits_at_start(problem, problem.choices[id], likely) }
+  last_work = @work + allowance
+  for _ in likely {
+    if @work >= last_work { return }
+
+    // The busiest minute is one at which some stay starts.
+    for id in likely[@next_stand] { @add_limits_at_start(problem, problem.choices[id], likely) }
+    @next_stand = (@next_stand + 1) % likely.size
   }
 }
 
@@ -196,6 +218,7 @@ fn Market.add_limits_at_start(edit self, problem: Problem, choice: Choice, likel
     if not here[choice.kind] { continue }
     used_here = @used_at(problem, likely[stand], here, minute)
     for neighbor in problem.neighbors[stand] {
+      @work += 1 + likely[neighbor].size / cheap_steps
       used = used_here + @used_at(problem, likely[neighbor], there, minute)
       if used > 1.02 and @known_limits.add((stand, neighbor, minute, rivalry)) {
         @prices.push(0.0)

@@ -3,7 +3,6 @@
 // Let each stand take its most profitable schedule, and add each limit's price back once. A real
 // plan uses no limit twice, so it can't have more points than that total, whatever the prices are.
 // The market's floats only suggest the prices. This works in whole numbers, so it's exact.
-import arrays
 import ./market { Market, Slot }
 import ./problem { Score, goal_count }
 
@@ -19,7 +18,7 @@ pub data Bound {
 pub fn bound(market: Market, best: Score) -> Bound {
   goal = Int(market.goal)
   prices = market.prices.map(exact)
-  rewards = arrays.map(market.rewards, exact)
+  rewards = market.rewards.map(exact)
   var total = prices.sum(), losses = List<List<Int>>()
   for earlier in 0..goal { total -= rewards[earlier] * best[earlier] }
   for lane in market.lanes {

@@ -6,11 +6,10 @@ import ./airport { Airport, Flight }
 import ./clock { Minute }
 import ./delays
 import ./input
-import ./plan
 import ./report
 import ./saved
 import ./sheet { Mistake }
-import ./solve { Effort, Solution }
+import ./solve { Effort }
 
 // Assigns arriving aircraft to parking stands.
 // FOLDER has stands.csv, incompatible.csv and flights.csv.
@@ -21,7 +20,8 @@ data Options {
 }
 
 type Command =
-  | plan(folder: cli.File)  // make a plan
+  // make a plan
+  | plan(folder: cli.File)
   // repair a saved plan after delays
   | replan(folder: cli.File, plan: cli.File, delays: cli.File, Repair)
 

@@ -1,6 +1,5 @@
 // The search's view of the job: a list of choices, each of which puts one flight on one stand that
 // it fits, and what each choice is worth.
-import arrays
 import ./airport { Airport, Flight, Hold }
 
 // In order of importance. No gain in a later goal makes up for a loss in an earlier one.
@@ -139,7 +138,9 @@ fn rivalries(incompatible: [List<Bool>]) -> List<(List<Bool>, List<Bool>)> {
 
 // Scales the weights so that a point in this goal weighs 1.
 pub fn Problem.weights_for(self, goal: Goal) -> Weights {
-  arrays.map(@weights, weight => weight / @weights[Int(goal)])
+  var scaled = copy @weights
+  for edit weight in scaled { weight /= @weights[Int(goal)] }
+  scaled
 }
 
 pub inline fn worth(points: Points, per_point: Weights) -> F64 {

@@ -98,19 +98,17 @@ fn flight_table(plan: Plan, before: List<Size?>?) -> Text {
     ]
     if before is some(old_stands) {
       row.push(if old_stands[f] == plan.stand_of[f] { "" } else { stand_name(plan, old_stands[f]) })
-      row.push(
-        if flight.delay == Delay {} {
-          ""
-        } else {
-          "{flight.delay.arrival}/{flight.delay.departure} min"
-        }
-      )
+      row.push(delay_text(flight.delay))
     }
 
     rows.push(row)
   }
 
   unicode.format_table(rows, [])
+}
+
+fn delay_text(delay: Delay) -> Text {
+  if delay == Delay {} { "" } else { "{delay.arrival}/{delay.departure} min" }
 }
 
 fn stand_name(plan: Plan, stand: Size?) -> Text {

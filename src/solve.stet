@@ -1,5 +1,4 @@
 // Searches for the best plan. The search only proposes stands, and a Plan checks each of them.
-import arrays
 import ./airport { Airport, Flight }
 import ./anneal
 import ./board { Board }
@@ -124,10 +123,10 @@ fn first_board(problem: Problem) -> Board {
   var ids = List<Size>.filled_by(problem.choices.size, id => id)
   ids.sort_by(id => {
     choice = problem.choices[id]
-    value = arrays.map(choice.points, points => -Int(points))
-    (value, problem.choices_of[choice.flight].size, choice.hold.until)
+    (choice.points, -problem.choices_of[choice.flight].size, -choice.hold.until, -id)
   })
 
+  ids.reverse()
   var board = Board.new(problem)
   board.take_free(problem, ids)
   board

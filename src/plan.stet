@@ -94,6 +94,16 @@ spec fn is_open(plan: Plan, f: Size, s: Size) -> Bool {
   }
 }
 
+// Whether these are all that keep flight f off stand s: either its size, or each flight that's in
+// the way.
+spec fn names_all(plan: Plan, obstacles: [Obstacle], f: Size, s: Size) -> Bool {
+  if rules_out(plan, :too_small, f, s) { return obstacles == [:too_small] }
+  every g in 0..plan.flights.size {
+    obstacles.has(:taken_by(g)) == rules_out(plan, :taken_by(g), f, s)
+      and obstacles.has(:beside(g)) == rules_out(plan, :beside(g), f, s)
+  }
+}
+
 // Returns a plan in which no flight has a stand yet.
 pub fn Plan.new(take airport: Airport, take flights: List<Flight>) -> Plan {
   stand_of = List<Size?>.filled(flights.size, none)
@@ -105,6 +115,7 @@ pub fn Plan.obstacles(self, flight: Size, stand: Size) -> List<Obstacle> {
   require flight < @flights.size, stand < @airport.stands.size
 
   claim every obstacle in result { rules_out(self, obstacle, flight, stand) }
+  claim names_all(self, result, flight, stand)
   claim result.is_empty() == is_open(self, flight, stand)
 
   wanted = @airport.stands[stand]
@@ -174,6 +185,7 @@ pub fn Plan.explain(self, flight: Size) -> List<List<Obstacle>> {
   claim result.size == @airport.stands.size
   claim every stand in 0..result.size {
     not result[stand].is_empty()
+      and names_all(self, result[stand], flight, stand)
       and every obstacle in result[stand] { rules_out(self, obstacle, flight, stand) }
   }
 

@@ -1,6 +1,6 @@
 // The stands, the flights, and the limits on where a flight can park. Stands and flights are
 // referred to by their positions in their lists.
-import ./clock { Minute, Minutes }
+import ./clock { Minute, Minutes, first_minute, last_minute }
 
 pub type Meters = Decimal(2)
 pub type Wingspan = Meters where it > 0
@@ -28,13 +28,21 @@ pub data Delay { arrival: Int = 0, departure: Int = 0 }
 
 pub type BadDelay = out_of_order | off_calendar
 
+// Whether they differ only by their delays, and have the same times without those.
+pub spec fn is_same_flight(a: Flight, b: Flight) -> Bool {
+  a.arrives - a.delay.arrival == b.arrives - b.delay.arrival
+    and a.departs - a.delay.departure == b.departs - b.delay.departure
+    and a == Flight { ..b, arrives: a.arrives, departs: a.departs, delay: a.delay }
+}
+
 // The new delay replaces the old one, so applying a list of delays twice does no harm.
 pub fn Flight.with_delay(self, delay: Delay) -> Flight {
-  claim if succeeds {
-    result.arrives - delay.arrival == @arrives - @delay.arrival
-      and result.departs - delay.departure == @departs - @delay.departure
-      and result == Flight { ..self, arrives: result.arrives, departs: result.departs, delay }
-  }
+  claim if succeeds { result.delay == delay and is_same_flight(result, self) }
+
+  // A delay is only refused if the new times are impossible.
+  spec new_arrival = @arrives - @delay.arrival + delay.arrival
+  spec new_departure = @departs - @delay.departure + delay.departure
+  claim succeeds == (first_minute <= new_arrival < new_departure <= last_minute)
 
   arrives =
     Minute.of(i128(@arrives) - @delay.arrival + delay.arrival) else fail BadDelay.off_calendar

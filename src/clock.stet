@@ -4,7 +4,9 @@ import time
 const minutes_per_day = 24 * 60
 
 // Counted from the start of 1970. The range is the calendar's, which is the years 0 to 9999.
-pub type Minute = Int where -719_528 * minutes_per_day <= it < 2_932_897 * minutes_per_day
+pub const first_minute = -719_528 * minutes_per_day
+pub const last_minute = 2_932_897 * minutes_per_day - 1
+pub type Minute = Int where first_minute <= it <= last_minute
 
 // A length of time. Nothing lasts longer than the calendar does.
 pub type Minutes = Int where 0 <= it <= 3_652_425 * minutes_per_day

@@ -1,16 +1,64 @@
 // Applies a list of delays to the flights.
-import ./airport { Delay, Flight }
-import ./input { Names }
+import ./airport { Delay, Flight, is_same_flight }
+import ./input { has_unique_names }
 import ./sheet { Row }
 
-pub fn apply_file(edit flights: List<Flight>, file: Str, text: Str) {
-  rows = sheet.rows(file, text, ["flight", "arrival_delay", "departure_delay"])
-  for position, f in Names.of_flights(flights).find_each_once(rows) {
-    apply_row(edit flights[f], rows[position])
+// Whether each flight has the delay in the last row that names it, and is as it was if none does.
+pub spec fn carries(delayed: [Flight], flights: [Flight], rows: [Row]) -> Bool {
+  delayed.size == flights.size and every f in 0..flights.size {
+    match last_row(rows, flights[f].name) {
+      some(at) => is_same_flight(delayed[f], flights[f]) and gives(rows[at], delayed[f].delay)
+      none => delayed[f] == flights[f]
+    }
   }
 }
 
-pub fn apply_row(edit flight: Flight, row: Row) {
+pub spec fn last_row(rows: [Row], flight: Str) -> Int? {
+  rows.find_last_where(row => row.says("flight", flight))
+}
+
+spec fn gives(row: Row, delay: Delay) -> Bool {
+  row.says_number("arrival_delay", delay.arrival)
+    and row.says_number("departure_delay", delay.departure)
+}
+
+// Applying one list and then another forgets nothing that the second doesn't replace.
+pub proof fn lists_add_up(a: [Flight], first: [Row], b: [Flight], second: [Row], c: [Flight]) {
+  require carries(b, a, first), carries(c, b, second)
+
+  claim carries(c, a, first + second)
+}
+
+pub fn parse(file: Str, text: Str) -> List<Row> {
+  sheet.rows(file, text, ["flight", "arrival_delay", "departure_delay"])
+}
+
+pub fn apply(edit flights: List<Flight>, rows: [Row]) {
+  proved require has_unique_names(flights)
+
+  claim if succeeds {
+    carries(flights, old flights, rows) and has_unique_names(flights)
+  }
+
+  // No row is passed over because its flight is misspelled.
+  claim if succeeds {
+    every row in rows {
+      any flight in old flights { row.says("flight", flight.name) }
+    }
+  }
+
+  for at, f in input.find_flights(flights, rows) {
+    invariant carries(flights, old flights, rows[..at])
+
+    apply_row(edit flights[f], rows[at])
+  }
+}
+
+fn apply_row(edit flight: Flight, row: Row) {
+  claim if succeeds {
+    is_same_flight(flight, old flight) and gives(row, flight.delay)
+  }
+
   delay = Delay {
     arrival: minutes(row, "arrival_delay"),
     departure: minutes(row, "departure_delay"),

@@ -4,7 +4,7 @@ fn delayed(lists: [Str]) -> List<(Int, Int)> {
   })
 
   for rows in lists {
-    apply_file(edit flights, "d", "flight,arrival_delay,departure_delay\n{rows}")
+    apply(edit flights, parse("d", "flight,arrival_delay,departure_delay\n{rows}"))
   }
 
   flights.map(flight => (flight.arrives, flight.departs))
@@ -19,6 +19,28 @@ expect delayed(["G,-10,45"]) == [(100, 160), (90, 205)]
 
 test "a later delay replaces the flight's earlier one, and leaves the others" {
   expect delayed(["F,30,30\nG,5,5", "F,40,20"]) == [(140, 180), (105, 165)]
+}
+
+type Minutes = Int where -29 <= it <= 29  // Neither flight can then depart before it arrives.
+data Update { f: (Minutes, Minutes)?, g: (Minutes, Minutes)?, is_reversed: Bool }
+
+test "every run of valid lists is accepted, and each flight has its latest delay" (
+  updates: List<Update>,
+) {
+  var lists = List<Text>(), times: List<(Int, Int)> = [(100, 160), (100, 160)]
+  for update in updates {
+    var rows = List<Text>()
+    for f, (name, delay) in [("F", update.f), ("G", update.g)] {
+      (arrival, departure) = delay else continue
+      rows.push("{name},{arrival},{departure}")
+      times[f] = (100 + arrival, 160 + departure)
+    }
+
+    if update.is_reversed { rows.reverse() }
+    lists.push(rows.join("\n"))
+  }
+
+  expect delayed(lists.map(list => list[..])) == times
 }
 
 test "mistakes in the delays" {

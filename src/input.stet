@@ -7,13 +7,23 @@ import ./sheet { Row }
 // The positions of the stands or the flights, by name.
 pub type Names { kind: Text, positions: Map<Text, Size> = Map() }
 
+pub spec fn has_unique_names(flights: [Flight]) -> Bool {
+  every f in 0..flights.size {
+    every g in 0..f { flights[g].name != flights[f].name }
+  }
+}
+
 pub fn Names.of_stands(stands: [Stand]) -> Names {
+  claim every name, s in result.positions { s < stands.size and stands[s].name == name }
+
   var names = Names { kind: "stand" }
   for position, stand in stands { names.positions[stand.name] = position }
   names
 }
 
-pub fn Names.of_flights(flights: [Flight]) -> Names {
+fn Names.of_flights(flights: [Flight]) -> Names {
+  claim every name, f in result.positions { f < flights.size and flights[f].name == name }
+
   var names = Names { kind: "flight" }
   for position, flight in flights { names.positions[flight.name] = position }
   names
@@ -30,10 +40,18 @@ pub fn Names.find(self, row: Row, name: Str) -> Size {
   @positions.get(name) else fail row.mistake("there's no {@kind} called {name}")
 }
 
-// Returns the position of what each row is about, and refuses a second row about the same one.
-pub fn Names.find_each_once(self, rows: [Row]) -> List<Size> {
-  var seen = Names { kind: @kind }
-  rows.map(row => @find(row, seen.add(row)))
+// Returns the flight that each row is about, and refuses a second row about the same one.
+pub fn find_flights(flights: [Flight], rows: [Row]) -> List<Size> {
+  claim if succeeds {
+    result.size == rows.size and every at, f in result {
+      f < flights.size and rows[at].says("flight", flights[f].name)
+    }
+  }
+
+  names = Names.of_flights(flights)
+  var seen = Names { kind: "flight" }, found = List<Size>()
+  for row in rows { found.push(names.find(row, seen.add(row))) }
+  found
 }
 
 // Reads a cell that lists names with spaces between them.
@@ -76,10 +94,15 @@ fn read_stands(text: Str) -> List<Stand> {
 }
 
 pub fn read_flights(text: Str, stands: [Stand]) -> List<Flight> {
+  claim if succeeds { has_unique_names(result) }
+
   columns = ["flight", "aircraft", "wingspan", "arrives", "departs", "preferred"]
   stand_names = Names.of_stands(stands)
   var names = Names { kind: "flight" }, flights = List<Flight>()
   for row in sheet.rows("flights.csv", text, columns) {
+    invariant has_unique_names(flights)
+    invariant every flight in flights { names.positions.has(flight.name) }
+
     name = names.add(row)
     (arrives, departs) = (minute(row, "arrives"), minute(row, "departs"))
     if departs <= arrives { fail row.mistake("{name} has to depart after it arrives") }

@@ -52,13 +52,31 @@ data Job {
 }
 
 fn read_job(command: Command, out: Path?) -> Job {
+  // A repair starts from the saved stands, and its flights carry each saved and each new delay.
+  // - Splitting a file into rows and cells is only tested.
+  claim if succeeds and command is :replan(_, _, _, _) {
+    last read_folder returned day
+      and last saved.parse returned saved_rows
+      and last delays.parse returned new_rows
+      and delays.carries(result.flights, day.flights, saved_rows + new_rows)
+      and result.before is some(stand_of)
+      and saved.has_saved_stands(stand_of, day.flights, result.airport.stands, saved_rows)
+  }
+
   match command {
     :plan(folder) => read_folder(folder.path(), out)
     :replan(folder, plan_file, delays_file, repair) => {
       var job = read_folder(folder.path(), out)
-      old_plan = read(plan_file.path(), out)
-      job.before = saved.read(edit job.flights, job.airport.stands, plan_file.text(), old_plan)
-      delays.apply_file(edit job.flights, delays_file.text(), read(delays_file.path(), out))
+      spec on_time = job.flights
+      old_plan = saved.parse(plan_file.text(), read(plan_file.path(), out))
+      job.before = saved.read_stands(job.flights, job.airport.stands, old_plan)
+      delays.apply(edit job.flights, old_plan)
+
+      spec as_saved = job.flights
+      new_delays = delays.parse(delays_file.text(), read(delays_file.path(), out))
+      delays.apply(edit job.flights, new_delays)
+      proof delays.lists_add_up(on_time, old_plan, as_saved, new_delays, job.flights)
+
       if repair.now is some(time) { job.now = clock.parse(time) }
       job
     }
@@ -66,6 +84,8 @@ fn read_job(command: Command, out: Path?) -> Job {
 }
 
 fn read_folder(folder: Path, out: Path?) -> Job {
+  claim if succeeds { input.has_unique_names(result.flights) }
+
   stands = read("{folder}/stands.csv", out)
   airport = input.read_airport(stands, read("{folder}/incompatible.csv", out))
   flights = input.read_flights(read("{folder}/flights.csv", out), airport.stands)
@@ -86,6 +106,27 @@ fn stop(exit: Exit, message: Str) -> u8 {
 }
 
 fn main() -> u8 {
+  // The job that was read is the one that's solved, and its solution is what's saved and reported.
+  claim before solve.solve(airport, flights, stand_of, now, _) {
+    last read_job returned asked
+      and identical(airport, asked.airport)
+      and flights == asked.flights
+      and now == asked.now
+      and if asked.before is some(saved_stands) {
+        stand_of == saved_stands
+      } else {
+        every stand in stand_of { stand is none }
+      }
+  }
+
+  claim before saved.write(plan) {
+    last solve.solve returned found and identical(plan, found.plan)
+  }
+
+  claim before report.report(shown, _) {
+    last solve.solve returned found and identical(shown, found)
+  }
+
   options = cli.read<Options>("stands") catch e { return cli.report(e) }
   job = read_job(options.command, options.out?.path()) catch e {
     return match e {

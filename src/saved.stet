@@ -3,10 +3,10 @@
 import csv
 import ./airport { Flight, Stand }
 import ./clock
-import ./delays
-import ./input { Names }
+import ./delays { last_row }
+import ./input { Names, has_unique_names }
 import ./plan { Plan }
-import ./sheet
+import ./sheet { Row }
 
 pub fn write(plan: Plan) -> Text {
   var out = csv.Writer.for_people(',', line_ending: :lf)
@@ -25,18 +25,41 @@ pub fn write(plan: Plan) -> Text {
   out.take_text()
 }
 
-// Applies the saved delays to the flights, and returns each flight's stand. The stands may no
-// longer be legal, and a flight that the file doesn't list has none.
-pub fn read(edit flights: List<Flight>, stands: [Stand], file: Str, text: Str) -> List<Size?> {
+pub fn parse(file: Str, text: Str) -> List<Row> {
   var rows = sheet.rows(file, text, ["flight", "stand", "arrival_delay", "departure_delay"])
   for edit row in rows { row.unescape_formulas() }
+  rows
+}
+
+// Whether each flight has the stand that its row names, or none if that's blank or it has no row.
+pub spec fn has_saved_stands(
+  stand_of: [Size?],
+  flights: [Flight],
+  stands: [Stand],
+  rows: [Row],
+) -> Bool {
+  stand_of.size == flights.size and every f in 0..flights.size {
+    match (last_row(rows, flights[f].name), stand_of[f]) {
+      (some(at), some(s)) => s < stands.size and rows[at].says("stand", stands[s].name)
+      (some(at), none) => rows[at].says("stand", "")
+      (none, stand) => stand is none
+    }
+  }
+}
+
+// Returns each flight's stand, which may no longer be legal.
+pub fn read_stands(flights: [Flight], stands: [Stand], rows: [Row]) -> List<Size?> {
+  proved require has_unique_names(flights)
+
+  claim if succeeds { has_saved_stands(result, flights, stands, rows) }
 
   stand_names = Names.of_stands(stands)
   var stand_of = List<Size?>.filled(flights.size, none)
-  for position, f in Names.of_flights(flights).find_each_once(rows) {
-    row = rows[position]
-    delays.apply_row(edit flights[f], row)
-    if not row.cell("stand").is_empty() { stand_of[f] = stand_names.find(row, row.cell("stand")) }
+  for at, f in input.find_flights(flights, rows) {
+    invariant has_saved_stands(stand_of, flights, stands, rows[..at])
+
+    name = rows[at].cell("stand")
+    stand_of[f] = if name.is_empty() { none } else { stand_names.find(rows[at], name) }
   }
 
   stand_of

@@ -10,19 +10,21 @@ test "a saved plan reads back with its stands and its delays" (seed: u16, early:
   var plan = Plan.new(day.airport, flights)
   plan.fill()
 
-  expect read(edit day.flights, day.airport.stands, "p", write(plan)) == plan.stand_of
+  rows = parse("p", write(plan))
+  expect read_stands(day.flights, day.airport.stands, rows) == plan.stand_of
+  delays.apply(edit day.flights, rows)
   expect day.flights == flights
 }
 
 test "a plan for other flights or other stands is refused" {
-  var day = model.random_day(1, 2, 2)
+  day = model.random_day(1, 2, 2)
   (rows, message) = each(
     ("F9,S0,0,0", "there's no flight called F9"),
     ("F0,S9,0,0", "there's no stand called S9"),
     ("F0,S0,0,0\nF0,S1,0,0", "flight F0 is listed twice"),
   )
   text = "flight,stand,arrival_delay,departure_delay\n{rows}"
-  _ = read(edit day.flights, day.airport.stands, "p", text) catch e {
+  _ = read_stands(day.flights, day.airport.stands, parse("p", text)) catch e {
     expect e.message == message
     return
   }

@@ -50,6 +50,14 @@ pub fn Row.unescape_formulas(edit self) {
   for _, edit cell in @cells { cell = csv.unescape_formula(cell) }
 }
 
+pub spec fn Row.says(self, column: Str, text: Str) -> Bool {
+  @cells.get(column) is some(cell) and cell == text
+}
+
+pub spec fn Row.says_number(self, column: Str, number: Int) -> Bool {
+  @cells.get(column) is some(cell) and parsed_int(cell) == number
+}
+
 // Returns a cell that may be blank.
 pub fn Row.cell(self, column: Str) -> Str {
   @cells.get(column) else panic("the column was asked for")

@@ -94,6 +94,29 @@ spec fn is_open(plan: Plan, f: Size, s: Size) -> Bool {
   }
 }
 
+pub spec fn fits(plan: Plan, f: Size, s: Size) -> Bool {
+  f < plan.flights.size and s < plan.airport.stands.size and not rules_out(plan, :too_small, f, s)
+}
+
+// Whether another flight, g, keeps flight f off stand s.
+pub spec fn is_in_way(plan: Plan, g: Size, f: Size, s: Size) -> Bool {
+  g != f and (rules_out(plan, :taken_by(g), f, s) or rules_out(plan, :beside(g), f, s))
+}
+
+// Whether flight f could have stand s, with every other flight left where it is.
+pub spec fn could_move(plan: Plan, f: Size, s: Size) -> Bool {
+  fits(plan, f, s) and every g in 0..plan.flights.size { not is_in_way(plan, g, f, s) }
+}
+
+// Whether a plan is for the same day as `part`, and leaves each flight that `part` places there.
+pub spec fn keeps(plan: Plan, part: Plan) -> Bool {
+  identical(plan.airport, part.airport)
+    and plan.flights == part.flights
+    and every f in 0..part.flights.size {
+      part.stand_of[f] is none or plan.stand_of[f] == part.stand_of[f]
+    }
+}
+
 // Whether these are all that keep flight f off stand s: either its size, or each flight that's in
 // the way.
 spec fn names_all(plan: Plan, obstacles: [Obstacle], f: Size, s: Size) -> Bool {
@@ -106,6 +129,9 @@ spec fn names_all(plan: Plan, obstacles: [Obstacle], f: Size, s: Size) -> Bool {
 
 // Returns a plan in which no flight has a stand yet.
 pub fn Plan.new(take airport: Airport, take flights: List<Flight>) -> Plan {
+  claim identical(result.airport, airport) and result.flights == flights
+  claim every stand in result.stand_of { stand is none }
+
   stand_of = List<Size?>.filled(flights.size, none)
   Plan { airport, flights, stand_of }
 }
@@ -150,6 +176,21 @@ pub fn Plan.place(edit self, flight: Size, stand: Size) -> Bool {
   if not @obstacles(flight, stand).is_empty() { return false }
   @stand_of[flight] = stand
   true
+}
+
+// Moves a flight to a stand and returns true, unless something is in the way.
+pub fn Plan.move(edit self, flight: Size, stand: Size) -> Bool {
+  require flight < @flights.size, stand < @airport.stands.size
+
+  claim result == could_move(old self, flight, stand)
+  claim identical(@airport, old @airport) and identical(@flights, old @flights)
+  claim @stand_of
+    == if result { (old @stand_of).with_item_at(flight, stand) } else { old @stand_of }
+
+  held = @stand_of[flight].take()
+  if @place(flight, stand) { return true }
+  @stand_of[flight] = held
+  false
 }
 
 // Puts each flight that has no stand on the first one that's open to it, if there is one.

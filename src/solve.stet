@@ -5,8 +5,9 @@ import ./board { Board }
 import ./branch
 import ./clock { Minute }
 import ./dive
-import ./plan { Plan, is_full }
+import ./plan { Plan, is_full, keeps }
 import ./problem { Goal, Problem }
+import ./repair { has_no_needless_move }
 
 // Effort counts steps and not time, so the same input always gives the same plan.
 pub type Effort = Int where 0 <= it <= 1_000_000
@@ -36,40 +37,42 @@ pub fn solve(
 ) -> Solution {
   claim is_full(result.plan)
   claim identical(result.plan.airport, airport) and result.plan.flights == flights
+  claim keeps(result.plan, repair.parked(airport, flights, before, now))
+  claim has_no_needless_move(result.plan, before)
 
+  var plan = repair.parked(airport, flights, before, now)
   var problem = Problem.new(airport, flights, before)
-  if now is some(minute) { pin_parked(edit problem, flights, before, minute) }
+  if now is not none { pin_parked(edit problem, plan) }
   budget = effort * (steps_per_effort + steps_per_effort_and_choice * problem.choices.size)
   (board, verdict) = search(problem, budget)
-  var plan = Plan.new(airport, flights)
-  for flight, chosen in board.chosen {
-    id = chosen else continue
-    if not plan.place(flight, problem.choices[id].stand) { panic("the search broke a limit") }
-  }
-
+  adopt(edit plan, problem, board)
+  repair.undo_needless_moves(edit plan, before)
   plan.fill()
   Solution { plan, verdict }
 }
 
-// A flight has parked if it has arrived, unless an earlier one was still in the way of its stand.
-// Its stand becomes its only choice, and nothing that could displace it is left.
-fn pin_parked(edit problem: Problem, flights: [Flight], before: [Size?], now: Minute) {
-  var arrived = List<Size>()
+fn adopt(edit plan: Plan, problem: Problem, board: Board) {
+  claim keeps(plan, old plan)
+
+  for flight, chosen in board.chosen {
+    stand = problem.choices[chosen else continue].stand
+    if plan.stand_of[flight] == stand { continue }
+    if not plan.place(flight, stand) { panic("the search broke a limit") }
+  }
+}
+
+// A parked aircraft's stand becomes its only choice, and nothing that could displace it is left.
+fn pin_parked(edit problem: Problem, parked: Plan) {
+  var board = Board.new(problem)
   for id, choice in problem.choices {
-    if flights[choice.flight].arrives <= now and before[choice.flight] == choice.stand {
-      arrived.push(id)
-    }
+    if parked.stand_of[choice.flight] == choice.stand { board.set(problem, choice.flight, id) }
   }
 
-  var parked = Board.new(problem)
-  parked.take_free(problem, arrived.sorted_by(id => flights[problem.choices[id].flight].arrives))
-  problem.keep_only(List.filled_by(problem.choices.size, id => {
-    choice = problem.choices[id]
-    if parked.chosen[choice.flight] is some(own) {
-      id == own
-    } else {
-      parked.is_free(problem, choice)
-    }
+  problem.keep_only(problem.choices.map(choice => {
+    if parked.stand_of[choice.flight] is some(stand) { return stand == choice.stand }
+
+    // The board is quick, but it isn't proved, so only the plan can rule a choice out.
+    board.is_free(problem, choice) or parked.obstacles(choice.flight, choice.stand).is_empty()
   }))
 }
 

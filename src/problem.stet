@@ -14,6 +14,17 @@ pub const goal_count = 4
 // The points for each goal. A greater score is a better plan.
 pub type Score = [Int; goal_count]
 
+// Whether score `a` is no better than `b`: it isn't ahead in the first goal in which they differ.
+pub spec fn is_at_most(a: [Int], b: [Int]) -> Bool {
+  a.size == goal_count and b.size == goal_count and every g in 0..goal_count {
+    if ties_before(a, b, g) { a[g] <= b[g] }
+  }
+}
+
+pub spec fn ties_before(a: [Int], b: [Int], goal: Int) -> Bool {
+  goal <= min(a.size, b.size) and every earlier in 0..goal { a[earlier] == b[earlier] }
+}
+
 pub type Points = [u8; goal_count]
 
 // Weights only steer the search. Plans are always compared by their exact scores.
@@ -39,6 +50,23 @@ pub fn preference_points(flight: Flight, stand: Size) -> u8 {
   if flight.preferred.first() == stand { 2 } else if flight.preferred.has(stand) { 1 } else { 0 }
 }
 
+// What a flight earns toward a goal by having a stand, as README.md gives it. `was` is its old one.
+pub spec fn earned(flight: Flight, was: Size?, stand: Size, goal: Int) -> Int {
+  named = Goal.all.get(goal) else return 0
+  match named {
+    :placed => 1
+    :retained => Int(was is not none)
+    :unmoved => Int(was == stand)
+    :preferred => Int(flight.preferred.has(stand)) + Int(flight.preferred.get(0) == stand)
+  }
+}
+
+pub fn points_for(flight: Flight, was: Size?, stand: Size) -> Points {
+  claim every g in 0..goal_count { result[g] == earned(flight, was, stand, g) }
+
+  [1, u8(Int(was is not none)), u8(Int(was == stand)), preference_points(flight, stand)]
+}
+
 // `before` has each flight's stand in the plan that's being repaired. A first plan has none.
 pub fn Problem.new(airport: Airport, flights: [Flight], before: [Size?]) -> Problem {
   require before.size == flights.size
@@ -51,12 +79,7 @@ pub fn Problem.new(airport: Airport, flights: [Flight], before: [Size?]) -> Prob
     for s, stand in airport.stands {
       if not stand.fits(flight) { continue }
       own.push(choices.size)
-      points = [
-        1,
-        u8(Int(before[f] is not none)),
-        u8(Int(before[f] == s)),
-        preference_points(flight, s),
-      ]
+      points = points_for(flight, before[f], s)
       choices.push(Choice { flight: f, stand: s, hold: stand.hold(flight), kind, points })
     }
 
@@ -108,6 +131,10 @@ fn mutual_neighbors(airport: Airport) -> List<List<Size>> {
 
 // The points for a goal if each flight had the airport to itself. No plan has more.
 pub fn Problem.ceiling(self, goal: Goal) -> Int { @ceiling_among(goal, _ => true) }
+
+pub fn Problem.ceilings(self) -> Score {
+  [@ceiling(:placed), @ceiling(:retained), @ceiling(:unmoved), @ceiling(:preferred)]
+}
 
 pub fn Problem.ceiling_among(self, goal: Goal, is_open: fn(Size) -> Bool) -> Int {
   var total = 0

@@ -5,7 +5,8 @@ import ./clock
 import ./explanation
 import ./plan { Plan, is_full }
 import ./problem { preference_points }
-import ./solve { Solution, Verdict }
+import ./solve { Solution }
+import ./verdict { Verdict }
 
 // For a repair, `before` has each flight's stand in the old plan.
 pub fn report(solution: Solution, before: List<Size?>?) -> Text {

@@ -6,8 +6,9 @@ import ./branch
 import ./clock { Minute }
 import ./dive
 import ./plan { Plan, is_full, keeps }
-import ./problem { Goal, Problem }
+import ./problem { Goal, Problem, Score }
 import ./repair { has_no_needless_move }
+import ./verdict { Verdict, judge }
 
 // Effort counts steps and not time, so the same input always gives the same plan.
 pub type Effort = Int where 0 <= it <= 1_000_000
@@ -17,12 +18,6 @@ const steps_per_effort_and_choice = 30
 // Most days are easy, so the search starts with a small budget, and multiplies it by this.
 const growth = 8
 const least_budget = 2000
-
-pub type Verdict =
-  | proven_best
-  // The plan is proven best in the goals before this one, and in this one no plan beats it by more
-  // than `gap` points.
-  | unproven(goal: Goal, gap: Int)
 
 pub data Solution { plan: Plan, verdict: Verdict }
 
@@ -44,11 +39,11 @@ pub fn solve(
   var problem = Problem.new(airport, flights, before)
   if now is not none { pin_parked(edit problem, plan) }
   budget = effort * (steps_per_effort + steps_per_effort_and_choice * problem.choices.size)
-  (board, verdict) = search(problem, budget)
+  (board, ceilings) = search(problem, budget)
   adopt(edit plan, problem, board)
   repair.undo_needless_moves(edit plan, before)
   plan.fill()
-  Solution { plan, verdict }
+  Solution { plan, verdict: judge(verdict.score(plan, before), ceilings) }
 }
 
 fn adopt(edit plan: Plan, problem: Problem, board: Board) {
@@ -76,10 +71,11 @@ fn pin_parked(edit problem: Problem, parked: Plan) {
   }))
 }
 
-fn search(problem: Problem, most_budget: Int) -> (Board, Verdict) {
-  var best = first_board(problem), ceilings = Goal.all.map(goal => problem.ceiling(goal))
+// Returns the best plan that it finds, and a score that no plan beats.
+fn search(problem: Problem, most_budget: Int) -> (Board, Score) {
+  var best = first_board(problem), ceilings = problem.ceilings()
   for budget in growing_budgets(most_budget) {
-    if judge(best, ceilings) is :proven_best { break }
+    if judge(best.score, ceilings) is :proven_best { break }
     rounds = budget / (3 * problem.choices.size)
     if rounds >= dive.min_rounds {
       dived = dive.dive(problem, rounds)
@@ -90,15 +86,14 @@ fn search(problem: Problem, most_budget: Int) -> (Board, Verdict) {
       anneal.improve(problem, edit best, goal, ceilings[g], budget / 2)
 
       // A ceiling only means something once the earlier goals are proven.
-      if judge(best, ceilings) is :unproven(first, _) and first == goal {
+      if judge(best.score, ceilings) is :unproven(first, _) and first == goal {
         ceilings[g] = min(ceilings[g], branch.search(problem, edit best, goal, budget))
       }
     }
   }
 
   best.take_better(problem)
-  verdict = judge(best, ceilings)
-  (best, verdict)
+  (best, ceilings)
 }
 
 fn growing_budgets(most: Int) -> List<Int> {
@@ -109,15 +104,6 @@ fn growing_budgets(most: Int) -> List<Int> {
   }
 
   budgets
-}
-
-fn judge(board: Board, ceilings: [Int]) -> Verdict {
-  for g, goal in Goal.all {
-    if board.score[g] > ceilings[g] { panic("a plan beat its ceiling") }
-    if board.score[g] < ceilings[g] { return :unproven(goal, ceilings[g] - board.score[g]) }
-  }
-
-  :proven_best
 }
 
 // Makes the most valuable choices first. Among equals, it starts with the flights that fit the

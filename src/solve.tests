@@ -11,8 +11,8 @@ test "a verdict is true however soon the search stops" {
   day = model.random_day(each(0..60), 3, 8)
   best = day.best_score()
   for budget in [0, 2000, 6000] {
-    (board, verdict) = search(Problem.new(day.airport, day.flights, day.before), budget)
-    if verdict is :unproven(goal, gap) {
+    (board, ceilings) = search(Problem.new(day.airport, day.flights, day.before), budget)
+    if judge(board.score, ceilings) is :unproven(goal, gap) {
       g = Int(goal)
       expect board.score[..g] == best[..g] and gap > 0 and best[g] <= board.score[g] + gap
     } else {

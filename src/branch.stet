@@ -72,9 +72,7 @@ fn Search.explore(edit self, problem: Problem, edit best: Board, known_ceiling: 
 // The market only sees slowly that a branch has given up a point in an earlier goal. This sees it
 // at once, if it's because a flight has no good choice left.
 fn Search.can_match_earlier_goals(self, problem: Problem, best: Board) -> Bool {
-  Goal.all[..Int(@goal)].all(
-    goal => problem.ceiling_among(goal, id => @is_open[id]) >= best.score[Int(goal)]
-  )
+  Goal.all[..Int(@goal)].all(goal => problem.ceiling_among(goal, @is_open) >= best.score[Int(goal)])
 }
 
 fn Search.explore_with(edit self, problem: Problem, edit best: Board, id: Size, ceiling: Int) {

@@ -1,6 +1,7 @@
 // The search's view of the job: a list of choices, each of which puts one flight on one stand that
 // it fits, and what each choice is worth.
 import ./airport { Airport, Flight, Hold }
+import ./sums
 
 // In order of importance. No gain in a later goal makes up for a loss in an earlier one.
 pub type Goal =
@@ -44,6 +45,61 @@ pub type Problem {
   pub readonly rivalries: List<(List<Bool>, List<Bool>)>,
   weights: Weights,
 }
+  claim every id, choice in @choices {
+    choice.flight < @choices_of.size
+      and @choices_of[choice.flight].has(id)
+      and choice.stand < @neighbors.size
+      and choice.hold.from < choice.hold.until
+  }
+  claim every stand, beside in @neighbors { not beside.has(stand) }
+  claim every sides in @rivalries { is_rivalry(@incompatible, sides.0, sides.1) }
+
+pub spec fn are_rivals(incompatible: [List<Bool>], a: Int, b: Int) -> Bool {
+  (incompatible.get(a) is some(of_a) and of_a.get(b) == true)
+    or (incompatible.get(b) is some(of_b) and of_b.get(a) == true)
+}
+
+spec fn is_rivalry(incompatible: [List<Bool>], here: [Bool], there: [Bool]) -> Bool {
+  every a in 0..here.size {
+    every b in 0..there.size {
+      if here[a] and there[b] { are_rivals(incompatible, a, b) }
+    }
+  }
+}
+
+// Whether no plan can make both of these choices.
+pub spec fn Problem.clash(self, a: Int, b: Int) -> Bool {
+  one = @choices.get(a) else return false
+  other = @choices.get(b) else return false
+  is_beside = @neighbors[one.stand].has(other.stand) or @neighbors[other.stand].has(one.stand)
+  one.flight == other.flight
+    or (max(one.hold.from, other.hold.from) < min(one.hold.until, other.hold.until)
+      and (one.stand == other.stand
+        or (is_beside and are_rivals(@incompatible, one.kind, other.kind))))
+}
+
+// To the search's proofs, a plan is a list of the choices that it makes, which are its picks.
+pub spec fn Problem.allows(self, picks: [Size]) -> Bool {
+  every i, id in picks {
+    id < @choices.size and every j, other in picks { i == j or not @clash(id, other) }
+  }
+}
+
+pub spec fn Problem.points(self, id: Int, goal: Int) -> Int {
+  if 0 <= id < @choices.size and 0 <= goal < goal_count { @choices[id].points[goal] } else { 0 }
+}
+
+pub spec fn Problem.total(self, picks: [Size], goal: Int) -> Int {
+  picks.sum(id => @points(id, goal))
+}
+
+pub spec fn Problem.score(self, picks: [Size]) -> [Int] {
+  [@total(picks, 0), @total(picks, 1), @total(picks, 2), @total(picks, 3)]
+}
+
+pub spec fn are_open(picks: [Size], is_open: [Bool]) -> Bool {
+  every id in picks { id < is_open.size and is_open[id] }
+}
 
 // A first choice is worth 2 points, and any other preferred stand 1.
 pub fn preference_points(flight: Flight, stand: Size) -> u8 {
@@ -72,27 +128,14 @@ pub fn Problem.new(airport: Airport, flights: [Flight], before: [Size?]) -> Prob
   require before.size == flights.size
 
   kinds = restricted_aircraft(airport, flights)
-  var choices = List<Choice>(), choices_of = List<List<Size>>()
-  for f, flight in flights {
-    kind = kinds.find(flight.aircraft).map(at => at + 1) else 0
-    var own = List<Size>()
-    for s, stand in airport.stands {
-      if not stand.fits(flight) { continue }
-      own.push(choices.size)
-      points = points_for(flight, before[f], s)
-      choices.push(Choice { flight: f, stand: s, hold: stand.hold(flight), kind, points })
-    }
-
-    choices_of.push(own)
-  }
-
+  choices = fitting_choices(airport, flights, before, kinds)
   incompatible = List.filled_by(kinds.size + 1, a => List.filled_by(kinds.size + 1, b => {
     a > 0 and b > 0 and airport.are_incompatible(kinds[a - 1], kinds[b - 1])
   }))
 
   Problem {
+    choices_of: by_flight(choices, flights.size),
     choices,
-    choices_of,
     neighbors: mutual_neighbors(airport),
     rivalries: rivalries(incompatible),
     incompatible,
@@ -100,14 +143,51 @@ pub fn Problem.new(airport: Airport, flights: [Flight], before: [Size?]) -> Prob
   }
 }
 
+fn fitting_choices(
+  airport: Airport,
+  flights: [Flight],
+  before: [Size?],
+  kinds: [Text],
+) -> List<Choice> {
+  claim every choice in result {
+    choice.flight < flights.size
+      and choice.stand < airport.stands.size
+      and choice.hold.from < choice.hold.until
+  }
+
+  var choices = List<Choice>()
+  for f, flight in flights {
+    kind = kinds.find(flight.aircraft).map(at => at + 1) else 0
+    for s, stand in airport.stands {
+      if not stand.fits(flight) { continue }
+      points = points_for(flight, before[f], s)
+      choices.push(Choice { flight: f, stand: s, hold: stand.hold(flight), kind, points })
+    }
+  }
+
+  choices
+}
+
+fn by_flight(choices: [Choice], flight_count: Size) -> List<List<Size>> {
+  claim result.size == flight_count
+  claim every id, choice in choices {
+    choice.flight < flight_count and result[choice.flight].has(id)
+  }
+
+  var choices_of = List.filled(flight_count, List<Size>())
+  for id, choice in choices { choices_of[choice.flight].push(id) }
+  choices_of
+}
+
 // This renumbers the choices, so a Board from before it no longer applies.
 pub fn Problem.keep_only(edit self, is_kept: [Bool]) {
-  for edit ids in @choices_of { ids.clear() }
-  for old_id, choice in replace(edit @choices, []) {
-    if not is_kept[old_id] { continue }
-    @choices_of[choice.flight].push(@choices.size)
-    @choices.push(choice)
+  var kept = List<Choice>()
+  for id, choice in @choices {
+    if is_kept[id] { kept.push(choice) }
   }
+
+  @choices_of = by_flight(kept, @choices_of.size)
+  @choices = kept
 }
 
 fn restricted_aircraft(airport: Airport, flights: [Flight]) -> List<Text> {
@@ -117,6 +197,15 @@ fn restricted_aircraft(airport: Airport, flights: [Flight]) -> List<Text> {
 }
 
 fn mutual_neighbors(airport: Airport) -> List<List<Size>> {
+  claim result.size == airport.stands.size
+  claim every s, beside in result {
+    every t in beside {
+      t < result.size
+        and s != t
+        and (airport.stands[s].neighbors.has(t) or airport.stands[t].neighbors.has(s))
+    }
+  }
+
   var neighbors = List.filled(airport.stands.size, List<Size>())
   for s, stand in airport.stands {
     for t in stand.neighbors {
@@ -130,32 +219,76 @@ fn mutual_neighbors(airport: Airport) -> List<List<Size>> {
 }
 
 // The points for a goal if each flight had the airport to itself. No plan has more.
-pub fn Problem.ceiling(self, goal: Goal) -> Int { @ceiling_among(goal, _ => true) }
+pub fn Problem.ceiling(self, goal: Goal) -> Int {
+  claim every picks: List<Size> {
+    if @allows(picks) { @total(picks, Int(goal)) <= result }
+  }
+
+  @ceiling_among(goal, List.filled(@choices.size, true))
+}
 
 pub fn Problem.ceilings(self) -> Score {
   [@ceiling(:placed), @ceiling(:retained), @ceiling(:unmoved), @ceiling(:preferred)]
 }
 
-pub fn Problem.ceiling_among(self, goal: Goal, is_open: fn(Size) -> Bool) -> Int {
-  var total = 0
-  for ids in @choices_of {
-    var most = 0
-    for id in ids {
-      if is_open(id) { most = max(most, @choices[id].points[Int(goal)]) }
-    }
-
-    total += most
+pub fn Problem.ceiling_among(self, goal: Goal, is_open: [Bool]) -> Int {
+  claim every picks: List<Size> {
+    if @allows(picks) and are_open(picks, is_open) { @total(picks, Int(goal)) <= result }
   }
 
-  total
+  most = @choices_of.map(ids => @most_points(ids, goal, is_open))
+  prove every picks: List<Size> {
+    if @allows(picks) and are_open(picks, is_open) { @total(picks, Int(goal)) <= most.sum() }
+  } by {
+    each_flight_counts_once(self, picks, most)
+    sum_le(picks, id => @points(id, Int(goal)), id => @of_flight(id, most))
+  }
+
+  most.sum()
+}
+
+fn Problem.most_points(self, ids: [Size], goal: Goal, is_open: [Bool]) -> Int {
+  claim result >= 0
+  claim every id in ids {
+    if is_open.get(id) == true { @points(id, Int(goal)) <= result }
+  }
+
+  var most = 0
+  for id in ids {
+    if is_open[id] { most = max(most, @choices[id].points[Int(goal)]) }
+  }
+
+  most
+}
+
+// The amount that belongs to a choice's flight.
+pub spec fn Problem.of_flight(self, id: Int, amounts: [Int]) -> Int {
+  if @choices.get(id) is some(choice) { sums.item(amounts, choice.flight) } else { 0 }
+}
+
+pub proof fn each_flight_counts_once(problem: Problem, picks: [Size], amounts: [Int]) {
+  require problem.allows(picks), every amount in amounts { amount >= 0 }
+
+  claim picks.sum(id => problem.of_flight(id, amounts)) <= amounts.sum()
+
+  flights = picks.map(id => problem.choices[id].flight)
+  prove sums.has_no_repeat(flights)
+  sums.some_items(amounts, flights)
 }
 
 // Pairs each kind's rivals with all the kinds that can't be beside any of them.
 fn rivalries(incompatible: [List<Bool>]) -> List<(List<Bool>, List<Bool>)> {
+  proved require every row in incompatible { row.size == incompatible.size }
+
+  claim every sides in result { is_rivalry(incompatible, sides.0, sides.1) }
+
   var found = List<(List<Bool>, List<Bool>)>()
   for rivals in incompatible {
+    invariant every sides in found { is_rivalry(incompatible, sides.0, sides.1) }
+
     if not rivals.has(true) { continue }
     allies = incompatible.map(row => every k in 0..row.size { row[k] or not rivals[k] })
+    prove is_rivalry(incompatible, allies, rivals), is_rivalry(incompatible, rivals, allies)
     found.push_unique((allies, rivals))
     found.push_unique((rivals, allies))
   }

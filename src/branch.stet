@@ -42,6 +42,10 @@ fn cold(problem: Problem) -> F64 { 0.2 / F64(problem.choices_of.size + 10) }
 
 // Searches the plans that this branch allows, none of which beats `known_ceiling`.
 fn Search.explore(edit self, problem: Problem, edit best: Board, known_ceiling: Int) {
+  proved require @market.is_sound(problem)
+
+  claim @market.is_sound(problem)
+
   var ceiling = known_ceiling
   loop {
     if not @can_match_earlier_goals(problem, best) { return }
@@ -76,6 +80,10 @@ fn Search.can_match_earlier_goals(self, problem: Problem, best: Board) -> Bool {
 }
 
 fn Search.explore_with(edit self, problem: Problem, edit best: Board, id: Size, ceiling: Int) {
+  proved require @market.is_sound(problem)
+
+  claim @market.is_sound(problem)
+
   flight = problem.choices[id].flight
   (mark, prices) = (@closed.size, @market.snapshot())
   @made.set(problem, flight, id)
@@ -96,6 +104,10 @@ fn Search.explore_with(edit self, problem: Problem, edit best: Board, id: Size, 
 }
 
 fn Search.resettle(edit self, problem: Problem, best: Board) {
+  proved require @market.is_sound(problem)
+
+  claim @market.is_sound(problem)
+
   @market.open_only(problem, @is_open)
   @market.settle(problem, later_temperature, cold(problem), later_rounds, best.score)
 }

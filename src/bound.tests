@@ -12,7 +12,7 @@ test "at any prices, the best plan is under the ceiling and makes no hopeless ch
     to_beat[g] -= 1
     for temperature in [5.0, 0.5, 0.1, 0.01, 0.001] {
       market.settle(problem, temperature, temperature, 20, to_beat)
-      found = bound(market, to_beat)
+      found = bound(problem, market, to_beat)
       expect found.ceiling >= best[g]
       for id in found.hopeless {
         expect best_plan[problem.choices[id].flight] != problem.choices[id].stand

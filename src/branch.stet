@@ -49,7 +49,7 @@ fn Search.explore(edit self, problem: Problem, edit best: Board, known_ceiling: 
   var ceiling = known_ceiling
   loop {
     if not @can_match_earlier_goals(problem, best) { return }
-    limits = bound.bound(@market, best.score)
+    limits = bound.bound(problem, @market, best.score)
     ceiling = min(ceiling, limits.ceiling)
     if ceiling <= best.score[Int(@goal)] { return }
     for id in limits.hopeless { @close(id) }

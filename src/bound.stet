@@ -3,9 +3,12 @@
 // Let each stand take its most profitable schedule, and add each limit's price back once. A real
 // plan uses no limit twice, so it can't have more points than that total, whatever the prices are.
 // The market's floats only suggest the prices. This works in whole numbers, so it's exact.
-import ./market { Market, Slot }
-import ./problem { Problem, Score, goal_count }
-import ./schedule
+part proofs/bound
+
+import ./market { Market, Slot, are_limits, has_slot, is_lane }
+import ./problem { Problem, Score, goal_count, ties_before }
+import ./schedule { Earnings, is_schedule }
+import ./sums { has_no_repeat, item, sum_at }
 
 const point = 1 << 20      // the price of one point
 const max_price = 1 << 36  // Any price is sound, and this keeps the sums from overflowing.
@@ -15,35 +18,120 @@ pub data Bound {
   hopeless: List<Size>,  // choices that aren't in any plan that beats `best`
 }
 
-// Covers the plans that make only open choices, and are as good as `best` in each earlier goal.
-pub fn bound(_problem: Problem, market: Market, best: Score) -> Bound {
-  proved require market.is_sound(_problem)
+// The market's prices, and what it pays for a point in each goal, in whole numbers.
+type Tariff { prices: List<Int>, rewards: [Int; goal_count] }
+  claim every price in @prices { price >= 0 }
 
-  goal = Int(market.goal)
-  prices = market.prices.map(exact)
-  rewards = market.rewards.map(exact)
-  var total = prices.sum(), losses = List<List<Int>>()
-  for earlier in 0..goal { total -= rewards[earlier] * best[earlier] }
-  for lane in market.lanes {
-    profits = lane.map(slot => {
-      var profit = point * Int(slot.points[goal]) - prices[slot.flight]
-      for earlier in 0..goal { profit += rewards[earlier] * slot.points[earlier] }
-      profit - market.limits_of[slot.id].sum(limit => prices[limit])
-    })
+// Whether these picks are a legal plan that makes only choices that the market has open.
+pub spec fn is_covered(problem: Problem, market: Market, picks: [Size]) -> Bool {
+  problem.allows(picks) and every id in picks { has_slot(problem, market.lanes, id) }
+}
 
-    earnings = schedule.earnings(lane, profits)
-    total += earnings.most
-    losses.push(earnings.losses)
+pub spec fn Bound.is_true_of(self, picks: [Size], points: Int, to_beat: Int) -> Bool {
+  points <= @ceiling and every id in @hopeless {
+    if picks.has(id) { points <= to_beat }
   }
+}
 
-  var hopeless = List<Size>()
-  for stand, lane in market.lanes {
-    for at, slot in lane {
-      if (total - losses[stand][at]).floor_div(point) <= best[goal] { hopeless.push(slot.id) }
+pub fn bound(problem: Problem, market: Market, best: Score) -> Bound {
+  proved require market.is_sound(problem)
+
+  // It's true of each plan that makes only open choices, and ties with `best` in the earlier goals.
+  claim every picks: List<Size> {
+    if is_covered(problem, market, picks)
+        and ties_before(problem.score(picks), best, Int(market.goal)) {
+      result.is_true_of(picks, problem.total(picks, Int(market.goal)), best[Int(market.goal)])
     }
   }
 
-  Bound { ceiling: total.floor_div(point), hopeless }
+  goal = Int(market.goal)
+  tariff = Tariff.new(market)
+  earnings = List.filled_by(market.lanes.size, stand => tariff.earnings(problem, market, stand))
+  total =
+    tariff.prices.sum() + earnings.sum(earned => earned.most) - tariff.reward_before(goal, best)
+  hopeless = too_costly(market.lanes, earnings, total - point * (best[goal] + 1))
+  found = Bound { ceiling: total.floor_div(point), hopeless }
+
+  prove every picks: List<Size> {
+    if is_covered(problem, market, picks) and ties_before(problem.score(picks), best, goal) {
+      found.is_true_of(picks, problem.total(picks, goal), best[goal])
+    }
+  } by {
+    prices_are_paid_once(problem, market, tariff, picks)
+    stands_add_up(problem, market, tariff, earnings, picks)
+    reward_of_a_tie(tariff, problem.score(picks), best, goal)
+  }
+
+  found
 }
 
-fn exact(price: F64) -> Int { (price * F64(point)).to_int_clamped(0, max_price) }
+// The choices that would cost their stand more than `slack`.
+fn too_costly(lanes: [List<Slot>], earnings: [Earnings], slack: Int) -> List<Size> {
+  claim every id in result { loses_more(lanes, earnings, id, slack) }
+
+  var found = List<Size>()
+  for stand, lane in lanes {
+    for at, slot in lane {
+      if earnings[stand].losses[at] > slack { found.push(slot.id) }
+    }
+  }
+
+  found
+}
+
+fn Tariff.new(market: Market) -> Tariff {
+  claim result.prices.size == market.prices.size and result.is_for(Int(market.goal))
+
+  var rewards = [0; goal_count]
+  for earlier in 0..Int(market.goal) { rewards[earlier] = exact(market.rewards[earlier]) }
+  rewards[Int(market.goal)] = point
+  Tariff { prices: market.prices.map(exact), rewards }
+}
+
+fn exact(price: F64) -> Int {
+  claim result >= 0
+
+  (price * F64(point)).to_int_clamped(0, max_price)
+}
+
+// What a score is paid for the goals before this one.
+fn Tariff.reward_before(self, goal: Size, score: Score) -> Int {
+  require goal < goal_count
+
+  claim result == @reward(score, goal)
+
+  var reward = 0
+  for earlier in 0..goal {
+    invariant reward == @reward(score, earlier)
+
+    reward += @rewards[earlier] * score[earlier]
+  }
+
+  reward
+}
+
+fn Tariff.earnings(self, _problem: Problem, market: Market, stand: Size) -> Earnings {
+  require stand < market.lanes.size
+  proved require market.is_sound(_problem)
+
+  claim are_earnings(_problem, market, self, result, stand)
+
+  lane = market.lanes[stand]
+  prove is_lane(_problem, lane, stand)
+  profits = lane.map(slot => @profit(slot, market.limits_of[slot.id]))
+  prove every at, slot in lane { profits[at] == profit_of(_problem, market, self, slot.id) }
+  found = schedule.earnings(lane, profits)
+  proof plans_are_schedules(_problem, market, self, found, stand, profits)
+  found
+}
+
+fn Tariff.profit(self, slot: Slot, limits: [u32]) -> Int {
+  claim result
+    == @reward([slot.points[0], slot.points[1], slot.points[2], slot.points[3]], goal_count)
+      - item(@prices, slot.flight)
+      - @price_of(limits)
+
+  var profit = -@prices[slot.flight]
+  for goal in 0..goal_count { profit += @rewards[goal] * slot.points[goal] }
+  profit - limits.sum(limit => @prices[limit])
+}

@@ -24,3 +24,15 @@ pub proof fn some_items(amounts: [Int], places: [Size]) {
     sum_same(earlier, at => item(amounts, at), at => item(rest, at))
   }
 }
+
+// If each of the low amounts is under its high one, the totals are at least as far apart as any
+// pair.
+pub proof fn gaps_add_up(low: [Int], high: [Int]) {
+  require low.size == high.size, every at in 0..low.size { low[at] <= high[at] }
+  decreases low.size
+
+  claim low.sum() <= high.sum()
+  claim every at in 0..low.size { high[at] - low[at] <= high.sum() - low.sum() }
+
+  if low.size > 0 { gaps_add_up(low[..low.size - 1], high[..low.size - 1]) }
+}

@@ -78,6 +78,17 @@ pub spec fn Problem.clash(self, a: Int, b: Int) -> Bool {
         or (is_beside and are_rivals(@incompatible, one.kind, other.kind))))
 }
 
+// Whether making choice `a` rules out choice `b`.
+pub fn Problem.excludes(self, a: Size, b: Size) -> Bool {
+  claim if result { @clash(a, b) }
+
+  (one, other) = (@choices[a], @choices[b])
+  if one.flight == other.flight { return true }
+  if not one.hold.overlaps(other.hold) { return false }
+  one.stand == other.stand
+    or (@incompatible[one.kind][other.kind] and @neighbors[one.stand].has(other.stand))
+}
+
 // To the search's proofs, a plan is a list of the choices that it makes, which are its picks.
 pub spec fn Problem.allows(self, picks: [Size]) -> Bool {
   every i, id in picks {

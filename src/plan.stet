@@ -44,6 +44,10 @@ spec fn are_bad_neighbors(airport: Airport, a: Flight, s: Size, b: Flight, t: Si
     and at_same_time(a, airport.stands[s], b, airport.stands[t])
 }
 
+pub spec fn conflict(airport: Airport, a: Flight, s: Size, b: Flight, t: Size) -> Bool {
+  share_stand(airport, a, s, b, t) or are_bad_neighbors(airport, a, s, b, t)
+}
+
 // What the ground crew relies on, minute by minute: while an aircraft is parked or under tow, no
 // other is on its stand, and none that's incompatible is on the next one.
 pub proof fn no_minute_is_unsafe(plan: Plan, f: Size, g: Size, minute: Int) {

@@ -1,6 +1,7 @@
 // The search's view of the job: a list of choices, each of which puts one flight on one stand that
 // it fits, and what each choice is worth.
 import ./airport { Airport, Flight, Hold }
+import ./plan { conflict }
 import ./sums
 
 // In order of importance. No gain in a later goal makes up for a loss in an earlier one.
@@ -134,9 +135,44 @@ pub fn points_for(flight: Flight, was: Size?, stand: Size) -> Points {
   [1, u8(Int(was is not none)), u8(Int(was == stand)), preference_points(flight, stand)]
 }
 
+// Whether each choice has its true points, and two only clash if the airport's limits say so.
+pub spec fn Problem.describes(self, airport: Airport, flights: [Flight], before: [Size?]) -> Bool {
+  opaque
+
+  every choice in @choices { has_true_points(choice, flights, before) }
+    and every a, one in @choices {
+      every b, other in @choices {
+        if @clash(a, b) and one.flight != other.flight {
+          conflict(airport, flights[one.flight], one.stand, flights[other.flight], other.stand)
+        }
+      }
+    }
+}
+
+spec fn has_true_points(choice: Choice, flights: [Flight], before: [Size?]) -> Bool {
+  choice.flight < min(flights.size, before.size) and every g in 0..goal_count {
+    choice.points[g] == earned(flights[choice.flight], before[choice.flight], choice.stand, g)
+  }
+}
+
+pub spec fn offers(choices: [Choice], flight: Int, stand: Int) -> Bool {
+  any choice in choices { choice.flight == flight and choice.stand == stand }
+}
+
+pub spec fn offers_all(choices: [Choice], airport: Airport, flights: [Flight]) -> Bool {
+  every f, flight in flights {
+    every s, stand in airport.stands {
+      flight.wingspan > stand.max_wingspan or offers(choices, f, s)
+    }
+  }
+}
+
 // `before` has each flight's stand in the plan that's being repaired. A first plan has none.
 pub fn Problem.new(airport: Airport, flights: [Flight], before: [Size?]) -> Problem {
   require before.size == flights.size
+
+  claim result.describes(airport, flights, before)
+  claim offers_all(result.choices, airport, flights)
 
   kinds = restricted_aircraft(airport, flights)
   choices = fitting_choices(airport, flights, before, kinds)
@@ -163,8 +199,12 @@ fn fitting_choices(
   claim every choice in result {
     choice.flight < flights.size
       and choice.stand < airport.stands.size
-      and choice.hold.from < choice.hold.until
+      and choice.hold == airport.stands[choice.stand].hold(flights[choice.flight])
+      and (choice.kind == 0 or kinds.get(choice.kind - 1) == flights[choice.flight].aircraft)
+      and has_true_points(choice, flights, before)
   }
+
+  claim offers_all(result, airport, flights)
 
   var choices = List<Choice>()
   for f, flight in flights {
@@ -192,6 +232,12 @@ fn by_flight(choices: [Choice], flight_count: Size) -> List<List<Size>> {
 
 // This renumbers the choices, so a Board from before it no longer applies.
 pub fn Problem.keep_only(edit self, is_kept: [Bool]) {
+  claim @neighbors == old @neighbors and @incompatible == old @incompatible
+  claim every choice in @choices { (old @choices).has(choice) }
+  claim every id, choice in old @choices {
+    if is_kept.get(id) == true { @choices.has(choice) }
+  }
+
   var kept = List<Choice>()
   for id, choice in @choices {
     if is_kept[id] { kept.push(choice) }
@@ -239,6 +285,12 @@ pub fn Problem.ceiling(self, goal: Goal) -> Int {
 }
 
 pub fn Problem.ceilings(self) -> Score {
+  claim every picks: List<Size> {
+    if @allows(picks) {
+      every g in 0..goal_count { @total(picks, g) <= result[g] }
+    }
+  }
+
   [@ceiling(:placed), @ceiling(:retained), @ceiling(:unmoved), @ceiling(:preferred)]
 }
 

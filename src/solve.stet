@@ -1,4 +1,6 @@
 // Searches for the best plan. The search only proposes stands, and a Plan checks each of them.
+part proofs/solve
+
 import ./airport { Airport, Flight }
 import ./anneal
 import ./board { Board }
@@ -6,9 +8,11 @@ import ./branch
 import ./clock { Minute }
 import ./dive
 import ./plan { Plan, is_full, keeps }
-import ./problem { Goal, Problem, Score }
+import ./problem {
+  Choice, Goal, Problem, Score, goal_count, is_at_most, offers, offers_all, ties_before,
+}
 import ./repair { has_no_needless_move }
-import ./verdict { Verdict, judge }
+import ./verdict { Verdict, is_true, judge, score_of }
 
 // Effort counts steps and not time, so the same input always gives the same plan.
 pub type Effort = Int where 0 <= it <= 1_000_000
@@ -35,11 +39,23 @@ pub fn solve(
   claim keeps(result.plan, repair.parked(airport, flights, before, now))
   claim has_no_needless_move(result.plan, before)
 
+  // The verdict is true of this plan, beside any other that leaves the parked aircraft alone.
+  claim every rival: Plan {
+    if keeps(rival, repair.parked(airport, flights, before, now)) {
+      is_true(result.verdict, score_of(result.plan, before), score_of(rival, before))
+    }
+  }
+
   var plan = repair.parked(airport, flights, before, now)
   var problem = Problem.new(airport, flights, before)
+  spec whole = problem
   if now is not none { pin_parked(edit problem, plan) }
+  proof a_part_describes_too(problem, whole, airport, flights, before)
+
   budget = effort * (steps_per_effort + steps_per_effort_and_choice * problem.choices.size)
   (board, ceilings) = search(problem, budget)
+  proof ceilings_cover_plans(problem, plan, before, ceilings)
+
   adopt(edit plan, problem, board)
   repair.undo_needless_moves(edit plan, before)
   plan.fill()
@@ -58,6 +74,10 @@ fn adopt(edit plan: Plan, problem: Problem, board: Board) {
 
 // A parked aircraft's stand becomes its only choice, and nothing that could displace it is left.
 fn pin_parked(edit problem: Problem, parked: Plan) {
+  proved require offers_all(problem.choices, parked.airport, parked.flights)
+
+  claim is_part_of(problem, old problem) and offers_every_plan(problem, parked)
+
   var board = Board.new(problem)
   for id, choice in problem.choices {
     if parked.stand_of[choice.flight] == choice.stand { board.set(problem, choice.flight, id) }
@@ -73,8 +93,12 @@ fn pin_parked(edit problem: Problem, parked: Plan) {
 
 // Returns the best plan that it finds, and a score that no plan beats.
 fn search(problem: Problem, most_budget: Int) -> (Board, Score) {
+  claim is_unbeaten(result.1, problem)
+
   var best = first_board(problem), ceilings = problem.ceilings()
   for budget in growing_budgets(most_budget) {
+    invariant is_unbeaten(ceilings, problem)
+
     if judge(best.score, ceilings) is :proven_best { break }
     rounds = budget / (3 * problem.choices.size)
     if rounds >= dive.min_rounds {
@@ -83,17 +107,32 @@ fn search(problem: Problem, most_budget: Int) -> (Board, Score) {
     }
 
     for g, goal in Goal.all {
+      invariant is_unbeaten(ceilings, problem)
+
       anneal.improve(problem, edit best, goal, ceilings[g], budget / 2)
 
       // A ceiling only means something once the earlier goals are proven.
       if judge(best.score, ceilings) is :unproven(first, _) and first == goal {
-        ceilings[g] = min(ceilings[g], branch.search(problem, edit best, goal, budget))
+        ceilings = lowered(ceilings, problem, edit best, goal, budget)
       }
     }
   }
 
   best.take_better(problem)
   (best, ceilings)
+}
+
+// Lowers one goal's ceiling by branch and bound. The later goals have their first ceilings, which
+// hold whatever a plan gets in this one.
+fn lowered(ceilings: Score, problem: Problem, edit best: Board, goal: Goal, budget: Int) -> Score {
+  proved require is_unbeaten(ceilings, problem) and ties_before(best.score, ceilings, Int(goal))
+
+  claim is_unbeaten(result, problem)
+
+  var lower = problem.ceilings()
+  for earlier in 0..Int(goal) { lower[earlier] = ceilings[earlier] }
+  lower[Int(goal)] = min(ceilings[Int(goal)], branch.search(problem, edit best, goal, budget))
+  lower
 }
 
 fn growing_budgets(most: Int) -> List<Int> {

@@ -65,6 +65,7 @@ pub fn judge(score: Score, ceilings: Score) -> Verdict {
   }
 
   claim (result is :proven_best) == (score == ceilings)
+  claim if result is :unproven(goal, _) { ties_before(score, ceilings, Int(goal)) }
 
   for g, goal in Goal.all {
     invariant ties_before(score, ceilings, g)

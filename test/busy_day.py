@@ -1,107 +1,11 @@
 #!/usr/bin/env python3
 """Plans and repairs a large airport's day with the built program, and checks all that it writes
 against the input files: the saved plan, the printed table and each explanation."""
-import collections
-import csv
-import datetime
-import decimal
-import os
-import re
-import subprocess
 import sys
 
 sys.dont_write_bytecode = True
-from make_day import START, make_day
-
-
-def rows(path):
-    with open(path, newline="") as file:
-        return list(csv.DictReader(file))
-
-
-def minute(text):
-    return (datetime.datetime.fromisoformat(text) - START) // datetime.timedelta(minutes=1)
-
-
-class Day:
-    def __init__(self, delays):
-        self.stands = {row["stand"]: row for row in rows("day/stands.csv")}
-        self.flights = {row["flight"]: row for row in rows("day/flights.csv")}
-        self.incompatible = {frozenset(row.values()) for row in rows("day/incompatible.csv")}
-        self.neighbors = collections.defaultdict(set)
-        for name, stand in self.stands.items():
-            for other in stand["neighbors"].split():
-                self.neighbors[name].add(other)
-                self.neighbors[other].add(name)
-        for flight in self.flights.values():
-            flight["times"] = [minute(flight["arrives"]), minute(flight["departs"])]
-        for delay in delays:
-            times = self.flights[delay["flight"]]["times"]
-            times[0] += int(delay["arrival_delay"])
-            times[1] += int(delay["departure_delay"])
-
-    def minutes(self, flight, stand):
-        arrives, departs = self.flights[flight]["times"]
-        tow = self.stands[stand]
-        return range(arrives - int(tow["tow_on"]), departs + int(tow["tow_off"]))
-
-    def fits(self, flight, stand):
-        span, room = self.flights[flight]["wingspan"], self.stands[stand]["max_wingspan"]
-        return decimal.Decimal(span) <= decimal.Decimal(room)
-
-    def in_the_way(self, holder, flight, stand):
-        """The flights that keep this one off the stand, given who holds what in each minute."""
-        found = set()
-        for at in self.minutes(flight, stand):
-            found.add(holder.get((stand, at)))
-            for neighbor in self.neighbors[stand]:
-                other = holder.get((neighbor, at))
-                if other and self.are_incompatible(flight, other):
-                    found.add(other)
-        return found - {None}
-
-    def are_incompatible(self, *flights):
-        return frozenset(self.flights[f]["aircraft"] for f in flights) in self.incompatible
-
-
-def run_and_check(day, arguments, out):
-    command = [os.environ["PROGRAM"], *arguments, "--out", out]
-    run = subprocess.run(command, capture_output=True, text=True)
-    assert run.returncode == 1, run.stderr
-    summary, table, *explanations = run.stdout.split("\n\n")
-
-    plan = {row["flight"]: row["stand"] for row in rows(out)}
-    assert plan.keys() == day.flights.keys()
-    printed = {cells[0]: cells[6] for cells in map(str.split, table.splitlines()[1:])}
-    assert printed == {flight: stand or "(none)" for flight, stand in plan.items()}
-
-    holder = {}
-    for flight, stand in plan.items():
-        if stand:
-            assert day.fits(flight, stand) and not day.in_the_way(holder, flight, stand), flight
-            holder.update({(stand, at): flight for at in day.minutes(flight, stand)})
-
-    explained = [check_explanation(day, holder, text) for text in explanations]
-    assert sorted(explained) == sorted(flight for flight in plan if not plan[flight])
-    assert f"Placed {len(plan) - len(explained):,} of" in summary
-    return plan, summary
-
-
-def check_explanation(day, holder, text):
-    heading, *lines = text.splitlines()
-    flight, covered = heading.split()[0], []
-    for line in lines:
-        stands, reason = line.strip().split(": ")
-        for stand in stands.split(", "):
-            covered.append(stand)
-            if reason.startswith("too small"):
-                assert not day.fits(flight, stand), text
-            else:
-                named = set(re.findall(r"(?:taken by|next to) (F\d+)", reason))
-                assert named and named == day.in_the_way(holder, flight, stand), text
-    assert sorted(covered) == sorted(day.stands), text
-    return flight
-
+from checks import Day, rows, run_and_check
+from make_day import make_day
 
 # The size of the day, the fewest flights to place, and the most that the repair may change. On the
 # default day, taking the best choices in turn places 545, and no plan places more than 613.

@@ -1,0 +1,104 @@
+#!/usr/bin/env python3
+"""Compares the printed verdict with the true best, for a plan of 300 flights and two repairs of it.
+With only four stands, a sweep through time can find the true best, and needs no ceilings."""
+import collections
+import functools
+import re
+import sys
+
+sys.dont_write_bytecode = True
+from checks import Day, rows, run_and_check
+from make_day import clock, make_day, write
+
+LONGEST_TOW = 20
+# How a verdict gives its gap, for each goal in order.
+DOUBTS = [r"place up to (\d+) more", r"take a stand from up to (\d+) fewer",
+          r"move up to (\d+) fewer", r"have up to (\d+) more preference"]
+
+
+class Job:
+    def __init__(self, day, before, now):
+        self.day, self.before = day, before
+        self.in_order = sorted(day.flights, key=lambda flight: day.flights[flight]["times"][0])
+        self.parked = {}
+        for flight in self.in_order:
+            has_arrived = now is not None and day.flights[flight]["times"][0] <= now
+            if has_arrived and before[flight] and self.is_open(flight, before[flight], self.parked.items()):
+                self.parked[flight] = before[flight]
+
+    @functools.cache
+    def clash(self, flight, stand, other, others_stand):
+        holder = {(others_stand, at): other for at in self.day.minutes(other, others_stand)}
+        return bool(self.day.in_the_way(holder, flight, stand))
+
+    def is_open(self, flight, stand, placed):
+        return self.day.fits(flight, stand) and not any(self.clash(flight, stand, *p) for p in placed)
+
+    def points(self, flight, stand):
+        preferred, was = self.day.flights[flight]["preferred"].split(), self.before.get(flight)
+        return 1, bool(was), was == stand, (stand in preferred) + (stand in preferred[:1])
+
+    def score(self, plan):
+        return add(*(self.points(flight, stand) for flight, stand in plan.items() if stand))
+
+    def best_score(self):
+        """Keeps the best score for each way to place the flights that could still be in the way."""
+        best = {(): (0, 0, 0, 0)}
+        for flight in self.in_order:
+            gone_by = self.day.flights[flight]["times"][0] - 2 * LONGEST_TOW
+            scores = collections.defaultdict(list)
+            for placed, score in best.items():
+                there = tuple(p for p in placed if self.day.flights[p[0]]["times"][1] > gone_by)
+                if flight not in self.parked:
+                    scores[there].append(score)
+                for stand in [self.parked[flight]] if flight in self.parked else self.day.stands:
+                    if self.is_open(flight, stand, there):
+                        scores[(*there, (flight, stand))].append(add(score, self.points(flight, stand)))
+            best = {placed: max(found) for placed, found in scores.items()}
+        return max(best.values())
+
+
+def add(*scores):
+    return tuple(map(sum, zip(*scores)))
+
+
+def check_verdict(summary, score, best):
+    """Returns whether the plan was called proven best."""
+    assert f"Preference points: {score[3]} " in summary and score <= best, (summary, score, best)
+    if "This plan is proven best." in summary:
+        assert score == best, (summary, score, best)
+        return True
+    [(goal, gap)] = [(g, int(n)) for g, doubt in enumerate(DOUBTS) for n in re.findall(doubt, summary)]
+    assert score[:goal] == best[:goal] and best[goal] <= score[goal] + gap, (summary, score, best)
+    return False
+
+
+def check_job(job, arguments, out):
+    best = job.best_score()
+    for effort in ["0", "10"]:
+        plan, summary = run_and_check(job.day, [*arguments, "--effort", effort], out)
+        were_proven.add(check_verdict(summary, job.score(plan), best))
+        assert job.parked.items() <= plan.items()
+        for flight, stand in job.before.items():
+            if stand and plan[flight] != stand:
+                others = [(other, at) for other, at in plan.items() if at and other != flight]
+                assert not job.is_open(flight, stand, others), flight
+    return plan
+
+
+were_proven = set()
+make_day("day", stand_count=4, flights_per_day=25, days=12, seed=1)
+first = check_job(Job(Day([]), {}, None), ["plan", "day"], "first.csv")
+
+delays = rows("day/delays.csv")
+repair = ["replan", "day", "first.csv", "day/delays.csv"]
+second = check_job(Job(Day(delays), first, None), repair, "second.csv")
+
+# The next list replaces some of those delays, and the saved plan has to remember the rest.
+later = [(f"F{f}", -10, 25) for f in range(0, 300, 7)]
+write(".", "later.csv", "flight arrival_delay departure_delay", later)
+latest = {row["flight"]: row for row in delays + rows("later.csv")}
+now = 4 * 1440 + 9 * 60
+repair = ["replan", "day", "second.csv", "later.csv", "--now", clock(now)]
+check_job(Job(Day(latest.values()), second, now), repair, "third.csv")
+assert were_proven == {True, False}, "both kinds of verdict have to be tried"

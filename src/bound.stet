@@ -101,12 +101,7 @@ fn Tariff.reward_before(self, goal: Size, score: Score) -> Int {
   claim result == @reward(score, goal)
 
   var reward = 0
-  for earlier in 0..goal {
-    invariant reward == @reward(score, earlier)
-
-    reward += @rewards[earlier] * score[earlier]
-  }
-
+  for earlier in 0..goal { reward += @rewards[earlier] * score[earlier] }
   reward
 }
 
@@ -117,9 +112,7 @@ fn Tariff.earnings(self, _problem: Problem, market: Market, stand: Size) -> Earn
   claim are_earnings(_problem, market, self, result, stand)
 
   lane = market.lanes[stand]
-  prove is_lane(_problem, lane, stand)
   profits = lane.map(slot => @profit(slot, market.limits_of[slot.id]))
-  prove every at, slot in lane { profits[at] == profit_of(_problem, market, self, slot.id) }
   found = schedule.earnings(lane, profits)
   proof plans_are_schedules(_problem, market, self, found, stand, profits)
   found

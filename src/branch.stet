@@ -217,12 +217,7 @@ fn Search.close_all(edit self, ids: [Size]) {
   claim @follows(old self)
   claim every id, was_open in old @is_open { @is_open[id] == (was_open and not ids.has(id)) }
 
-  for at, id in ids {
-    invariant @follows(old self)
-    invariant every other, was_open in old @is_open {
-      @is_open[other] == (was_open and not ids[..at].has(other))
-    }
-
+  for id in ids {
     if @is_open[id] { @closed.push(id) }
     @is_open[id] = false
   }

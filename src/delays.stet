@@ -22,13 +22,6 @@ spec fn gives(row: Row, delay: Delay) -> Bool {
     and row.says_number("departure_delay", delay.departure)
 }
 
-// Applying one list and then another forgets nothing that the second doesn't replace.
-pub proof fn lists_add_up(a: [Flight], first: [Row], b: [Flight], second: [Row], c: [Flight]) {
-  require carries(b, a, first), carries(c, b, second)
-
-  claim carries(c, a, first + second)
-}
-
 pub fn parse(file: Str, text: Str) -> List<Row> {
   sheet.rows(file, text, ["flight", "arrival_delay", "departure_delay"])
 }

@@ -100,7 +100,6 @@ pub fn read_flights(text: Str, stands: [Stand]) -> List<Flight> {
   stand_names = Names.of_stands(stands)
   var names = Names { kind: "flight" }, flights = List<Flight>()
   for row in sheet.rows("flights.csv", text, columns) {
-    invariant has_unique_names(flights)
     invariant every flight in flights { names.positions.has(flight.name) }
 
     name = names.add(row)

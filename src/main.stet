@@ -67,15 +67,12 @@ fn read_job(command: Command, out: Path?) -> Job {
     :plan(folder) => read_folder(folder.path(), out)
     :replan(folder, plan_file, delays_file, repair) => {
       var job = read_folder(folder.path(), out)
-      spec on_time = job.flights
       old_plan = saved.parse(plan_file.text(), read(plan_file.path(), out))
       job.before = saved.read_stands(job.flights, job.airport.stands, old_plan)
       delays.apply(edit job.flights, old_plan)
 
-      spec as_saved = job.flights
       new_delays = delays.parse(delays_file.text(), read(delays_file.path(), out))
       delays.apply(edit job.flights, new_delays)
-      proof delays.lists_add_up(on_time, old_plan, as_saved, new_delays, job.flights)
 
       if repair.now is some(time) { job.now = clock.parse(time) }
       job

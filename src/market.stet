@@ -211,7 +211,6 @@ fn Market.open_lane(self, problem: Problem, stand: Size, is_open: [Bool]) -> Lis
   }
 
   open = @by_end[stand].filter(id => is_open[id])
-  prove is_by_end(problem, open, stand)
   ends = open.map(id => problem.choices[id].hold.until)
   open.map(id => {
     choice = problem.choices[id]
@@ -248,8 +247,6 @@ pub fn Market.settle(
   (first_work, allowance) = (@work, F64(overrun * rounds * round_work))
   var speeds = List<F64>()
   for round in 0..rounds {
-    invariant @is_sound(problem)
-
     spent = F64(@work - first_work) / allowance
     if spent >= 1 { break }
     temperature = hot * (cold / hot).pow(max(F64(round + 1) / F64(rounds), spent))

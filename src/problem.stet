@@ -304,7 +304,6 @@ pub fn Problem.ceiling_among(self, goal: Goal, is_open: [Bool]) -> Int {
     if @allows(picks) and are_open(picks, is_open) { @total(picks, Int(goal)) <= most.sum() }
   } by {
     each_flight_counts_once(self, picks, most)
-    sum_le(picks, id => @points(id, Int(goal)), id => @of_flight(id, most))
   }
 
   most.sum()
@@ -335,7 +334,6 @@ pub proof fn each_flight_counts_once(problem: Problem, picks: [Size], amounts: [
   claim picks.sum(id => problem.of_flight(id, amounts)) <= amounts.sum()
 
   flights = picks.map(id => problem.choices[id].flight)
-  prove sums.has_no_repeat(flights)
   sums.some_items(amounts, flights)
 }
 
@@ -347,8 +345,6 @@ fn rivalries(incompatible: [List<Bool>]) -> List<(List<Bool>, List<Bool>)> {
 
   var found = List<(List<Bool>, List<Bool>)>()
   for rivals in incompatible {
-    invariant every sides in found { is_rivalry(incompatible, sides.0, sides.1) }
-
     if not rivals.has(true) { continue }
     allies = incompatible.map(row => every k in 0..row.size { row[k] or not rivals[k] })
     prove is_rivalry(incompatible, allies, rivals), is_rivalry(incompatible, rivals, allies)

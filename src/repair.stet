@@ -35,7 +35,6 @@ pub fn parked(airport: Airport, flights: [Flight], before: [Size?], now: Minute?
   minute = now else return plan
   in_order = by_arrival(flights)
   for at, f in in_order {
-    invariant identical(plan.airport, airport) and plan.flights == flights
     invariant every i in at..in_order.size { plan.stand_of[in_order[i]] is none }
     invariant every i in 0..at {
       plan.stand_of[in_order[i]]

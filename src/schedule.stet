@@ -43,7 +43,6 @@ pub fn earnings(lane: [Slot], profits: [Int]) -> Earnings {
     if is_schedule(lane, taken) { found.cover(profits, taken) }
   } by {
     head_is_most(lane, profits, head, taken, lane.size)
-    sum_same(taken, at => item(profits, at), at => if_early(profits, at, lane.size))
     prove every at in taken { sum_at(profits, taken) <= most - item(found.losses, at) } by {
       split_at(lane, profits, taken, at)
       head_is_most(lane, profits, head, taken, lane[at].before)
@@ -62,6 +61,7 @@ fn heads(lane: [Slot], profits: [Int]) -> List<Int> {
 
   var head = List.filled(lane.size + 1, 0)
   for at, slot in lane {
+    // Each entry allows both for taking its last slot and for leaving it.
     invariant head[0] == 0 and every done in 0..at { is_head_step(lane, profits, head, done) }
 
     head[at + 1] = max(head[at], head[slot.before] + profits[at])
@@ -78,6 +78,7 @@ fn tails(lane: [Slot], profits: [Int]) -> List<Int> {
 
   var tail = List.filled(lane.size + 1, 0)
   for at, slot in reverse lane {
+    // The entries after `at` are final, since a slot only raises those up to its own.
     invariant tail[lane.size] == 0
       and every done in at..lane.size { is_tail_step(lane, profits, tail, done) }
 

@@ -48,9 +48,7 @@ pub fn solve(
 
   var plan = repair.parked(airport, flights, before, now)
   var problem = Problem.new(airport, flights, before)
-  spec whole = problem
   if now is not none { pin_parked(edit problem, plan) }
-  proof a_part_describes_too(problem, whole, airport, flights, before)
 
   budget = effort * (steps_per_effort + steps_per_effort_and_choice * problem.choices.size)
   (board, ceilings) = search(problem, budget)
@@ -97,8 +95,6 @@ fn search(problem: Problem, most_budget: Int) -> (Board, Score) {
 
   var best = first_board(problem), ceilings = problem.ceilings()
   for budget in growing_budgets(most_budget) {
-    invariant is_unbeaten(ceilings, problem)
-
     if judge(best.score, ceilings) is :proven_best { break }
     rounds = budget / (3 * problem.choices.size)
     if rounds >= dive.min_rounds {
@@ -107,8 +103,6 @@ fn search(problem: Problem, most_budget: Int) -> (Board, Score) {
     }
 
     for g, goal in Goal.all {
-      invariant is_unbeaten(ceilings, problem)
-
       anneal.improve(problem, edit best, goal, ceilings[g], budget / 2)
 
       // A ceiling only means something once the earlier goals are proven.

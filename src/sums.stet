@@ -21,7 +21,6 @@ pub proof fn some_items(amounts: [Int], places: [Size]) {
     earlier = places[..places.size - 1]
     rest = if last < amounts.size { amounts.with_item_at(last, 0) } else { amounts }
     some_items(rest, earlier)
-    sum_same(earlier, at => item(amounts, at), at => item(rest, at))
   }
 }
 

@@ -44,8 +44,6 @@ pub fn score(plan: Plan, before: [Size?]) -> Score {
 
   var sums: Score = [0; goal_count]
   for g in 0..goal_count {
-    invariant every done in 0..g { sums[done] == total(plan, before, done) }
-
     var sum = 0
     for f, stand in plan.stand_of {
       invariant sum == range_list(0, f).sum(done => flight_total(plan, before, done, g))
@@ -68,8 +66,6 @@ pub fn judge(score: Score, ceilings: Score) -> Verdict {
   claim if result is :unproven(goal, _) { ties_before(score, ceilings, Int(goal)) }
 
   for g, goal in Goal.all {
-    invariant ties_before(score, ceilings, g)
-
     if score[g] > ceilings[g] { panic("a plan beat its ceiling") }
     if score[g] < ceilings[g] { return :unproven(goal, ceilings[g] - score[g]) }
   }

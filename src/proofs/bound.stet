@@ -130,18 +130,9 @@ proof fn plans_are_schedules(
     own = picks.filter(id => is_on(problem, id, stand))
     taken = own.map(id => position(lane, id))
     prove problem.allows(own)
-    prove every id in own {
-      position(lane, id) < lane.size and lane[position(lane, id)].id == id
-    }
 
     positions_are_a_schedule(problem, lane, stand, own, taken)
     prove earnings.cover(profits, taken)
-    sum_same(
-      own,
-      id => item(profits, position(lane, id)),
-      id => profit_of(problem, market, tariff, id),
-    )
-    filter_sum(picks, id => is_on(problem, id, stand), id => profit_of(problem, market, tariff, id))
     prove sum_at(profits, taken) == stand_profit(problem, market, tariff, picks, stand)
     prove every slot in lane {
       if picks.has(slot.id) { own.has(slot.id) }
@@ -179,14 +170,11 @@ proof fn limits_are_used_once(problem: Problem, market: Market, picks: [Size]) {
     limits_are_used_once(problem, market, earlier)
     used = earlier.flat_map(id => limits_used(problem, market, id))
     added = limits_used(problem, market, last)
-    prove has_no_repeat(added)
     prove every id in earlier {
       every limit in limits_used(problem, market, id) { not added.has(limit) }
     }
 
     prove every limit in used { not added.has(limit) }
-    prove has_no_repeat(used + added)
-    prove picks.flat_map(id => limits_used(problem, market, id)) == used + added
   }
 }
 
@@ -204,15 +192,7 @@ proof fn rewards_add_up(problem: Problem, tariff: Tariff, picks: [Size]) {
   if picks.last() is some(last) {
     earlier = picks[..picks.size - 1]
     rewards_add_up(problem, tariff, earlier)
-    reward_of_a_sum(tariff, problem.score(earlier), points_of(problem, last), problem.score(picks))
   }
-}
-
-proof fn reward_of_a_sum(tariff: Tariff, a: [Int], b: [Int], both: [Int]) {
-  require every goal in 0..goal_count { item(both, goal) == item(a, goal) + item(b, goal) }
-
-  claim tariff.reward(both, goal_count)
-    == tariff.reward(a, goal_count) + tariff.reward(b, goal_count)
 }
 
 proof fn prices_are_paid_once(problem: Problem, market: Market, tariff: Tariff, picks: [Size]) {
@@ -281,7 +261,6 @@ proof fn stands_add_up(
   claim every id in picks { not loses_more(market.lanes, earnings, id, shortfall) }
 
   profit_by_stands(problem, market, tariff, picks)
-  prove earnings.size == problem.neighbors.size
   made =
     range_list(0, earnings.size).map(stand => stand_profit(problem, market, tariff, picks, stand))
   most = earnings.map(earned => earned.most)
@@ -290,15 +269,10 @@ proof fn stands_add_up(
   }
 
   sums.gaps_add_up(made, most)
-  prove shortfall == most.sum() - made.sum()
-  prove every stand, earned in earnings { earned.most - made[stand] <= shortfall }
 }
 
 proof fn reward_of_a_tie(tariff: Tariff, score: [Int], best: [Int], goal: Int) {
   require tariff.is_for(goal), ties_before(score, best, goal)
 
-  claim tariff.reward(score, goal_count)
-      == tariff.reward(best, goal) + point * item(score, goal) by {
-    cases goal
-  }
+  claim tariff.reward(score, goal_count) == tariff.reward(best, goal) + point * item(score, goal)
 }

@@ -47,17 +47,9 @@ proof fn head_is_most(lane: [Slot], profits: [Int], head: [Int], taken: [Size], 
 
   claim early_sum(profits, taken, n) <= item(head, n)
 
-  if n == 0 {
-    sum_same(taken, at => if_early(profits, at, n), _ => 0)
-  } else if taken.find_where(at => at == n - 1) is some(i) {
-    rest = lane[n - 1].before
-    prove is_head_step(lane, profits, head, n - 1)
+  if n > 0 {
+    rest = if taken.any(at => at == n - 1) { lane[n - 1].before } else { n - 1 }
     head_is_most(lane, profits, head, taken, rest)
-    sum_differs_at(taken, i, at => if_early(profits, at, n), at => if_early(profits, at, rest))
-  } else {
-    prove is_head_step(lane, profits, head, n - 1)
-    head_is_most(lane, profits, head, taken, n - 1)
-    sum_same(taken, at => if_early(profits, at, n), at => if_early(profits, at, n - 1))
   }
 }
 
@@ -69,22 +61,10 @@ proof fn tail_is_most(lane: [Slot], profits: [Int], tail: [Int], taken: [Size], 
 
   claim late_sum(lane, profits, taken, n) <= item(tail, n)
 
-  if n == lane.size {
-    sum_same(taken, at => if_late(lane, profits, at, n), _ => 0)
-  } else if taken.find_where(at => lane.get(at) is some(slot) and slot.before == n) is some(i) {
-    rest = taken[i] + 1
-    prove is_tail_step(lane, profits, tail, taken[i])
-    tail_is_most(lane, profits, tail, taken, rest)
-    sum_differs_at(
-      taken,
-      i,
-      at => if_late(lane, profits, at, n),
-      at => if_late(lane, profits, at, rest),
-    )
-  } else {
-    prove is_tail_step(lane, profits, tail, n)
+  if taken.find_where(at => lane.get(at) is some(slot) and slot.before == n) is some(i) {
+    tail_is_most(lane, profits, tail, taken, taken[i] + 1)
+  } else if n < lane.size {
     tail_is_most(lane, profits, tail, taken, n + 1)
-    sum_same(taken, at => if_late(lane, profits, at, n), at => if_late(lane, profits, at, n + 1))
   }
 }
 
@@ -96,13 +76,4 @@ proof fn split_at(lane: [Slot], profits: [Int], taken: [Size], middle: Size) {
     == early_sum(profits, taken, lane[middle].before)
       + item(profits, middle)
       + late_sum(lane, profits, taken, middle + 1)
-
-  if taken.find(middle) is some(i) {
-    sum_differs_at(
-      taken,
-      i,
-      at => item(profits, at),
-      at => if_early(profits, at, lane[middle].before) + if_late(lane, profits, at, middle + 1),
-    )
-  }
 }

@@ -15,18 +15,6 @@ spec fn is_part_of(problem: Problem, whole: Problem) -> Bool {
     and every choice in problem.choices { whole.choices.has(choice) }
 }
 
-proof fn a_part_describes_too(
-  problem: Problem,
-  whole: Problem,
-  airport: Airport,
-  flights: [Flight],
-  before: [Size?],
-) {
-  require is_part_of(problem, whole), whole.describes(airport, flights, before)
-
-  claim problem.describes(airport, flights, before)
-}
-
 spec fn offers_plan(problem: Problem, plan: Plan) -> Bool {
   every f, stand in plan.stand_of {
     if stand is some(s) { offers(problem.choices, f, s) }
@@ -98,7 +86,5 @@ proof fn ceilings_cover_plans(problem: Problem, parked: Plan, before: [Size?], c
     } by {
       picks_have_the_points(problem, rival, before, goal, rival.flights.size)
     }
-
-    prove problem.score(picks) == score_of(rival, before)
   }
 }

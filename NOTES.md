@@ -36,5 +36,6 @@
   close a stand, take it out of the saved plan too.
 - A repair reads a saved plan's delays, and not its times. So don't also put a delay in flights.csv.
 - A flight has parked if it has arrived by `--now`, unless its old stand is too small, or an aircraft
-  that parked earlier was in the way. "Best" then means among the plans that leave those alone.
+  that parked earlier was in the way. Of two that arrive in the same minute, the first in flights.csv
+  is earlier. "Best" then means among the plans that leave those alone.
 - The same files and options always give the same plan.

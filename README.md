@@ -56,21 +56,35 @@ flights on 80 stands took 8 s, and 1,400 on 160 took 22 s, and each came within 
 flights placed. A week of 8,400 flights took about 2.5 minutes, and came within 2%.
 
 ## What's proved, and what's only tested
-Proved for every plan, first or repaired (src/plan.stet):
-- No aircraft has a stand that's too small for it.
-- In no minute do two aircraft hold one stand, or incompatible ones hold neighboring stands, tow
-  buffers included.
-- A flight is only left out if every stand is ruled out. Each stand then has a reason, and every
-  reason is true of the plan.
-- Applying a delay moves a flight's times by just that much from its schedule (src/airport.stet).
+Proved for every plan, first or repaired, of any size:
+- No aircraft has a stand that's too small for it. In no minute do two aircraft hold one stand, or
+  incompatible ones hold neighboring stands, tow buffers included (src/plan.stet).
+- A flight is only left out if every stand is ruled out. Each stand's reason is that it's too small,
+  or else names all the flights that are in the way, and no others (src/plan.stet).
+- If a plan is "proven best", no legal plan is better. Otherwise the verdict gives a gap in one of the
+  goals above. No legal plan is better in the goals before that one, and none that ties in those is
+  ahead by more than the gap. With `--now`, this is among the plans that leave the parked aircraft
+  alone (src/solve.stet, src/verdict.stet).
+- With `--now`, an aircraft that has parked keeps its stand. No flight is moved from a stand, or
+  loses one, that's still open to it (src/solve.stet, src/repair.stet).
+- A repair starts from the stands in the saved plan's rows. Each flight has the delay in its row of
+  the new list, or else the one in its row of the saved plan, and its times differ from its schedule
+  by just that much. Those flights are the ones that are planned, and that plan is the one that's
+  handed over to be saved and reported (src/main.stet, src/delays.stet).
+- Once a delay has been read and its flight found, it's only refused if the flight wouldn't depart
+  after it arrives, or would be outside the years 0 to 9999 (src/airport.stet).
 
-Checked on every run: the search itself isn't proved, so each stand that it proposes is checked, and
-the program would stop without a plan if one broke a limit.
+The proofs are about runs that give a plan. They don't show that the program finishes, or never panics.
+
+Checked on every run: the code that finds good plans isn't proved, so each stand that it proposes is
+checked, and the program would stop without a plan if one broke a limit or moved a parked aircraft.
 
 Only tested:
-- That "proven best", and the limit on how much better a plan could be, are true. They come from
-  branch and bound, which is compared with trying every plan on hundreds of small days.
-- That parked aircraft stay put, that no flight is moved from a stand that's still open to it, and
-  that a repair remembers earlier delays.
-- Reading the files, and writing the plan and the reasons as text. test/busy_day.py checks all that's
-  written for a busy day against the input files, and slow/hub_day.sh does so for a hub.
+- That the plans are good and the gaps are small. Hundreds of small days are compared with trying
+  every plan.
+- Reading the options and the files: splitting them into rows and cells, making stands and flights of
+  those, and accepting every valid list of delays.
+- Writing the plan, its delays, the totals, the verdict and the reasons as text. test/busy_day.py checks
+  a busy day's plans and explanations against the input files, and slow/hub_day.sh does so for a hub.
+  test/true_best.py also checks the printed verdict against the true best for 300 flights on 4 stands,
+  through two repairs.

@@ -170,3 +170,12 @@ test "--now keeps a parked aircraft where it is, even at the cost of a flight" w
     expect replan("", "--now 08:30").stderr.contains("should be a time such as")
   })
 }
+
+test "a character that can't be seen doesn't get an aircraft past its limits" with scenarios {
+  with_tool(() => {
+    lookalike = "TWIN,B77W\u{200b},64.8,2027-01-06 08:00,2027-01-06 10:00,B"
+    write_file("day/flights.csv", "{flights}\n{lookalike}")
+    expect run_command("plan day")
+      == refusal("flights.csv, line 5: aircraft should be in plain ASCII, but it has U+200B")
+  })
+}

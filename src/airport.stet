@@ -5,6 +5,10 @@ import ./clock { Minute, Minutes, first_minute, last_minute }
 pub type Meters = Decimal(2)
 pub type Wingspan = Meters where it > 0
 
+// A type of aircraft. Outside ASCII, two names can look the same and differ, and a limit on one
+// would miss the other.
+pub type Aircraft = Text where it.bytes.is_ascii()
+
 pub data Stand {
   name: Text,
   max_wingspan: Wingspan,
@@ -15,7 +19,7 @@ pub data Stand {
 
 pub data Flight {
   name: Text,
-  aircraft: Text,
+  aircraft: Aircraft,
   wingspan: Wingspan,
   arrives: Minute,
   departs: Minute,
@@ -54,7 +58,7 @@ pub fn Flight.with_delay(self, delay: Delay) -> Flight {
 
 pub data Airport {
   stands: List<Stand>,
-  incompatible: Set<(Text, Text)> = Set(),  // pairs of aircraft, in either order
+  incompatible: Set<(Aircraft, Aircraft)> = Set(),  // pairs of aircraft, in either order
 }
 
 // The time for which a flight holds a stand. The minute `until` is free again.
@@ -72,6 +76,6 @@ pub fn Airport.are_neighbors(self, a: Size, b: Size) -> Bool {
   a != b and (@stands[a].neighbors.has(b) or @stands[b].neighbors.has(a))
 }
 
-pub fn Airport.are_incompatible(self, a: Str, b: Str) -> Bool {
+pub fn Airport.are_incompatible(self, a: Aircraft, b: Aircraft) -> Bool {
   @incompatible.has((a, b)) or @incompatible.has((b, a))
 }

@@ -1,6 +1,6 @@
 // Reads the files that describe an airport and its flights.
 import unicode
-import ./airport { Airport, Flight, Meters, Stand, Wingspan }
+import ./airport { Aircraft, Airport, Flight, Meters, Stand, Wingspan }
 import ./clock { Minute, Minutes }
 import ./sheet { Row }
 
@@ -119,7 +119,9 @@ pub fn read_flights(text: Str, stands: [Stand]) -> List<Flight> {
 }
 
 // Case is ignored, so that a rule about the A380 can't miss an a380.
-fn aircraft(row: Row, column: Str) -> Text { unicode.upper(unicode.name_key(row.required(column))) }
+fn aircraft(row: Row, column: Str) -> Aircraft {
+  unicode.upper(unicode.name_key(row.required(column)))
+}
 
 fn wingspan(row: Row, column: Str) -> Wingspan {
   row.parsed(column, "meters above 0, such as 35.80", cell => Wingspan.of(try Meters.read(cell)))

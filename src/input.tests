@@ -76,3 +76,17 @@ test "a damaged file is read or refused, and never crashes the reader" (at: u8, 
     return
   }
 }
+
+test "a type with any character outside ASCII in it is refused, in either file" (drawn: Char) {
+  c = each(drawn, '\u{a0}', '\u{ad}', '\u{410}', '\u{2013}', '\u{feff}')
+  if Int(c) < 128 { return }
+  expect flights_mistake("F,B777{c}300,36,2027-01-06 08:00,2027-01-06 09:00,")
+    .starts_with("2: aircraft ")
+  pair = each("B777{c}300,A388", "A388,B777{c}300")
+  expect read_airport(two_stands, "aircraft,beside\n{pair}") fails sheet.Mistake { line: 2, .. }
+}
+
+test "a type may have spaces and punctuation in it, and any kind of space around it" {
+  airport = read_airport(two_stands, "aircraft,beside\n\u{a0}Dash 8/q400\u{a0},b777-300(ER)\n")
+  expect airport.are_incompatible("DASH 8/Q400", "B777-300(ER)")
+}

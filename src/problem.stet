@@ -1,6 +1,6 @@
 // The search's view of the job: a list of choices, each of which puts one flight on one stand that
 // it fits, and what each choice is worth.
-import ./airport { Airport, Flight, Hold }
+import ./airport { Aircraft, Airport, Flight, Hold }
 import ./plan { conflict }
 import ./sums
 
@@ -194,7 +194,7 @@ fn fitting_choices(
   airport: Airport,
   flights: [Flight],
   before: [Size?],
-  kinds: [Text],
+  kinds: [Aircraft],
 ) -> List<Choice> {
   claim every choice in result {
     choice.flight < flights.size
@@ -247,8 +247,8 @@ pub fn Problem.keep_only(edit self, is_kept: [Bool]) {
   @choices = kept
 }
 
-fn restricted_aircraft(airport: Airport, flights: [Flight]) -> List<Text> {
-  var named = Set<Text>()
+fn restricted_aircraft(airport: Airport, flights: [Flight]) -> List<Aircraft> {
+  var named = Set<Aircraft>()
   for (one, other) in airport.incompatible { named.extend([one, other]) }
   Set.of(flights.map(flight => flight.aircraft)).intersection(named).keys()
 }

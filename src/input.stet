@@ -1,5 +1,4 @@
 // Reads the files that describe an airport and its flights.
-import unicode
 import ./airport { Aircraft, Airport, Flight, Meters, Stand, Wingspan }
 import ./clock { Minute, Minutes }
 import ./sheet { Row }
@@ -120,7 +119,13 @@ pub fn read_flights(text: Str, stands: [Stand]) -> List<Flight> {
 
 // Case is ignored, so that a rule about the A380 can't miss an a380.
 fn aircraft(row: Row, column: Str) -> Aircraft {
-  unicode.upper(unicode.name_key(row.required(column)))
+  name = row.required(column)
+  if name.chars.first_where(c => Int(c) >= 128) is some(stray) {
+    code = Int(stray).hex(4).upper_ascii()
+    fail row.mistake("{column} should be in plain ASCII, but it has U+{code}")
+  }
+
+  name.upper_ascii()
 }
 
 fn wingspan(row: Row, column: Str) -> Wingspan {

@@ -26,3 +26,11 @@ test "every flight in the way is named, and stands with one reason share a line"
 }
 
 expect explain_last([], [stay("F", 0, 1)]).ends_with("placed:\n  the airport has no stands\n")
+
+test "a flight that has stayed overnight doesn't seem to have left the day before" {
+  flights = [stay("NIGHT", 480, 1440 + 600), stay("F", 1440 + 540, 1440 + 660)]
+  expect explain_last([Stand { name: "A", max_wingspan: 36 }], flights).lines() == [
+    "F (A320, 35.80 m, 1970-01-02 09:00 to 11:00) can't be placed:",
+    "  A: taken by NIGHT from 1970-01-01 08:00 to 1970-01-02 10:00",
+  ]
+}

@@ -34,3 +34,24 @@ test "a flight that has stayed overnight doesn't seem to have left the day befor
     "  A: taken by NIGHT from 1970-01-01 08:00 to 1970-01-02 10:00",
   ]
 }
+
+type WithinDays = Int where -4000 <= it <= 4000
+
+// Reads "START to END" as a person would: a time with no date is on the last day that was named.
+fn read_stay(text: Str, day: Str) -> List<Minute?> {
+  var named: Text = day, minutes = List<Minute?>()
+  for time in text.split_text(" to ") {
+    if time.cut(' ') is (date, some(_)) { named = date }
+    minutes.push(clock.parse("{named} {time.last_bytes(5)}"))
+  }
+
+  minutes
+}
+
+test "the times of a flight in the way read back as they are" (at: WithinDays, length: WithinDays) {
+  rival = stay("R", at, at + length.abs() + 1)
+  stand = Stand { name: "A", max_wingspan: 36, tow_on: 10_000 }  // So the two always clash.
+  text = explain_last([stand], [rival, stay("F", 600, 660)])
+  (_, some(rest)) = text.cut_text("taken by R from ") else panic("R is in the way")
+  expect read_stay(rest.cut('(').0.trim(), "1970-01-01") == [rival.arrives, rival.departs]
+}

@@ -15,7 +15,8 @@ pub fn explain(plan: Plan, unplaced: Size) -> Text {
 
   flight = plan.flights[unplaced]
   var text = "{flight.name} ({flight.aircraft}, {flight.wingspan} m, "
-  text.add("{clock.format(flight.arrives)} to {brief(flight.departs, flight)}) can't be placed:\n")
+  departs = brief(flight.departs, flight.arrives)
+  text.add("{clock.format(flight.arrives)} to {departs}) can't be placed:\n")
   for reason, stands in stands_by_reason { text.add("  {stands.join(", ")}: {reason}\n") }
   if stands_by_reason.is_empty() { text.add("  the airport has no stands\n") }
   text
@@ -41,7 +42,7 @@ fn describe(plan: Plan, unplaced: Size, stand: Size, obstacle: Obstacle) -> Text
 
 // Gives the rival's times, and the tow buffers too if the two flights only clash because of those.
 fn clash(flight: Flight, wanted: Stand, rival: Flight, rivals_stand: Stand) -> Text {
-  times = "from {brief(rival.arrives, flight)} to {brief(rival.departs, flight)}"
+  times = "from {brief(rival.arrives, flight.arrives)} to {brief(rival.departs, rival.arrives)}"
   (gap, towing) = if rival.arrives < flight.arrives {
     (flight.arrives - rival.departs, rivals_stand.tow_off + wanted.tow_on)
   } else {
@@ -51,8 +52,8 @@ fn clash(flight: Flight, wanted: Stand, rival: Flight, rivals_stand: Stand) -> T
   if gap < 0 { times } else { "{times} (towing needs {towing} min, and the gap is {gap})" }
 }
 
-// Leaves out the date if it's the day on which the flight arrives.
-fn brief(minute: Minute, flight: Flight) -> Text {
-  (day, _) = clock.format(flight.arrives).cut(' ')
+// Leaves out the date if it's the same as that of a time that the reader has just `seen`.
+fn brief(minute: Minute, seen: Minute) -> Text {
+  (day, _) = clock.format(seen).cut(' ')
   clock.format(minute).trim_prefix("{day} ")
 }

@@ -20,7 +20,7 @@ test "every flight in the way is named, and stands with one reason share a line"
   expect explain_last(stands, flights).lines() == [
     "F (A320, 35.80 m, 1970-01-01 01:00 to 02:00) can't be placed:",
     "  S1, S2: too small, at 30.00 m",
-    "  A: taken by EARLY from 1969-12-31 23:00 to 01:10; "
+    "  A: taken by EARLY from 1969-12-31 23:00 to 1970-01-01 01:10; "
       + "taken by LATE from 02:00 to 1970-01-02 01:00 (towing needs 15 min, and the gap is 0)",
   ]
 }

@@ -1,3 +1,9 @@
+import ./airport { Airport, Flight, Stand, Wingspan }
+
+fn stay(wingspan: Wingspan) -> Flight {
+  Flight { name: "F", aircraft: "X", wingspan, arrives: 0, departs: 60 }
+}
+
 test "an unproven verdict says what's settled, and how much better a plan could be" {
   expect verdict_text(:unproven(:placed, 2), is_repair: false).lines() == [
     "This plan is NOT proven best. Another might place up to 2 more flights.",
@@ -11,4 +17,22 @@ test "an unproven verdict says what's settled, and how much better a plan could 
     .contains("None places more flights, but another might have up to 1 more preference point.")
   expect verdict_text(:unproven(:preferred, 4), is_repair: true)
     .contains("None places more flights or changes fewer, but another might have up to 4 more")
+}
+
+test "a repair that moves two flights to save a third's stand doesn't claim the fewest changes" {
+  sizes: List<Wingspan> = [80, 65, 36]
+  apron = Airport { stands: sizes.map(size => Stand { name: "S", max_wingspan: size }) }
+  flights = [stay(80), stay(65), stay(36), stay(36)]
+  before: List<Size?> = [0, 0, 1, none]
+  best = solve.solve(apron, flights, before, none, 1).plan
+  expect change_summary(best, before).contains("2 moved to another stand, 0 lost")
+
+  var rival = Plan.new(apron, flights)
+  expect rival.place(0, 0) and rival.place(2, 1) and rival.place(3, 2)
+  expect summary(rival) == summary(best)
+  expect change_summary(rival, before).contains("0 moved to another stand, 1 lost")
+
+  // This is the verdict when those flights are part of a busy day.
+  text = report(Solution { plan: best, verdict: :unproven(:preferred, 1) }, before)
+  expect not text.contains("changes fewer")
 }

@@ -105,6 +105,22 @@ pub fn Day.parked(self) -> List<Size?> {
   stand_of
 }
 
+pub fn Day.legal_plans(self) -> List<List<Size?>> {
+  var plans: List<List<Size?>> = [List<Size?>.filled(@flights.size, none)]
+  for f in 0..@flights.size {
+    for without in copy plans {
+      for s in 0..@airport.stands.size {
+        if not @allows(without, f, s) { continue }
+        var stand_of = copy without
+        stand_of[f] = s
+        plans.push(stand_of)
+      }
+    }
+  }
+
+  plans
+}
+
 // Tries every plan that leaves the parked flights alone.
 pub fn Day.best_plan(self) -> List<Size?> {
   var stand_of = @parked(), best = copy stand_of

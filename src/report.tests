@@ -1,4 +1,5 @@
 import ./airport { Airport, Flight, Stand, Wingspan }
+import ./model
 
 fn stay(wingspan: Wingspan) -> Flight {
   Flight { name: "F", aircraft: "X", wingspan, arrives: 0, departs: 60 }
@@ -35,4 +36,26 @@ test "a repair that moves two flights to save a third's stand doesn't claim the 
   // This is the verdict when those flights are part of a busy day.
   text = report(Solution { plan: best, verdict: :unproven(:preferred, 1) }, before)
   expect not text.contains("changes fewer")
+}
+
+// What a planner would count for each goal, so that more is better.
+fn merits(day: model.Day, stand_of: [Size?]) -> List<Int> {
+  score = day.score(stand_of)
+  lost = day.before.count(stand => stand is not none) - score[1]
+  moved = score[1] - score[2]
+  [score[0], -lost, -moved, score[3]]
+}
+
+test "no plan that a verdict's words cover is ahead by more than its gap" {
+  day = model.random_day(each(0..40), 3, 6)
+  is_repair = day.before.any(stand => stand is not none)
+  best = merits(day, day.best_plan())
+  for g, goal in problem.Goal.all {
+    text = verdict_text(:unproven(goal, 1), is_repair)
+    tied = ["flights placed", "stands lost", "moves"].map(words => text.contains(words))
+    for stand_of in day.legal_plans() {
+      rival = merits(day, stand_of)
+      if [0, 1, 2].all(t => not tied[t] or rival[t] == best[t]) { expect rival[g] <= best[g] + 1 }
+    }
+  }
 }

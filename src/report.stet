@@ -52,20 +52,20 @@ fn change_summary(plan: Plan, before: [Size?]) -> Text {
 
 fn verdict_text(verdict: Verdict, is_repair: Bool) -> Text {
   :unproven(goal, gap) = verdict else return "This plan is proven best."
-  doubt = match goal {
-    :placed => "Another might place up to {gap.with_noun("more flight", "more flights")}"
-    :retained => "None places more flights, but another might take a stand from up to {gap} fewer"
-    :unmoved => "None places more flights, but another might move up to {gap} fewer"
-    :preferred => {
-      settled = if is_repair {
-        "places more flights or changes fewer"
-      } else {
-        "places more flights"
-      }
+  gain = match goal {
+    :placed => "place up to {gap.with_noun("more flight", "more flights")}"
+    :retained => "take a stand from up to {gap} fewer"
+    :unmoved => "move up to {gap} fewer"
+    :preferred => "have up to {gap.with_noun("more preference point", "more preference points")}"
+  }
 
-      points = gap.with_noun("more preference point", "more preference points")
-      "None {settled}, but another might have up to {points}"
-    }
+  // The gap only holds among the plans that tie in the earlier goals.
+  goals: [Str; 3] = ["flights placed", "stands lost", "moves"]
+  settled = goals[..if is_repair { Int(goal) } else { 1 }].join(", then ")
+  doubt = if goal is :placed {
+    "Another might {gain}"
+  } else {
+    "None beats it on {settled}, but one that ties there might {gain}"
   }
 
   "This plan is NOT proven best. {doubt}.\nA higher --effort searches for longer."

@@ -16,20 +16,25 @@ pub fn rows(file: Str, text: Str, columns: [Str]) -> List<Row> {
 }
 
 fn read_rows(file: Str, text: Str, columns: [Str]) -> List<Row> {
-  var reader = csv.named_reader(text, ',')
-  reader.rename_columns(unicode.name_key)
+  var reader = csv.reader(text, ',')
+  header: List<Text> = if next_row(edit reader) { reader.row.map(unicode.name_key) } else { [] }
   for column in columns {
-    if not reader.names.any(name => name == column) {
-      fail Mistake { file, line: 1, message: "there's no column called {column}" }
-    }
+    count = header.count(name => name == column)
+    if count == 1 { continue }
+    how_many = if count == 0 { "no" } else { "more than one" }
+    fail Mistake { file, line: reader.line, message: "there's {how_many} column called {column}" }
   }
 
   var found = List<Row>()
-  while reader.next() {
-    if reader.row.all(cell => cell.is_blank()) { continue }
+  while next_row(edit reader) {
     var row = Row { file, line: reader.line, cells: Map() }
-    for column in columns {
-      cell = unicode.trim(reader.get(column) else panic("the header has the column"))
+    if reader.row.size != header.size {
+      fail csv.ParseError { line: reader.line, kind: :wrong_cell_count }
+    }
+
+    for at, column in header {
+      if not columns.has(column) { continue }
+      cell = unicode.trim(reader.row[at])
       if cell.char_list().any(c => c.is_unsafe_to_print()) {
         fail row.mistake("{column} has a control character in it")
       }
@@ -41,6 +46,15 @@ fn read_rows(file: Str, text: Str, columns: [Str]) -> List<Row> {
   }
 
   found
+}
+
+// Moves to the next row that isn't blank, and returns false if there's none.
+fn next_row(edit reader: csv.Reader) -> Bool {
+  while reader.next() {
+    if reader.row.any(cell => not cell.is_blank()) { return true }
+  }
+
+  false
 }
 
 pub fn Row.mistake(self, message: Str) -> Mistake { Mistake { file: @file, line: @line, message } }

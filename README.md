@@ -72,6 +72,8 @@ Proved for every plan, first or repaired, of any size:
   the new list, or else the one in its row of the saved plan, and its times differ from its schedule
   by just that much. Those flights are the ones that are planned, and that plan is the one that's
   handed over to be saved and reported (src/main.stet, src/delays.stet).
+- The stands and limits that were read, and the time that was read for `--now`, are the ones that are
+  planned with. A plan that leaves a flight out never ends with exit code 0 (src/main.stet).
 - Once a delay has been read and its flight found, it's only refused if the flight wouldn't depart
   after it arrives, or would be outside the years 0 to 9999 (src/airport.stet).
 

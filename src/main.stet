@@ -63,6 +63,18 @@ fn read_job(command: Command, out: Path?) -> Job {
       and saved.has_saved_stands(stand_of, day.flights, result.airport.stands, saved_rows)
   }
 
+  // Every job has the folder's limits, and only a repair has anything added to it.
+  claim if succeeds {
+    last read_folder returned day and identical(result.airport, day.airport) and match command {
+      :plan(_) => result.flights == day.flights and result.before is none and result.now is none
+      :replan(_, _, _, repair) => if repair.now is some(time) {
+        last clock.parse(time) returned minute and result.now == minute
+      } else {
+        result.now is none
+      }
+    }
+  }
+
   match command {
     :plan(folder) => read_folder(folder.path(), out)
     :replan(folder, plan_file, delays_file, repair) => {
@@ -74,7 +86,7 @@ fn read_job(command: Command, out: Path?) -> Job {
       new_delays = delays.parse(delays_file.text(), read(delays_file.path(), out))
       delays.apply(edit job.flights, new_delays)
 
-      if repair.now is some(time) { job.now = clock.parse(time) }
+      if repair.now is some(time) { job.now = clock.parse(time) else panic("a Time can be read") }
       job
     }
   }
@@ -82,6 +94,13 @@ fn read_job(command: Command, out: Path?) -> Job {
 
 fn read_folder(folder: Path, out: Path?) -> Job {
   claim if succeeds { input.has_unique_names(result.flights) }
+  claim if succeeds { result.before is none and result.now is none }
+  claim if succeeds {
+    last input.read_airport returned limits
+      and last input.read_flights returned listed
+      and identical(result.airport, limits)
+      and result.flights == listed
+  }
 
   stands = read("{folder}/stands.csv", out)
   airport = input.read_airport(stands, read("{folder}/incompatible.csv", out))
@@ -123,6 +142,9 @@ fn main() -> u8 {
   claim before report.report(shown, _) {
     last solve.solve returned found and identical(shown, found)
   }
+
+  // Once there's a plan, a script that sees exit code 0 can rely on every flight having a stand.
+  claim if result == 0 and last solve.solve returned found { not found.plan.stand_of.has(none) }
 
   options = cli.read<Options>("stands") catch e { return cli.report(e) }
   job = read_job(options.command, options.out?.path()) catch e {

@@ -25,7 +25,7 @@ The report has a summary, a table of the flights, and an explanation for each th
 | `--effort N` | How long to search if no plan is proven best. It's 10 by default. |
 
 The exit code is 0 if every flight is placed, 1 if some aren't, 2 for bad input, and 3 if the plan or
-the report couldn't be written.
+the report couldn't be written. If the report's reader stops early, as `| head` may, it's 141.
 
 ## The files
 They're CSV with a header. The first three are in one folder, as in example/.
@@ -54,7 +54,9 @@ In this order, a plan:
 If the search can't rule out a better plan, the report says so, and how much better one could be.
 Days of 50 flights were proven best in under a second in our trials. Larger ones often aren't: 620
 flights on 80 stands took 8 s, and 1,400 on 160 took 22 s, and each came within 0.5% of the ceiling on
-flights placed. A week of 8,400 flights took about 2.5 minutes, and came within 2%.
+flights placed. A week of 8,400 flights took about 2.5 minutes, and came within 2%. The search does
+worse when the stands are all alike: 900 flights on 80 such stands took about 35 s, and it placed 791
+where 797 fit.
 
 ## What's proved, and what's only tested
 Proved for every plan, first or repaired, of any size:
@@ -66,8 +68,9 @@ Proved for every plan, first or repaired, of any size:
   goals above. No legal plan is better in the goals before that one, and none that ties in those is
   ahead by more than the gap. With `--now`, this is among the plans that leave the parked aircraft
   alone (src/solve.stet, src/verdict.stet).
-- With `--now`, an aircraft that has parked keeps its stand. No flight is moved from a stand, or
-  loses one, that's still open to it (src/solve.stet, src/repair.stet).
+- With `--now`, an aircraft that has arrived keeps its saved stand, unless that's too small or one that
+  parked earlier was in the way, if only by a minute of a tow buffer. No flight is moved from a stand,
+  or loses one, that's still open to it (src/solve.stet, src/repair.stet).
 - A repair starts from the stands in the saved plan's rows. Each flight has the delay in its row of
   the new list, or else the one in its row of the saved plan, and its times differ from its schedule
   by just that much. Those flights are the ones that are planned, and that plan is the one that's

@@ -179,3 +179,54 @@ test "a character that can't be seen doesn't get an aircraft past its limits" wi
       == refusal("flights.csv, line 5: aircraft should be in plain ASCII, but it has U+200B")
   })
 }
+
+// Replaces the day's files with these rows, and saves a plan that gives each flight the one stand
+// that it prefers.
+fn write_day(stand_rows: [Str], pair_rows: [Str], flight_rows: [Str]) {
+  write_file("day/stands.csv", "{stands.lines()[0]}\n{stand_rows.join("\n")}")
+  write_file("day/incompatible.csv", "aircraft,beside\n{pair_rows.join("\n")}")
+  write_file("day/flights.csv", "{flights.lines()[0]}\n{flight_rows.join("\n")}")
+  saved_rows = flight_rows.map(row => "{row.cut(',').0},{row.cut_last(',').1 else ""},0,0")
+  write_file("plan.csv", "flight,stand,arrival_delay,departure_delay\n{saved_rows.join("\n")}")
+}
+
+fn write_tight_turnaround() {
+  write_day(
+    ["A,36.00,10,10,", "B,36.00,10,10,"],
+    [],
+    [
+      "F1,A320,35.80,2027-01-06 08:00,2027-01-06 09:00,A",
+      "F2,A320,35.80,2027-01-06 09:20,2027-01-06 12:00,A",
+      "F3,A320,35.80,2027-01-06 11:30,2027-01-06 12:30,B",
+    ],
+  )
+}
+
+test "an aircraft waits for one that left late, and the next repair remembers it" with scenarios {
+  with_tool(() => {
+    write_tight_turnaround()
+    stdout = """
+      Placed 3 of 3 flights.
+      Preference points: 6 (3 on a first choice, 0 on another preferred stand).
+      Changes: 0 moved to another stand, 0 lost a stand.
+      F2 is taken to wait 1 min for A.
+      This plan is proven best.
+
+      Flight  Aircraft  Arrives           Departs           Stand  Was  Delay (in/out)
+      F1      A320      2027-01-06 08:00  2027-01-06 09:01  A           0/1 min
+      F2      A320      2027-01-06 09:21  2027-01-06 12:00  A           1/0 min
+      F3      A320      2027-01-06 11:30  2027-01-06 12:30  B
+
+      """
+    expect replan("F1,0,1", "--now 2027-01-06T11:00 --out new.csv") == CommandResult { stdout }
+    new_plan = read_file("new.csv") else panic("the plan was saved")
+    expect new_plan.contains("\nF2,A,2027-01-06 09:21,2027-01-06 12:00,1,0\n")
+
+    write_file("plan.csv", new_plan)
+    expect replan("", "--now 2027-01-06T11:10")
+      == CommandResult { stdout: stdout.replace("F2 is taken to wait 1 min for A.\n", "") }
+
+    // A new delay replaces the saved one, wait and all, so the wait isn't counted twice.
+    expect replan("F2,0,0", "--now 2027-01-06T11:10") == CommandResult { stdout }
+  })
+}

@@ -57,6 +57,24 @@ fn by_arrival(flights: [Flight]) -> List<Size> {
   List<Size>.filled_by(flights.size, f => f).sorted_by(f => flights[f].arrives)
 }
 
+// An aircraft that has arrived is only off its old stand if waiting couldn't have got it there.
+// `given` has the flights as they were before the repair.
+pub spec fn spares_arrived(plan: Plan, given: [Flight], before: [Size?], now: Minute) -> Bool {
+  every f in 0..given.size {
+    if given[f].arrives <= now and before.get(f) is some(some(s)) and fits(plan, f, s) {
+      plan.stand_of[f] == s or any g in 0..given.size {
+        given[g].arrives <= now
+          and is_in_way(plan, g, f, s)
+          and before.get(g) is some(some(t))
+          and plan.stand_of[g] == t
+          and (given[g].departs > now
+            or given[g].departs + plan.airport.stands[t].tow_off + plan.airport.stands[s].tow_on
+              >= given[f].departs)
+      }
+    }
+  }
+}
+
 // No flight has been moved from a stand, or has lost one, that's still open to it.
 pub spec fn has_no_needless_move(plan: Plan, before: [Size?]) -> Bool {
   every f in 0..plan.flights.size { not could_go_back(plan, before, f) }

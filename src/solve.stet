@@ -38,6 +38,7 @@ pub fn solve(
   claim identical(result.plan.airport, airport) and result.plan.flights == flights
   claim keeps(result.plan, repair.parked(airport, flights, before, now))
   claim has_no_needless_move(result.plan, before)
+  claim if now is some(minute) { repair.spares_arrived(result.plan, flights, before, minute) }
 
   // The verdict is true of this plan, beside any other that leaves the parked aircraft alone.
   claim every rival: Plan {

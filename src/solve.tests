@@ -43,3 +43,23 @@ test "parked flights stay, and the others get the best plan around them" {
       and solution.verdict == :proven_best
   }
 }
+
+test "once all have left, an aircraft has only lost a stand that never came free for it" (
+  seed: u16,
+) {
+  day = model.random_day(2 * Int(seed) + 1, 4, 16)
+  plan = solve(day.airport, day.flights, day.before, 100, 0).plan
+  stayed = List<Size?>.filled_by(16, f => if plan.stand_of[f] == day.before[f] {
+    day.before[f]
+  } else {
+    none
+  })
+
+  for f, stand in day.before {
+    if stand is some(s) and stayed[f] is none {
+      var at_last_minute = model.Day { ..day, flights: plan.flights }
+      at_last_minute.flights[f].arrives = day.flights[f].departs - 1
+      expect not at_last_minute.allows(stayed, f, s)
+    }
+  }
+}

@@ -21,7 +21,7 @@ The report has a summary, a table of the flights, and an explanation for each th
 | Option | |
 |-|-|
 | `--out FILE` | Saves the plan as CSV, for `replan` or a spreadsheet. It can't be one of the inputs. |
-| `--now TIME` | For `replan`: aircraft that have parked by then stay put. Without it, any may move. |
+| `--now TIME` | For `replan`: aircraft that have arrived by then keep their stands, as below. Without it, any may move, and none waits. |
 | `--effort N` | How long to search if no plan is proven best. It's 10 by default. |
 
 The exit code is 0 if every flight is placed, 1 if some aren't, 2 for bad input, and 3 if the plan or
@@ -45,11 +45,31 @@ They're CSV with a header. The first three are in one folder, as in example/.
 - A delay counts from the time in flights.csv, and is negative if the flight is early. A saved plan
   remembers its delays, so the next list only needs those that have changed.
 
+## Aircraft that have arrived
+The delays may say that a stand wasn't clear when its aircraft came. The files can't say what really
+happened then, so **this rule is an assumption**, and you should check it against the apron:
+- An aircraft that has arrived by `--now` waits for its saved stand, if every parked aircraft in its way
+  has departed by `--now`. Tow buffers and incompatible neighbors count as usual.
+- It parks in the first minute in which it could arrive with none in its way, even if that's after
+  `--now`, and keeps the stand. Aircraft park in the order of those minutes, whether they waited or
+  not. In the same minute, the first in flights.csv is earlier.
+- The wait is added to its arrival delay and its arrival time, and its departure is unchanged. Later
+  repairs treat that like any saved delay.
+- It doesn't wait if the stand is too small, if an aircraft in its way departs after `--now`, or if it
+  couldn't park before its own departure. Then it's moved or left out.
+
+The report names each that waits or loses its stand, right after its "Changes" line:
+
+    KL4 has arrived, but can't keep B.
+    SQ2 is taken to wait 7 min for B.
+
 ## What "best" means
 In this order, a plan:
 1. places the most flights;
 2. in a repair, takes a stand away from the fewest, and then moves the fewest;
 3. has the most preference points: 2 for a flight's first preferred stand, and 1 for any other.
+
+With `--now`, that's among the plans that leave the parked aircraft alone, including those that wait.
 
 If the search can't rule out a better plan, the report says so, and how much better one could be.
 Days of 50 flights were proven best in under a second in our trials. Larger ones often aren't: 620
@@ -68,13 +88,17 @@ Proved for every plan, first or repaired, of any size:
   goals above. No legal plan is better in the goals before that one, and none that ties in those is
   ahead by more than the gap. With `--now`, this is among the plans that leave the parked aircraft
   alone (src/solve.stet, src/verdict.stet).
-- With `--now`, an aircraft that has arrived keeps its saved stand, unless that's too small or one that
-  parked earlier was in the way, if only by a minute of a tow buffer. No flight is moved from a stand,
-  or loses one, that's still open to it (src/solve.stet, src/repair.stet).
-- A repair starts from the stands in the saved plan's rows. Each flight has the delay in its row of
-  the new list, or else the one in its row of the saved plan, and its times differ from its schedule
-  by just that much. Those flights are the ones that are planned, and that plan is the one that's
-  handed over to be saved and reported (src/main.stet, src/delays.stet).
+- With `--now`, aircraft wait and park just as the rule above says. One that has arrived only loses its
+  saved stand if that's too small, or if a parked aircraft in its way departs after `--now` or isn't
+  clear before its own departure. No flight is moved from a stand, or loses one, that's still open to
+  it (src/solve.stet, src/repair.stet).
+- The report is handed a notice of each wait, with its length, and of each arrived aircraft that loses
+  its saved stand, and no others (src/solve.stet).
+- A repair starts from the stands in the saved plan's rows. Each flight is given the delay in its row of
+  the new list, or else the one in its row of the saved plan. Its times differ from its schedule by
+  just that delay and the wait in its notice. Those flights are the ones that are planned, and that
+  plan is the one that's handed over to be saved and reported (src/main.stet, src/delays.stet,
+  src/solve.stet).
 - The stands and limits that were read, and the time that was read for `--now`, are the ones that are
   planned with. A plan that leaves a flight out never ends with exit code 0 (src/main.stet).
 - Once a delay has been read and its flight found, it's only refused if the flight wouldn't depart
@@ -90,7 +114,7 @@ Only tested:
   every plan.
 - Reading the options and the files: splitting them into rows and cells, making stands and flights of
   those, and accepting every valid list of delays.
-- Writing the plan, its delays, the totals, the verdict and the reasons as text. test/busy_day.py checks
-  a busy day's plans and explanations against the input files, and slow/hub_day.sh does so for a hub.
-  test/true_best.py also checks the printed verdict against the true best for 300 flights on 4 stands,
-  through two repairs.
+- Writing the plan, its delays, the totals, the notices, the verdict and the reasons as text.
+  test/busy_day.py checks a busy day's plans and explanations against the input files, and
+  slow/hub_day.sh does so for a hub. test/true_best.py also checks the printed notices, and the verdict
+  against the true best, for 300 flights on 4 stands through two repairs.

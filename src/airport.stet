@@ -56,6 +56,22 @@ pub fn Flight.with_delay(self, delay: Delay) -> Flight {
   Flight { ..self, arrives, departs, delay }
 }
 
+// Whether `waited` is that flight, with these minutes added to its arrival and its arrival delay.
+pub spec fn has_waited(waited: Flight, flight: Flight, minutes: Int) -> Bool {
+  is_same_flight(waited, flight)
+    and waited.arrives == flight.arrives + minutes
+    and waited.departs == flight.departs
+}
+
+pub fn Flight.waiting_until(self, minute: Minute) -> Flight {
+  require @arrives <= minute < @departs
+
+  claim has_waited(result, self, minute - @arrives)
+
+  delay = Delay { ..@delay, arrival: @delay.arrival + (minute - @arrives) }
+  Flight { ..self, arrives: minute, delay }
+}
+
 pub data Airport {
   stands: List<Stand>,
   incompatible: Set<(Aircraft, Aircraft)> = Set(),  // pairs of aircraft, in either order

@@ -26,7 +26,7 @@ type Command =
   | replan(folder: cli.File, plan: cli.File, delays: cli.File, Repair)
 
 data Repair {
-  now: Time?,  // leave aircraft that have parked by then, as in 2027-01-06T08:30
+  now: Time?,  // keep aircraft that have arrived by then on their stands, as in 2027-01-06T08:30
 }
 
 type Time = Text where clock.parse(it) is not none, "should be a time such as 2027-01-06T08:30"

@@ -230,3 +230,120 @@ test "an aircraft waits for one that left late, and the next repair remembers it
     expect replan("F2,0,0", "--now 2027-01-06T11:10") == CommandResult { stdout }
   })
 }
+
+test "an aircraft doesn't wait for one that's still there, and the report says so" with scenarios {
+  with_tool(() => {
+    write_tight_turnaround()
+    expect replan("F1,0,30", "--now 2027-01-06T09:29") == CommandResult {
+      stdout: """
+        Placed 3 of 3 flights.
+        Preference points: 2 (1 on a first choice, 0 on another preferred stand).
+        Changes: 2 moved to another stand, 0 lost a stand.
+        F2 has arrived, but can't keep A.
+        This plan is proven best.
+
+        Flight  Aircraft  Arrives           Departs           Stand  Was  Delay (in/out)
+        F1      A320      2027-01-06 08:00  2027-01-06 09:30  A           0/30 min
+        F2      A320      2027-01-06 09:20  2027-01-06 12:00  B      A
+        F3      A320      2027-01-06 11:30  2027-01-06 12:30  A      B
+
+        """,
+    }
+  })
+}
+
+test "an aircraft keeps a stand that it only gets after --now" with scenarios {
+  with_tool(() => {
+    write_day(
+      ["A,36.00,10,10,", "B,36.00,10,10,"],
+      [],
+      [
+        "F1,A320,35.80,2027-01-06 08:00,2027-01-06 09:00,A",
+        "F2,A320,35.80,2027-01-06 09:20,2027-01-06 10:30,A",
+        "F4,A320,35.80,2027-01-06 10:50,2027-01-06 11:30,A",
+        "F5,A320,35.80,2027-01-06 11:50,2027-01-06 12:30,A",
+      ],
+    )
+    expect replan("F1,0,30\nF2,0,90", "--now 2027-01-06T09:30") == CommandResult {
+      stdout: """
+        Placed 4 of 4 flights.
+        Preference points: 4 (2 on a first choice, 0 on another preferred stand).
+        Changes: 2 moved to another stand, 0 lost a stand.
+        F2 is taken to wait 30 min for A.
+        This plan is proven best.
+
+        Flight  Aircraft  Arrives           Departs           Stand  Was  Delay (in/out)
+        F1      A320      2027-01-06 08:00  2027-01-06 09:30  A           0/30 min
+        F2      A320      2027-01-06 09:50  2027-01-06 12:00  A           30/90 min
+        F4      A320      2027-01-06 10:50  2027-01-06 11:30  B      A
+        F5      A320      2027-01-06 11:50  2027-01-06 12:30  B      A
+
+        """,
+    }
+  })
+}
+
+test "a wait for a neighbor adds to a delay, and notices are in the table's order" with scenarios {
+  with_tool(() => {
+    write_day(
+      ["A,80.00,15,10,B", "B,65.00,10,5,", "C,36.00,5,5,"],
+      ["A388,A359"],
+      [
+        "EK1,A388,79.75,2027-01-06 07:00,2027-01-06 09:00,A",
+        "LH3,A320,35.80,2027-01-06 07:30,2027-01-06 08:15,B",
+        "KL4,B738,35.79,2027-01-06 08:30,2027-01-06 08:55,B",
+        "SQ2,A359,64.75,2027-01-06 09:20,2027-01-06 11:30,B",
+      ],
+    )
+    expect replan("EK1,0,12\nLH3,0,25\nSQ2,5,0", "--now 2027-01-06T10:00") == CommandResult {
+      stdout: """
+        Placed 4 of 4 flights.
+        Preference points: 6 (3 on a first choice, 0 on another preferred stand).
+        Changes: 1 moved to another stand, 0 lost a stand.
+        KL4 has arrived, but can't keep B.
+        SQ2 is taken to wait 7 min for B.
+        This plan is proven best.
+
+        Flight  Aircraft  Arrives           Departs           Stand  Was  Delay (in/out)
+        EK1     A388      2027-01-06 07:00  2027-01-06 09:12  A           0/12 min
+        LH3     A320      2027-01-06 07:30  2027-01-06 08:40  B           0/25 min
+        KL4     B738      2027-01-06 08:30  2027-01-06 08:55  C      B
+        SQ2     A359      2027-01-06 09:32  2027-01-06 11:30  B           12/0 min
+
+        """,
+    }
+  })
+}
+
+test "without --now, nothing waits and there are no notices" with scenarios {
+  with_tool(() => {
+    write_tight_turnaround()
+    stdout = replan("F1,0,1").stdout
+    expect stdout.contains("1 moved to another stand, 0 lost a stand.\nThis plan is proven best.")
+    expect stdout.contains("F2      A320      2027-01-06 09:20")
+  })
+}
+
+test "a wait counts in the order of the notices, and in the explanations" with scenarios {
+  with_tool(() => {
+    write_day(
+      ["A,36,10,10,"],
+      [],
+      [
+        "F1,A320,35.8,2027-01-06 08:00,2027-01-06 09:00,A",
+        "F2,A320,35.8,2027-01-06 09:20,2027-01-06 12:00,A",
+        "F3,B77W,64.8,2027-01-06 09:30,2027-01-06 12:00,A",
+        "F4,A320,35.8,2027-01-06 11:00,2027-01-06 12:00,A",
+      ],
+    )
+    run = replan("F1,0,30", "--now 2027-01-06T10:00")
+    expect run.exit_code == 1
+      and run.stdout.lines()[2..6] == [
+        "Changes: 0 moved to another stand, 2 lost a stand.",
+        "F3 has arrived, but can't keep A.",
+        "F2 is taken to wait 30 min for A.",
+        "This plan is proven best.",
+      ]
+    expect run.stdout.ends_with("  A: taken by F2 from 09:50 to 12:00\n")
+  })
+}

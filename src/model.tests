@@ -90,19 +90,32 @@ pub fn Day.score(self, stand_of: [Size?]) -> List<Int> {
 
 pub fn Day.best_score(self) -> List<Int> { @score(@best_plan()) }
 
-// Plays the old plan up to now: each flight that arrives takes its stand, if it can.
-pub fn Day.parked(self) -> List<Size?> {
-  var stand_of = List<Size?>.filled(@flights.size, none)
-  now = @now else return stand_of
-  for minute in 0..=now {
+// Plays the old plan minute by minute: each flight that has arrived by now takes its stand as soon
+// as it can, and gives up once an aircraft that departs after now is in its way. Returns the day
+// with those waits in its times, and the stands that were taken.
+pub fn Day.parked(self) -> (Day, List<Size?>) {
+  var day = copy self, stand_of = List<Size?>.filled(@flights.size, none)
+  now = @now else return (day, stand_of)
+  var still_there = copy stand_of
+  for minute in 0..(@flights.map(flight => flight.departs).max() else 0) {
     for f, flight in @flights {
-      if flight.arrives == minute and @before[f] is some(s) and @allows(stand_of, f, s) {
+      s = @before[f] else continue
+      is_waiting =
+        stand_of[f] is none and flight.arrives <= min(minute, now) and minute < flight.departs
+      if not is_waiting or not day.allows(still_there, f, s) { continue }
+
+      day.flights[f].arrives = minute
+      if day.allows(stand_of, f, s) {
+        day.flights[f].delay.arrival += minute - flight.arrives
         stand_of[f] = s
+        if flight.departs > now { still_there[f] = s }
+      } else {
+        day.flights[f] = flight
       }
     }
   }
 
-  stand_of
+  (day, stand_of)
 }
 
 pub fn Day.legal_plans(self) -> List<List<Size?>> {
@@ -123,8 +136,9 @@ pub fn Day.legal_plans(self) -> List<List<Size?>> {
 
 // Tries every plan that leaves the parked flights alone.
 pub fn Day.best_plan(self) -> List<Size?> {
-  var stand_of = @parked(), best = copy stand_of
-  @try_plans(0, edit stand_of, edit best)
+  (day, parked) = @parked()
+  var stand_of = copy parked, best = copy parked
+  day.try_plans(0, edit stand_of, edit best)
   best
 }
 

@@ -1,5 +1,6 @@
 // A plan that can't break the airport's limits. Only this module can put a flight on a stand.
-import ./airport { Airport, Flight, Stand }
+import ./airport { Airport, Flight, Stand, has_waited }
+import ./clock { Minute }
 
 pub type Plan {
   pub readonly airport: Airport,
@@ -180,6 +181,22 @@ pub fn Plan.place(edit self, flight: Size, stand: Size) -> Bool {
   if not @obstacles(flight, stand).is_empty() { return false }
   @stand_of[flight] = stand
   true
+}
+
+// Puts off the arrival of a flight that has no stand yet.
+pub fn Plan.wait_until(edit self, flight: Size, minute: Minute) {
+  require flight < @flights.size, @stand_of[flight] is none
+
+  claim identical(@airport, old @airport) and @stand_of == old @stand_of
+  claim every f, was in old @flights {
+    if f == flight {
+      has_waited(@flights[f], was, minute - was.arrives)
+    } else {
+      @flights[f] == was
+    }
+  }
+
+  @flights[flight] = @flights[flight].waiting_until(minute)
 }
 
 // Moves a flight to a stand and returns true, unless something is in the way.

@@ -1,64 +1,175 @@
 // What a repair has to leave alone. `before` has each flight's stand in the plan that's being
-// repaired.
-import ./airport { Airport, Flight }
-import ./clock { Minute }
-import ./plan { Plan, could_move, fits, is_in_way }
+// repaired, and `given` has the flights with their delays, but without this repair's waits.
+part proofs/repair
 
-// A flight has parked if it has arrived, unless its old stand is too small, or an aircraft that
-// parked earlier was in the way. Of two that arrive together, the one that's listed first is
-// earlier.
-spec fn has_parked(parked: Plan, before: [Size?], now: Minute?, f: Size) -> Bool {
-  f < parked.flights.size
-    and now is some(minute)
-    and parked.flights[f].arrives <= minute
+import ./airport { Airport, Flight, has_waited }
+import ./clock { Minute }
+import ./plan { Plan, conflict, could_move, fits, is_in_way, keeps }
+
+// Whether a flight that has arrived by `now` could park on its old stand in this minute. Any
+// aircraft that parked earlier and was in its way has to have departed by `now`, and be out of its
+// way by then. In the same minute, the one that's listed first is earlier.
+spec fn could_park(
+  parked: Plan,
+  given: [Flight],
+  before: [Size?],
+  now: Minute?,
+  f: Size,
+  minute: Minute,
+) -> Bool {
+  f < given.size
+    and now is some(time)
+    and given[f].arrives <= time
+    and given[f].arrives <= minute < given[f].departs
     and before.get(f) is some(some(s))
     and fits(parked, f, s)
-    and every g in 0..parked.flights.size {
-      not (is_earlier(parked.flights, g, f) and is_in_way(parked, g, f, s))
+    and every g, other in parked.flights {
+      if parked.stand_of[g] is some(t)
+          and (other.arrives, g) < (minute, f)
+          and conflict(parked.airport, given[f], s, other, t) {
+        other.departs <= time
+          and other.departs + parked.airport.stands[t].tow_off
+            <= minute - parked.airport.stands[s].tow_on
+      }
     }
 }
 
-spec fn is_earlier(flights: [Flight], g: Size, f: Size) -> Bool {
-  g < flights.size and f < flights.size and (flights[g].arrives, g) < (flights[f].arrives, f)
-}
-
-// Returns a plan that has just the aircraft that have parked by `now`, on their old stands.
-pub fn parked(airport: Airport, flights: [Flight], before: [Size?], now: Minute?) -> Plan {
-  require before.size == flights.size
-
-  claim identical(result.airport, airport) and result.flights == flights
-  claim every f in 0..flights.size {
-    result.stand_of[f] == if has_parked(result, before, now, f) { before[f] } else { none }
+// Whether a flight is on its old stand from the first minute in which it could park. If there's no
+// such minute, it has to have no stand, and the times that it was given.
+spec fn is_settled(parked: Plan, given: [Flight], before: [Size?], now: Minute?, f: Size) -> Bool {
+  if f >= parked.flights.size or f >= given.size { return false }
+  flight = parked.flights[f]
+  if parked.stand_of[f] is none {
+    flight == given[f]
+      and every minute: Minute { not could_park(parked, given, before, now, f, minute) }
+  } else {
+    is_first_chance(parked, given, before, now, f, flight.arrives)
+      and parked.stand_of[f] == before[f]
+      and has_waited(flight, given[f], flight.arrives - given[f].arrives)
   }
+}
 
-  var plan = Plan.new(airport, flights)
-  minute = now else return plan
-  in_order = by_arrival(flights)
-  for at, f in in_order {
-    invariant every i in at..in_order.size { plan.stand_of[in_order[i]] is none }
-    invariant every i in 0..at {
-      plan.stand_of[in_order[i]]
-        == if has_parked(plan, before, now, in_order[i]) { before[in_order[i]] } else { none }
+spec fn is_first_chance(
+  parked: Plan,
+  given: [Flight],
+  before: [Size?],
+  now: Minute?,
+  f: Size,
+  minute: Minute,
+) -> Bool {
+  could_park(parked, given, before, now, f, minute) and every sooner: Minute {
+    if sooner < minute { not could_park(parked, given, before, now, f, sooner) }
+  }
+}
+
+// Returns a plan that has just the aircraft that have arrived by `now` and can keep their old
+// stands. Its flights' times include any wait.
+pub fn parked(airport: Airport, given: [Flight], before: [Size?], now: Minute?) -> Plan {
+  require before.size == given.size
+
+  claim identical(result.airport, airport) and result.flights.size == given.size
+  claim every f in 0..given.size { is_settled(result, given, before, now, f) }
+
+  var plan = Plan.new(airport, given)
+  time = now else return plan
+
+  // A flight has no turn once it has parked, or if it can't wait.
+  var turns = List<Turn?>.filled_by(given.size, f => first_turn(plan, f, try before[f], time))
+  while earliest(turns) is some(next) {
+    invariant identical(plan.airport, airport)
+      and plan.flights.size == given.size
+      and turns.size == given.size
+    invariant every f in 0..given.size { is_on_course(plan, given, before, now, f, turns[f]) }
+
+    spec was = plan
+    plan.wait_until(next.flight, next.minute)
+    if not plan.place(next.flight, next.stand) { panic("a wait broke a limit") }
+    spec old_turns = turns
+    turns = turns.map(turn => turn_after(plan, try turn, next, time))
+    prove every f in 0..given.size { is_on_course(plan, given, before, now, f, turns[f]) } by {
+      stays_on_course(was, plan, given, before, time, next, f, old_turns[f], turns[f])
     }
-
-    if flights[f].arrives <= minute and before[f] is some(stand) { _ = plan.place(f, stand) }
   }
 
   plan
 }
 
-fn by_arrival(flights: [Flight]) -> List<Size> {
-  claim every f in 0..flights.size { result.has(f) }
-  claim every f in result { f < flights.size }
-  claim every j in 0..result.size {
-    every i in 0..j { is_earlier(flights, result[i], result[j]) }
+// The first minute in which a flight could have its old stand, given those that have parked so far.
+data Turn { flight: Size, stand: Size, minute: Minute }
+
+fn first_turn(plan: Plan, flight: Size, stand: Size, now: Minute) -> Turn? {
+  minute = plan.flights[flight].arrives
+  if minute > now or not plan.airport.stands[stand].fits(plan.flights[flight]) { return none }
+  Turn { flight, stand, minute }
+}
+
+fn earliest(turns: [Turn?]) -> Turn? {
+  claim result is none or turns.has(result)
+  claim every waiting in turns {
+    if waiting is some(turn) {
+      result is some(first) and (first.minute, first.flight) <= (turn.minute, turn.flight)
+    }
   }
 
-  List<Size>.filled_by(flights.size, f => f).sorted_by(f => flights[f].arrives)
+  turns.filter_map(turn => turn).min_by(turn => (turn.minute, turn.flight))
+}
+
+// Returns what becomes of a turn when a flight parks, in the turn that's `taken`.
+fn turn_after(plan: Plan, turn: Turn, taken: Turn, now: Minute) -> Turn? {
+  if turn.flight == taken.flight { return none }
+
+  flight = plan.flights[turn.flight]
+  other = plan.flights[taken.flight]
+  wanted = plan.airport.stands[turn.stand]
+  held = plan.airport.stands[taken.stand].hold(other)
+  is_blocked = wanted.hold(flight).overlaps(held)
+    and (turn.stand == taken.stand
+      or (plan.airport.are_neighbors(turn.stand, taken.stand)
+        and plan.airport.are_incompatible(flight.aircraft, other.aircraft)))
+  if not is_blocked { return turn }
+
+  minute = max(turn.minute, held.until + wanted.tow_on)
+  if other.departs > now or minute >= flight.departs { return none }
+  Turn { ..turn, minute }
+}
+
+// What the planner is told about an aircraft that has arrived, and its old stand.
+pub type Notice = waits(stand: Size, minutes: Int) | cant_keep(stand: Size)
+
+// Whether a flight's notice gives any change in its times, and says if it has arrived and lost its
+// stand.
+pub spec fn tells_all(
+  notice: Notice?,
+  plan: Plan,
+  given: [Flight],
+  before: [Size?],
+  now: Minute?,
+  f: Size,
+) -> Bool {
+  if f >= plan.flights.size or f >= given.size or f >= before.size { return false }
+  has_arrived = now is some(time) and given[f].arrives <= time
+  stays = plan.stand_of[f] == before[f]
+  match notice {
+    some(:waits(stand, minutes)) => has_arrived
+      and before[f] == stand
+      and stays
+      and minutes > 0
+      and has_waited(plan.flights[f], given[f], minutes)
+    some(:cant_keep(stand)) =>
+      has_arrived and before[f] == stand and not stays and plan.flights[f] == given[f]
+    none => (not has_arrived or before[f] is none or stays) and plan.flights[f] == given[f]
+  }
+}
+
+pub fn notice(plan: Plan, given: [Flight], before: [Size?], now: Minute?, f: Size) -> Notice? {
+  (stand, time) = (try before[f], try now)
+  if given[f].arrives > time { return none }
+  if plan.stand_of[f] != stand { return :cant_keep(stand) }
+  wait = plan.flights[f].arrives - given[f].arrives
+  if wait > 0 { :waits(stand, wait) } else { none }
 }
 
 // An aircraft that has arrived is only off its old stand if waiting couldn't have got it there.
-// `given` has the flights as they were before the repair.
 pub spec fn spares_arrived(plan: Plan, given: [Flight], before: [Size?], now: Minute) -> Bool {
   every f in 0..given.size {
     if given[f].arrives <= now and before.get(f) is some(some(s)) and fits(plan, f, s) {

@@ -11,15 +11,51 @@ fn stay(arrives: Int, departs: Int) -> Flight {
 
 test "the parked aircraft are those that playing the old plan would park" (seed: u16, now: u8) {
   day = model.Day { ..model.random_day(2 * Int(seed) + 1, 4, 16), now: Int(now) % 30 }
-  expect parked(day.airport, day.flights, day.before, Int(now) % 30).stand_of == day.parked()
+  plan = parked(day.airport, day.flights, day.before, Int(now) % 30)
+  (waited, stand_of) = day.parked()
+  expect plan.stand_of == stand_of and plan.flights == waited.flights
+}
+
+// The minute in which each flight parks, if all were planned on one stand.
+fn parking_times(flights: [Flight], now: Minute?) -> List<Int?> {
+  plan = parked(three_stands(), flights, List<Size?>.filled(flights.size, 0), now)
+  List<Int?>.filled_by(flights.size, f => if plan.stand_of[f] == 0 {
+    plan.flights[f].arrives
+  } else {
+    none
+  })
 }
 
 test "one that couldn't park doesn't keep out the next, and a tie goes to the first listed" {
-  flights = [stay(20, 40), stay(10, 30), stay(0, 15), stay(20, 25)]
-  before: List<Size?> = [0, 0, 0, 0]
-  expect parked(three_stands(), flights, before, 20).stand_of == [0, none, 0, none]
-  expect parked(three_stands(), flights, before, 19).stand_of == [none, none, 0, none]
-  expect parked(three_stands(), flights, before, none).stand_of == [none, none, none, none]
+  flights = [stay(20, 40), stay(10, 15), stay(0, 15), stay(20, 25)]
+  expect parking_times(flights, 20) == [20, none, 0, none]
+  expect parking_times(flights, 19) == [none, none, 0, none]
+  expect parking_times(flights, none) == [none, none, none, none]
+
+  // The second would have been beside the third.
+  var row = Airport { ..three_stands(), incompatible: Set.of([("A320", "A320")]) }
+  row.stands[1].neighbors = [0, 2]
+  expect parked(row, [stay(0, 30), stay(10, 30), stay(20, 30)], [0, 1, 2], 20).stand_of
+    == [0, none, 2]
+}
+
+test "an aircraft only waits for one that has departed, and has to park before it departs itself" {
+  expect parking_times([stay(0, 15), stay(10, 16)], 15) == [0, 15]
+  expect parking_times([stay(0, 15), stay(10, 16)], 14) == [0, none]
+  expect parking_times([stay(0, 15), stay(10, 15)], 15) == [0, none]
+}
+
+test "aircraft park in the order in which they can, and not that in which they arrived" {
+  expect parking_times([stay(0, 15), stay(15, 20), stay(5, 30)], 20) == [0, 15, 20]
+  expect parking_times([stay(0, 15), stay(15, 20), stay(5, 30)], 19) == [0, 15, none]
+  expect parking_times([stay(0, 15), stay(5, 30), stay(15, 20)], 20) == [0, 15, none]
+  expect parking_times([stay(20, 40), stay(10, 30), stay(0, 15), stay(20, 25)], 20)
+    == [none, 15, 0, none]
+}
+
+test "a wait may last for the whole calendar" {
+  (first, last) = (clock.first_minute, clock.last_minute)
+  expect parking_times([stay(first, last - 1), stay(first, last)], last) == [first, last - 1]
 }
 
 test "a flight goes back once another has gone back from its stand" {

@@ -5,6 +5,7 @@ import ./clock
 import ./explanation
 import ./plan { Plan, is_full }
 import ./problem { preference_points }
+import ./repair { Notice }
 import ./solve { Solution }
 import ./verdict { Verdict }
 
@@ -15,6 +16,10 @@ pub fn report(solution: Solution, before: List<Size?>?) -> Text {
   plan = solution.plan
   var text = summary(plan)
   if before is some(old_stands) { text.add(change_summary(plan, old_stands)) }
+  for flight in by_arrival(plan) {
+    if solution.notices[flight] is some(notice) { text.add(notice_text(plan, flight, notice)) }
+  }
+
   text.add("{verdict_text(solution.verdict, is_repair: before is not none)}\n")
   text.add(unmatched_aircraft(plan))
   text.add("\n{flight_table(plan, before)}")
@@ -48,6 +53,15 @@ fn change_summary(plan: Plan, before: [Size?]) -> Text {
   }
 
   "Changes: {moved} moved to another stand, {lost} lost a stand.\n"
+}
+
+fn notice_text(plan: Plan, flight: Size, notice: Notice) -> Text {
+  name = plan.flights[flight].name
+  match notice {
+    :waits(stand, minutes) =>
+      "{name} is taken to wait {minutes} min for {stand_name(plan, stand)}.\n"
+    :cant_keep(stand) => "{name} has arrived, but can't keep {stand_name(plan, stand)}.\n"
+  }
 }
 
 fn verdict_text(verdict: Verdict, is_repair: Bool) -> Text {

@@ -29,7 +29,8 @@ test "a repair that moves two flights to save a third's stand doesn't claim the 
   apron = Airport { stands: sizes.map(size => Stand { name: "S", max_wingspan: size }) }
   flights = [stay(80), stay(65), stay(36), stay(36)]
   before: List<Size?> = [0, 0, 1, none]
-  best = solve.solve(apron, flights, before, none, 1).plan
+  solution = solve.solve(apron, flights, before, none, 1)
+  best = solution.plan
   expect change_summary(best, before).contains("2 moved to another stand, 0 lost")
 
   var rival = Plan.new(apron, flights)
@@ -38,7 +39,7 @@ test "a repair that moves two flights to save a third's stand doesn't claim the 
   expect change_summary(rival, before).contains("0 moved to another stand, 1 lost")
 
   // This is the verdict when those flights are part of a busy day.
-  text = report(Solution { plan: best, verdict: :unproven(:preferred, 1) }, before)
+  text = report(Solution { ..solution, verdict: :unproven(:preferred, 1) }, before)
   expect not text.contains("changes fewer")
 }
 

@@ -11,7 +11,7 @@ import ./plan { Plan, is_full, keeps }
 import ./problem {
   Choice, Goal, Problem, Score, goal_count, is_at_most, offers, offers_all, ties_before,
 }
-import ./repair { has_no_needless_move }
+import ./repair { Notice, has_no_needless_move }
 import ./verdict { Verdict, is_true, judge, score_of }
 
 // Effort counts steps and not time, so the same input always gives the same plan.
@@ -23,10 +23,14 @@ const steps_per_effort_and_choice = 30
 const growth = 8
 const least_budget = 2000
 
-pub data Solution { plan: Plan, verdict: Verdict }
+pub data Solution {
+  plan: Plan,
+  verdict: Verdict,
+  notices: List<Notice?>,  // for each flight
+}
 
 // `before` has each flight's stand in the plan that's being repaired. A first plan has none.
-// Flights that have parked by `now` stay where they are.
+// Flights that have arrived by `now` keep their stands, if need be by waiting for them.
 pub fn solve(
   airport: Airport,
   flights: [Flight],
@@ -35,10 +39,16 @@ pub fn solve(
   effort: Effort,
 ) -> Solution {
   claim is_full(result.plan)
-  claim identical(result.plan.airport, airport) and result.plan.flights == flights
+  claim identical(result.plan.airport, airport) and result.plan.flights.size == flights.size
   claim keeps(result.plan, repair.parked(airport, flights, before, now))
   claim has_no_needless_move(result.plan, before)
   claim if now is some(minute) { repair.spares_arrived(result.plan, flights, before, minute) }
+
+  // A flight's times only change by the wait in its notice, and no arrived aircraft moves
+  // unannounced.
+  claim result.notices.size == flights.size and every f, notice in result.notices {
+    repair.tells_all(notice, result.plan, flights, before, now, f)
+  }
 
   // The verdict is true of this plan, beside any other that leaves the parked aircraft alone.
   claim every rival: Plan {
@@ -48,7 +58,8 @@ pub fn solve(
   }
 
   var plan = repair.parked(airport, flights, before, now)
-  var problem = Problem.new(airport, flights, before)
+  spec parked = plan
+  var problem = Problem.new(airport, plan.flights, before)
   if now is not none { pin_parked(edit problem, plan) }
 
   budget = effort * (steps_per_effort + steps_per_effort_and_choice * problem.choices.size)
@@ -58,7 +69,10 @@ pub fn solve(
   adopt(edit plan, problem, board)
   repair.undo_needless_moves(edit plan, before)
   plan.fill()
-  Solution { plan, verdict: judge(verdict.score(plan, before), ceilings) }
+  proof repair.parking_spares_arrived(plan, parked, flights, before, now)
+
+  notices = List<Notice?>.filled_by(flights.size, f => repair.notice(plan, flights, before, now, f))
+  Solution { plan, verdict: judge(verdict.score(plan, before), ceilings), notices }
 }
 
 fn adopt(edit plan: Plan, problem: Problem, board: Board) {

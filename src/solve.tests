@@ -34,7 +34,9 @@ test "parked flights stay, and the others get the best plan around them" {
   day = model.Day { ..model.random_day(2 * each(0..30) + 1, 3, 7), now }
   effort = each(0, 1)
   solution = solve(day.airport, day.flights, day.before, now, effort)
-  for f, stand in day.parked() {
+  (waited, parked) = day.parked()
+  expect solution.plan.flights == waited.flights
+  for f, stand in parked {
     if stand is not none { expect solution.plan.stand_of[f] == stand }
   }
 

@@ -68,6 +68,8 @@ def run_and_check(day, arguments, out):
 
     plan = {row["flight"]: row["stand"] for row in rows(out)}
     assert plan.keys() == day.flights.keys()
+    for row in rows(out):
+        assert [minute(row["arrives"]), minute(row["departs"])] == day.flights[row["flight"]]["times"], row
     printed = {cells[0]: cells[6] for cells in map(str.split, table.splitlines()[1:])}
     assert printed == {flight: stand or "(none)" for flight, stand in plan.items()}
 

@@ -19,12 +19,35 @@ DOUBTS = [r"place up to (\d+) more", r"take a stand from up to (\d+) fewer",
 class Job:
     def __init__(self, day, before, now):
         self.day, self.before = day, before
+        self.arrived = [flight for flight, row in day.flights.items()
+                        if now is not None and row["times"][0] <= now and before[flight]]
+        self.parked, self.waits = {}, {}
+        self.park(now)
         self.in_order = sorted(day.flights, key=lambda flight: day.flights[flight]["times"][0])
-        self.parked = {}
+
+    def park(self, now):
+        """Tries each arrived aircraft in each minute of its stay, and adds its wait to the day."""
+        day, holder = self.day, {}
+        tries = [(at, flight) for flight in self.arrived for at in range(*day.flights[flight]["times"])]
+        for at, flight in sorted(tries, key=lambda pair: pair[0]):
+            stand, times = self.before[flight], day.flights[flight]["times"]
+            if flight in self.parked or not day.fits(flight, stand):
+                continue
+            if any(day.flights[other]["times"][1] > now for other in day.in_the_way(holder, flight, stand)):
+                continue
+            arrives, times[0] = times[0], at
+            if day.in_the_way(holder, flight, stand):
+                times[0] = arrives
+                continue
+            self.parked[flight], self.waits[flight] = stand, at - arrives
+            holder.update({(stand, held): flight for held in day.minutes(flight, stand)})
+
+    def notices(self):
         for flight in self.in_order:
-            has_arrived = now is not None and day.flights[flight]["times"][0] <= now
-            if has_arrived and before[flight] and self.is_open(flight, before[flight], self.parked.items()):
-                self.parked[flight] = before[flight]
+            if self.waits.get(flight):
+                yield f"{flight} is taken to wait {self.waits[flight]} min for {self.before[flight]}."
+            elif flight in self.arrived and flight not in self.parked:
+                yield f"{flight} has arrived, but can't keep {self.before[flight]}."
 
     @functools.cache
     def clash(self, flight, stand, other, others_stand):
@@ -79,6 +102,7 @@ def check_job(job, arguments, out):
         plan, summary = run_and_check(job.day, [*arguments, "--effort", effort], out)
         were_proven.add(check_verdict(summary, job.score(plan), best))
         assert job.parked.items() <= plan.items()
+        assert re.findall(r"^F\d+ .*", summary, re.MULTILINE) == list(job.notices()), summary
         for flight, stand in job.before.items():
             if stand and plan[flight] != stand:
                 others = [(other, at) for other, at in plan.items() if at and other != flight]
@@ -100,5 +124,7 @@ write(".", "later.csv", "flight arrival_delay departure_delay", later)
 latest = {row["flight"]: row for row in delays + rows("later.csv")}
 now = 4 * 1440 + 9 * 60
 repair = ["replan", "day", "second.csv", "later.csv", "--now", clock(now)]
-check_job(Job(Day(latest.values()), second, now), repair, "third.csv")
+job = Job(Day(latest.values()), second, now)
+check_job(job, repair, "third.csv")
+assert any(job.waits.values()), "some aircraft have to wait"
 assert were_proven == {True, False}, "both kinds of verdict have to be tried"

@@ -347,3 +347,18 @@ test "a wait counts in the order of the notices, and in the explanations" with s
     expect run.stdout.ends_with("  A: taken by F2 from 09:50 to 12:00\n")
   })
 }
+
+const two_widebodies: [Str] = [
+  "EK1,A388,79.75,2027-01-06 08:00,2027-01-06 10:00,A",
+  "SQ2,A359,64.75,2027-01-06 08:30,2027-01-06 10:30,B",
+]
+
+test "a list of types in one cell is refused" with scenarios {
+  with_tool(() => {
+    write_day(["A,80.00,10,10,B", "B,65.00,10,10,"], ["A388,B77W A359"], two_widebodies)
+    expect run_command("plan day --out new.csv") == refusal(
+      "incompatible.csv, line 2: beside should have only letters, digits and hyphens, but it's B77W A359; each pair needs its own row"
+    )
+    expect read_file("new.csv") is none
+  })
+}

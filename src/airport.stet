@@ -5,9 +5,9 @@ import ./clock { Minute, Minutes, first_minute, last_minute }
 pub type Meters = Decimal(2)
 pub type Wingspan = Meters where it > 0
 
-// A type of aircraft. Outside ASCII, two names can look the same and differ, and a limit on one
-// would miss the other.
-pub type Aircraft = Text where it.bytes.is_ascii()
+// A type of aircraft. A limit would miss its aircraft if a list of types could pass for one, or if
+// two names could look the same and differ, as they can outside ASCII.
+pub type Aircraft = Text where it.bytes.all(c => c is 'A'..='Z' | 'a'..='z' | '0'..='9' | '-')
 
 pub data Stand {
   name: Text,

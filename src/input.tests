@@ -86,7 +86,29 @@ test "a type with any character outside ASCII in it is refused, in either file" 
   expect read_airport(two_stands, "aircraft,beside\n{pair}") fails sheet.Mistake { line: 2, .. }
 }
 
-test "a type may have spaces and punctuation in it, and any kind of space around it" {
-  airport = read_airport(two_stands, "aircraft,beside\n\u{a0}Dash 8/q400\u{a0},b777-300(ER)\n")
-  expect airport.are_incompatible("DASH 8/Q400", "B777-300(ER)")
+test "an ASCII type is read just if it's letters, digits and hyphens, in either file" {
+  c = Char(u8(each(0..128)))
+  is_allowed = "abcdefghijklmnopqrstuvwxyz0123456789-".contains("{c.lower_ascii()}")
+  cell = "\"{"B77W{c}A359".replace("\"", "\"\"")}\""
+  mistake = flights_mistake("F,{cell},36,2027-01-06 08:00,2027-01-06 09:00,")
+  expect mistake.starts_with(if is_allowed { "none" } else { "2: aircraft " })
+  expect not mistake.contains("pair")
+
+  for pair in ["{cell},A388", "A388,{cell}"] {
+    text = "aircraft,beside\n{pair}"
+    if is_allowed {
+      expect read_airport(two_stands, text).are_incompatible("A388", "B77W{c}A359".upper_ascii())
+    } else {
+      expect read_airport(two_stands, text) fails sheet.Mistake {
+        file: "incompatible.csv",
+        line: 2,
+        ..,
+      }
+    }
+  }
+}
+
+test "a type may have any kind of space around it" {
+  airport = read_airport(two_stands, "aircraft,beside\n\u{a0}Dash8-q400\u{a0}, b777-300ER \n")
+  expect airport.are_incompatible("DASH8-Q400", "B777-300ER")
 }

@@ -5,8 +5,6 @@
   09:30 has F2 wait for A until 09:50. The wait is saved like any delay, as the owner asked, so a second
   repair at 09:40 takes F2 as not yet arrived. It may move F2 as an ordinary change, with no notice.
   Preventing that would take a new column in the saved plan.
-- **Should there be a list of known aircraft types?** There's none, so a flight that's typed as B773
-  escapes a limit on B77W, and the report only notices if no flight is a B77W.
 - **Should a cell under a blank heading be refused?** It's ignored, like any other column. So a third
   type that's added to a row of incompatible.csv in a spreadsheet limits nothing.
 

@@ -38,7 +38,10 @@ They're CSV with a header. The first three are in one folder, as in example/.
 | the delays | `flight`, `arrival_delay`, `departure_delay` |
 
 - Wingspans are meters, with up to two decimals. Tow buffers and delays are whole minutes.
-- Aircraft types are plain ASCII, so that a character that can't be seen can't hide one from its limits.
+- An aircraft type may have only ASCII letters, digits and hyphens. Each incompatible pair needs its
+  own row.
+- **There's no list of known types, so a flight with a misspelled type escapes its limits.** A B77W
+  that's typed as B773 may be parked beside anything.
 - Times look like `2027-01-06 08:30`, and have no zone. Use UTC if the clocks change that day.
 - `neighbors` and `preferred` are stands with spaces between them, and may be blank.
 - A flight holds its stand from `tow_on` before it arrives until `tow_off` after it departs.

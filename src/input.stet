@@ -60,8 +60,9 @@ fn Names.find_all(self, row: Row, column: Str) -> List<Size> {
 
 pub fn read_airport(stands: Str, incompatible: Str) -> Airport {
   var airport = Airport { stands: read_stands(stands) }
+  advice = "; each pair needs its own row"
   for row in sheet.rows("incompatible.csv", incompatible, ["aircraft", "beside"]) {
-    airport.incompatible.add((aircraft(row, "aircraft"), aircraft(row, "beside")))
+    airport.incompatible.add((aircraft(row, "aircraft", advice), aircraft(row, "beside", advice)))
   }
 
   airport
@@ -117,15 +118,18 @@ pub fn read_flights(text: Str, stands: [Stand]) -> List<Flight> {
   flights
 }
 
-// Case is ignored, so that a rule about the A380 can't miss an a380.
-fn aircraft(row: Row, column: Str) -> Aircraft {
+// Case is ignored, so that a rule about the A380 can't miss an a380. If a character is refused, the
+// message ends with `advice`.
+fn aircraft(row: Row, column: Str, advice: Str = "") -> Aircraft {
   name = row.required(column)
   if name.chars.first_where(c => Int(c) >= 128) is some(stray) {
     code = Int(stray).hex(4).upper_ascii()
-    fail row.mistake("{column} should be in plain ASCII, but it has U+{code}")
+    fail row.mistake("{column} should be in plain ASCII, but it has U+{code}{advice}")
   }
 
-  name.upper_ascii()
+  Aircraft.of(name.upper_ascii()) else fail row.mistake(
+    "{column} should have only letters, digits and hyphens, but it's {name}{advice}"
+  )
 }
 
 fn wingspan(row: Row, column: Str) -> Wingspan {

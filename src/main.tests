@@ -362,3 +362,21 @@ test "a list of types in one cell is refused" with scenarios {
     expect read_file("new.csv") is none
   })
 }
+
+test "a limit under a blank heading is refused" with scenarios {
+  (file, text, place) = each(
+    ("incompatible.csv", "aircraft,beside,\nA388,A388,\nA388,B77W,A359\n", "line 3: column 3"),
+    (
+      "stands.csv",
+      "{stands.lines()[0]},\nA,80,10,10,C,B\nB,65,10,10,,\nC,36,10,10,,\n",
+      "line 2: column 6",
+    ),
+  )
+  with_tool(() => {
+    write_day(["A,80.00,10,10,B", "B,65.00,10,10,"], ["A388,A359"], two_widebodies)
+    write_file("day/{file}", text)
+    expect run_command("plan day --out new.csv")
+      == refusal("{file}, {place} isn't blank, but has no heading")
+    expect read_file("new.csv") is none
+  })
+}

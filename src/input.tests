@@ -112,3 +112,41 @@ test "a type may have any kind of space around it" {
   airport = read_airport(two_stands, "aircraft,beside\n\u{a0}Dash8-q400\u{a0}, b777-300ER \n")
   expect airport.are_incompatible("DASH8-Q400", "B777-300ER")
 }
+
+// Adds a column to a file, in any position. Only the last row has anything in it.
+fn with_column(text: Str, position: u8, heading: Str, last_cell: Str) -> Text {
+  lines = text.lines()
+  var wider = ""
+  for at, line in lines {
+    var cells = line.split(',').list()
+    cell = if at == 0 { heading } else if at == lines.size - 1 { last_cell } else { "" }
+    cells.insert(Int(position) % (cells.size + 1), cell)
+    wider.add("{cells.join(",")}\n")
+  }
+
+  wider
+}
+
+test "an extra column in the limits is refused just if it has a cell and no heading" (
+  position: u8,
+) {
+  pairs = "aircraft,beside\nA388,A388\nA388,B77W\n"
+  heading = each("", " ", "\u{a0}", "\u{200b}", "note")
+  cell = each("", " \u{a0}", "A")
+  file = each("stands.csv", "incompatible.csv")
+  var texts: List<Text> = [two_stands, pairs]
+  edit text = texts[if file == "stands.csv" { 0 } else { 1 }]
+  text = with_column(text, position, heading, cell)
+  if cell == "A" and heading != "note" {
+    expect read_airport(texts[0], texts[1]) fails sheet.Mistake { file: named, line: 3, .. }
+      and named == file
+  } else {
+    expect read_airport(texts[0], texts[1]) == read_airport(two_stands, pairs)
+  }
+}
+
+test "a cell under a blank heading in the flights is ignored" (position: u8) {
+  text = "{flights_header}F,A320,36,2027-01-06 08:00,2027-01-06 09:00,A"
+  stands = read_stands(two_stands)
+  expect read_flights(with_column(text, position, "", "B"), stands) == read_flights(text, stands)
+}

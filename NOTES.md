@@ -5,8 +5,6 @@
   09:30 has F2 wait for A until 09:50. The wait is saved like any delay, as the owner asked, so a second
   repair at 09:40 takes F2 as not yet arrived. It may move F2 as an ordinary change, with no notice.
   Preventing that would take a new column in the saved plan.
-- **Should a cell under a blank heading be refused?** It's ignored, like any other column. So a third
-  type that's added to a row of incompatible.csv in a spreadsheet limits nothing.
 
 ## Rules that must always hold
 1. No aircraft gets a stand that's too small for its wings.
@@ -28,8 +26,9 @@
 - Two stands are neighbors if either lists the other, and an incompatible pair applies both ways.
 - Aircraft types and column names ignore case. The names of flights and stands don't, and each has
   to be unique, so a flight number that comes twice needs two names.
-- Every column has to be there just once. Other columns are ignored, and so are blank rows.
-  incompatible.csv is needed even if it only has its header.
+- Every column has to be there just once. Other named columns are ignored, and so are blank rows.
+  So is a column with a blank heading in flights.csv, the delays or a saved plan.
+- incompatible.csv is needed even if it only has its header.
 - A file in the folder can't be a symbolic link that leads out of it, so copy a shared stands.csv.
 - The report points out any type in incompatible.csv that no flight has, in case it's misspelled.
 - A preferred stand that's too small for the flight isn't an error. It's just never used.

@@ -42,6 +42,8 @@ They're CSV with a header. The first three are in one folder, as in example/.
   own row.
 - **There's no list of known types, so a flight with a misspelled type escapes its limits.** A B77W
   that's typed as B773 may be parked beside anything.
+- In stands.csv and incompatible.csv, a cell under a blank heading has to be blank too, so that no
+  limit is lost there.
 - Times look like `2027-01-06 08:30`, and have no zone. Use UTC if the clocks change that day.
 - `neighbors` and `preferred` are stands with spaces between them, and may be blank.
 - A flight holds its stand from `tow_on` before it arrives until `tow_off` after it departs.

@@ -61,7 +61,12 @@ fn Names.find_all(self, row: Row, column: Str) -> List<Size> {
 pub fn read_airport(stands: Str, incompatible: Str) -> Airport {
   var airport = Airport { stands: read_stands(stands) }
   advice = "; each pair needs its own row"
-  for row in sheet.rows("incompatible.csv", incompatible, ["aircraft", "beside"]) {
+  for row in sheet.rows(
+    "incompatible.csv",
+    incompatible,
+    ["aircraft", "beside"],
+    unheaded: :refused,
+  ) {
     airport.incompatible.add((aircraft(row, "aircraft", advice), aircraft(row, "beside", advice)))
   }
 
@@ -69,7 +74,8 @@ pub fn read_airport(stands: Str, incompatible: Str) -> Airport {
 }
 
 fn read_stands(text: Str) -> List<Stand> {
-  rows = sheet.rows("stands.csv", text, ["stand", "max_wingspan", "tow_on", "tow_off", "neighbors"])
+  columns = ["stand", "max_wingspan", "tow_on", "tow_off", "neighbors"]
+  rows = sheet.rows("stands.csv", text, columns, unheaded: :refused)
 
   // A stand may list a neighbor that's further down, so the names come first.
   var names = Names { kind: "stand" }

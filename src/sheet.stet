@@ -7,15 +7,18 @@ pub data Mistake { file: Text, line: Int, message: Text }
 // One row's cells, without the spaces around them.
 pub type Row { file: Text, line: Int, cells: Map<Text, Text> }
 
+// What becomes of a cell that isn't blank, under a heading that is.
+pub type Unheaded = ignored | refused
+
 // The header has to have all the `columns`, so that a misspelled one can't drop a limit. Other
-// columns are ignored, and so are rows whose cells are all blank.
-pub fn rows(file: Str, text: Str, columns: [Str]) -> List<Row> {
-  read_rows(file, text, columns) catch csv.ParseError(e) {
+// named columns are ignored, and so are rows whose cells are all blank.
+pub fn rows(file: Str, text: Str, columns: [Str], unheaded: Unheaded = :ignored) -> List<Row> {
+  read_rows(file, text, columns, unheaded) catch csv.ParseError(e) {
     fail Mistake { file, line: e.line, message: "{e.kind.message()}" }
   }
 }
 
-fn read_rows(file: Str, text: Str, columns: [Str]) -> List<Row> {
+fn read_rows(file: Str, text: Str, columns: [Str], unheaded: Unheaded) -> List<Row> {
   var reader = csv.reader(text, ',')
   header: List<Text> = if next_row(edit reader) { reader.row.map(unicode.name_key) } else { [] }
   for column in columns {
@@ -33,6 +36,10 @@ fn read_rows(file: Str, text: Str, columns: [Str]) -> List<Row> {
     }
 
     for at, column in header {
+      if unheaded is :refused and column.is_blank() and not reader.row[at].is_blank() {
+        fail row.mistake("column {at + 1} isn't blank, but has no heading")
+      }
+
       if not columns.has(column) { continue }
       cell = unicode.trim(reader.row[at])
       if cell.char_list().any(c => c.is_unsafe_to_print()) {

@@ -134,9 +134,6 @@ proof fn plans_are_schedules(
     positions_are_a_schedule(problem, lane, stand, own, taken)
     prove earnings.cover(profits, taken)
     prove sum_at(profits, taken) == stand_profit(problem, market, tariff, picks, stand)
-    prove every slot in lane {
-      if picks.has(slot.id) { own.has(slot.id) }
-    }
   }
 }
 

@@ -113,6 +113,7 @@ The proofs are about runs that give a plan. They don't show that the program fin
 
 Checked on every run: the code that finds good plans isn't proved, so each stand that it proposes is
 checked, and the program would stop without a plan if one broke a limit or moved a parked aircraft.
+An aircraft that has waited is checked against the limits in the same way.
 
 Only tested:
 - That the plans are good and the gaps are small. Hundreds of small days are compared with trying

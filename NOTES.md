@@ -1,23 +1,23 @@
 # Notes
 
 ## Open questions
-- **Should a wait that ends after `--now` protect the aircraft in the next repair?** Say a repair at
-  09:30 has F2 wait for A until 09:50. The wait is saved like any delay, as the owner asked, so a second
-  repair at 09:40 takes F2 as not yet arrived. It may move F2 as an ordinary change, with no notice.
-  Preventing that would take a new column in the saved plan.
+None.
 
 ## Rules that must always hold
 1. No aircraft gets a stand that's too small for its wings.
 2. Two aircraft never hold one stand at the same time, tow buffers included.
 3. Incompatible aircraft are never neighbors, even for a minute after a delay.
 4. A flight is only left out if every stand is ruled out, and its explanation names the actual
-   flights or limits that rule out each one.
+   flights or limits that rule out each one. Each row of restrictions.csv that it names really bars it.
 5. A plan is only called "proven best" if there's no better one.
 6. A repair never forgets a delay, and never moves a flight from a stand that's still open to it.
-7. With `--now`, an aircraft that has parked is never moved. One that has arrived keeps its saved
-   stand unless it can't wait for it, and then the report says so.
+7. With `--now`, an aircraft that has parked is never moved, even by a restriction. One that has
+   arrived keeps its saved stand unless it can't wait for it, and then the report says so.
 8. Waiting never breaks a limit on size, overlap or neighbors.
 9. A flight's times differ from its schedule only by its given delays and its reported waits.
+10. No flight holds a barred stand, even for a minute of a tow buffer, unless it has arrived by `--now`
+    and keeps its saved stand. Then the report says so, and the exit code isn't 0 if it departs after
+    `--now`.
 
 ## Other rules
 - Tow buffers belong to stands, and count between incompatible neighbors as they do on one stand.
@@ -35,11 +35,16 @@
 - An explanation is about this plan. Another plan may place that flight, and leave out a different one.
 - A repair also tries the flights that had no stand, including any that were added to flights.csv,
   and may move many others to place one more, even if there are no new delays.
-- A saved plan or a delay that names an unknown flight or stand is refused. To cancel a flight or
-  close a stand, take it out of the saved plan too.
+- A saved plan or a delay that names an unknown flight or stand is refused. So to remove one from
+  flights.csv or stands.csv, take it out of the saved plan too.
 - A repair reads a saved plan's delays, and not its times. So don't also put a delay in flights.csv.
 - An aircraft holds no stand while it waits. So another may park first and be in its way, and then it
   waits for that one too, or gives up if that one departs after `--now`.
 - One that gives up keeps the times that it was given, and isn't in the way of any that parks later.
 - A new delay for a flight replaces its saved one, including any wait. It then waits again if it has to.
+- A stand or a kind that comes twice in one cell of restrictions.csv counts once. A row that comes twice
+  is counted and named twice.
+- A reason is printed on one line, so like any other cell it can't have a line break or a tab in it.
+- An aircraft that waits is only barred by the rows that meet its hold after the wait. It never waits
+  for a row to end.
 - The same files and options always give the same plan.

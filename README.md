@@ -59,7 +59,8 @@ happened then, so **this rule is an assumption**, and you should check it agains
   `--now`, and keeps the stand. Aircraft park in the order of those minutes, whether they waited or
   not. In the same minute, the first in flights.csv is earlier.
 - The wait is added to its arrival delay and its arrival time, and its departure is unchanged. Later
-  repairs treat that like any saved delay.
+  repairs treat that like any saved delay. So in a later repair, an aircraft whose saved wait ends
+  after `--now` hasn't parked, and may be moved.
 - It doesn't wait if the stand is too small, if an aircraft in its way departs after `--now`, or if it
   couldn't park before its own departure. Then it's moved or left out.
 

@@ -9,12 +9,24 @@ pub type Wingspan = Meters where it > 0
 // two names could look the same and differ, as they can outside ASCII.
 pub type Aircraft = Text where it.bytes.all(c => c is 'A'..='Z' | 'a'..='z' | '0'..='9' | '-')
 
+// A kind of traffic, such as INT or CARGO. It's spelled like a type of aircraft.
+pub type Traffic = Aircraft
+
+// Closes a stand for a while, or reserves it for certain traffic.
+pub data Restriction {
+  from: Minute? = none,
+  until: Minute? = none,     // This minute is free again.
+  only: List<Traffic> = [],  // With none listed, the stand is closed to all.
+  reason: Text = "",
+} where if from is some(start) and until is some(end) { start < end }
+
 pub data Stand {
   name: Text,
   max_wingspan: Wingspan,
-  tow_on: Minutes = 0,         // kept clear before an arrival
-  tow_off: Minutes = 0,        // kept clear after a departure
-  neighbors: List<Size> = [],  // It's enough for one of two neighbors to list the other.
+  tow_on: Minutes = 0,                   // kept clear before an arrival
+  tow_off: Minutes = 0,                  // kept clear after a departure
+  neighbors: List<Size> = [],            // It's enough for one of two neighbors to list the other.
+  restrictions: List<Restriction> = [],  // in the file's order
 }
 
 pub data Flight {
@@ -24,7 +36,8 @@ pub data Flight {
   arrives: Minute,
   departs: Minute,
   preferred: List<Size> = [],  // The first choice comes first.
-  delay: Delay = Delay {},     // The times above already include it.
+  traffic: Traffic? = none,
+  delay: Delay = Delay {},  // The times above already include it.
 } where arrives < departs
 
 // Minutes behind the schedule, or ahead of it if they're negative.
@@ -86,6 +99,27 @@ pub fn Stand.fits(self, flight: Flight) -> Bool { flight.wingspan <= @max_wingsp
 
 pub fn Stand.hold(self, flight: Flight) -> Hold {
   Hold { from: flight.arrives - @tow_on, until: flight.departs + @tow_off }
+}
+
+pub fn Restriction.overlaps(self, hold: Hold) -> Bool {
+  if @from is some(start) and hold.until <= start { return false }
+  if @until is some(end) and end <= hold.from { return false }
+  true
+}
+
+fn Restriction.admits(self, flight: Flight) -> Bool {
+  flight.traffic is some(kind) and @only.has(kind)
+}
+
+// Returns the positions of the stand's restrictions that bar a flight from it.
+pub fn Stand.barring(self, flight: Flight) -> List<Size> {
+  hold = @hold(flight)
+  var found = List<Size>()
+  for at, restriction in @restrictions {
+    if restriction.overlaps(hold) and not restriction.admits(flight) { found.push(at) }
+  }
+
+  found
 }
 
 pub fn Airport.are_neighbors(self, a: Size, b: Size) -> Bool {

@@ -1,5 +1,5 @@
 // Puts the reasons why a flight has no stand into words.
-import ./airport { Flight, Stand }
+import ./airport { Flight, Hold, Restriction, Stand }
 import ./clock { Minute }
 import ./plan { Obstacle, Plan, is_full }
 
@@ -27,6 +27,7 @@ fn describe(plan: Plan, unplaced: Size, stand: Size, obstacle: Obstacle) -> Text
   wanted = plan.airport.stands[stand]
   match obstacle {
     :too_small => "too small, at {wanted.max_wingspan} m"
+    :barred_by(r) => restriction_text(wanted.restrictions[r], flight)
     :taken_by(other) => {
       rival = plan.flights[other]
       "taken by {rival.name} {clash(flight, wanted, rival, wanted)}"
@@ -38,6 +39,19 @@ fn describe(plan: Plan, unplaced: Size, stand: Size, obstacle: Obstacle) -> Text
       "next to {rival.name}, an incompatible {rival.aircraft} on {neighbor.name} {times}"
     }
   }
+}
+
+// Describes a restriction that bars this flight.
+pub fn restriction_text(restriction: Restriction, flight: Flight) -> Text {
+  kinds = restriction.only
+  var text = if kinds.is_empty() { "closed" } else { "only for {kinds.join(" or ")}" }
+  if restriction.from is some(start) { text.add(" from {clock.format(start)}") }
+  if restriction.until is some(end) { text.add(" until {clock.format(end)}") }
+  if not restriction.reason.is_empty() { text.add(" ({restriction.reason})") }
+
+  without_towing = Hold { from: flight.arrives, until: flight.departs }
+  if not restriction.overlaps(without_towing) { text.add(", too close for towing") }
+  text
 }
 
 // Gives the rival's times, and the tow buffers too if the two flights only clash because of those.

@@ -55,3 +55,24 @@ test "the times of a flight in the way read back as they are" (at: WithinDays, l
   (_, some(rest)) = text.cut_text("taken by R from ") else panic("R is in the way")
   expect read_stay(rest.cut('(').0.trim(), "1970-01-01") == [rival.arrives, rival.departs]
 }
+
+test "a restriction gives whichever it has of its kinds, start, end and reason" {
+  restrictions = [
+    Restriction { from: 0, until: 1500, only: ["MAIL", "INT", "CARGO"], reason: "customs" },
+    Restriction {},
+    Restriction { until: 61 },
+    Restriction { until: 60 },
+    Restriction { until: 50 },
+    Restriction { from: 119 },
+    Restriction { from: 120, reason: "works" },
+  ]
+  stand = Stand { name: "A", max_wingspan: 36, tow_on: 10, tow_off: 5, restrictions }
+  expect explain_last([stand], [stay("F", 60, 120)]).lines()[1].split_text("; ").list() == [
+    "  A: only for MAIL or INT or CARGO from 1970-01-01 00:00 until 1970-01-02 01:00 (customs)",
+    "closed",
+    "closed until 1970-01-01 01:01",
+    "closed until 1970-01-01 01:00, too close for towing",
+    "closed from 1970-01-01 01:59",
+    "closed from 1970-01-01 02:00 (works), too close for towing",
+  ]
+}

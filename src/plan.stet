@@ -74,9 +74,29 @@ spec fn is_there(plan: Plan, f: Size, s: Size, minute: Int) -> Bool {
     and minute - plan.airport.stands[s].tow_off < plan.flights[f].departs
 }
 
+// Whether a stand's restriction r shares a minute with the flight's hold there, and doesn't list
+// its traffic.
+spec fn bars(stand: Stand, r: Int, flight: Flight) -> Bool {
+  restriction = stand.restrictions.get(r) else return false
+  first = flight.arrives - stand.tow_on
+  last = flight.departs + stand.tow_off - 1
+  (if restriction.from is some(start) { start <= last })
+    and (if restriction.until is some(end) { first < end })
+    and every kind in restriction.only { flight.traffic != kind }
+}
+
+pub spec fn is_barred(plan: Plan, f: Size, s: Size) -> Bool {
+  f < plan.flights.size
+    and s < plan.airport.stands.size
+    and any r in 0..plan.airport.stands[s].restrictions.size {
+      bars(plan.airport.stands[s], r, plan.flights[f])
+    }
+}
+
 // Something that keeps a flight off a stand.
 pub type Obstacle =
   | too_small
+  | barred_by(restriction: Size)  // its position among the stand's
   | taken_by(flight: Size)
   | beside(flight: Size)  // an incompatible aircraft on a neighboring stand
 
@@ -84,6 +104,7 @@ pub type Obstacle =
 spec fn rules_out(plan: Plan, obstacle: Obstacle, f: Size, s: Size) -> Bool {
   f < plan.flights.size and s < plan.airport.stands.size and match obstacle {
     :too_small => plan.flights[f].wingspan > plan.airport.stands[s].max_wingspan
+    :barred_by(r) => bars(plan.airport.stands[s], r, plan.flights[f])
     :taken_by(g) => g < plan.flights.size
       and plan.stand_of[g] is some(t)
       and share_stand(plan.airport, plan.flights[f], s, plan.flights[g], t)
@@ -94,6 +115,10 @@ spec fn rules_out(plan: Plan, obstacle: Obstacle, f: Size, s: Size) -> Bool {
 }
 
 spec fn is_open(plan: Plan, f: Size, s: Size) -> Bool {
+  has_room(plan, f, s) and not is_barred(plan, f, s)
+}
+
+spec fn has_room(plan: Plan, f: Size, s: Size) -> Bool {
   not rules_out(plan, :too_small, f, s) and every g in 0..plan.flights.size {
     not rules_out(plan, :taken_by(g), f, s) and not rules_out(plan, :beside(g), f, s)
   }
@@ -110,7 +135,9 @@ pub spec fn is_in_way(plan: Plan, g: Size, f: Size, s: Size) -> Bool {
 
 // Whether flight f could have stand s, with every other flight left where it is.
 pub spec fn could_move(plan: Plan, f: Size, s: Size) -> Bool {
-  fits(plan, f, s) and every g in 0..plan.flights.size { not is_in_way(plan, g, f, s) }
+  fits(plan, f, s)
+    and not is_barred(plan, f, s)
+    and every g in 0..plan.flights.size { not is_in_way(plan, g, f, s) }
 }
 
 // Whether a plan is for the same day as `part`, and leaves each flight that `part` places there.
@@ -122,10 +149,17 @@ pub spec fn keeps(plan: Plan, part: Plan) -> Bool {
     }
 }
 
-// Whether these are all that keep flight f off stand s: either its size, or each flight that's in
-// the way.
+// Whether these are all that keep flight f off stand s: its size, or else each restriction that
+// bars it, or else each flight that's in the way.
 spec fn names_all(plan: Plan, obstacles: [Obstacle], f: Size, s: Size) -> Bool {
   if rules_out(plan, :too_small, f, s) { return obstacles == [:too_small] }
+  if is_barred(plan, f, s) {
+    return every obstacle in obstacles { obstacle is :barred_by(_) }
+      and every r in 0..plan.airport.stands[s].restrictions.size {
+        obstacles.has(:barred_by(r)) == rules_out(plan, :barred_by(r), f, s)
+      }
+  }
+
   every g in 0..plan.flights.size {
     obstacles.has(:taken_by(g)) == rules_out(plan, :taken_by(g), f, s)
       and obstacles.has(:beside(g)) == rules_out(plan, :beside(g), f, s)
@@ -141,7 +175,8 @@ pub fn Plan.new(take airport: Airport, take flights: List<Flight>) -> Plan {
   Plan { airport, flights, stand_of }
 }
 
-// Returns what keeps a flight off a stand. If the stand is too small, that's all that it says.
+// Returns what keeps a flight off a stand. If the stand is too small, that's all that it says, and
+// if it's barred, no flights are named.
 pub fn Plan.obstacles(self, flight: Size, stand: Size) -> List<Obstacle> {
   require flight < @flights.size, stand < @airport.stands.size
 
@@ -152,7 +187,14 @@ pub fn Plan.obstacles(self, flight: Size, stand: Size) -> List<Obstacle> {
   wanted = @airport.stands[stand]
   if not wanted.fits(@flights[flight]) { return [:too_small] }
 
-  hold = wanted.hold(@flights[flight])
+  barring = wanted.barring(@flights[flight])
+  if not barring.is_empty() { return barring.map(r => Obstacle.barred_by(r)) }
+
+  @flights_in_way(flight, stand)
+}
+
+fn Plan.flights_in_way(self, flight: Size, stand: Size) -> List<Obstacle> {
+  hold = @airport.stands[stand].hold(@flights[flight])
   var found = List<Obstacle>()
   for other, other_flight in @flights {
     other_stand = @stand_of[other] else continue

@@ -1,3 +1,5 @@
+import ./airport { Restriction }
+
 // A and B are neighbors, though only A says so. C stands alone.
 fn apron() -> Airport {
   Airport {
@@ -64,4 +66,59 @@ test "a flight that's left out has every stand ruled out" {
   plan.fill()
   expect plan.stand_of == [0, 0, none]
   expect plan.explain(2) == [[:taken_by(0), :taken_by(1)], [:beside(0)], [:too_small]]
+}
+
+// A plan for the apron, in which A has these restrictions.
+fn restricted(restrictions: [Restriction], flights: [Flight]) -> Plan {
+  var airport = apron()
+  airport.stands[0].restrictions = restrictions
+  Plan.new(airport, flights)
+}
+
+fn is_kept_off(restriction: Restriction, visitor: Flight) -> Bool {
+  var plan = restricted([restriction], [visitor])
+  not plan.place(0, 0)
+}
+
+test "a closure bars a flight whose tow buffer shares a minute with it" {
+  closure = Restriction { from: 100, until: 200 }
+  expect not is_kept_off(closure, flight("A320", 50, 95))
+  expect is_kept_off(closure, flight("A320", 50, 96))
+  expect is_kept_off(closure, flight("A320", 50, 250))
+  expect is_kept_off(closure, flight("A320", 209, 250))
+  expect not is_kept_off(closure, flight("A320", 210, 250))
+}
+
+test "a closure with no start or no end covers even a tow buffer that's off the calendar" {
+  (first, last) = (clock.first_minute, clock.last_minute)
+  expect is_kept_off(Restriction { until: first }, flight("A320", first, 0))
+  expect not is_kept_off(Restriction { until: first }, flight("A320", first + 10, 0))
+  expect is_kept_off(Restriction { from: last }, flight("A320", 0, last))
+  expect not is_kept_off(Restriction { from: last }, flight("A320", 0, last - 5))
+}
+
+test "a reserved stand takes just the traffic that's listed, and a closed one takes none" {
+  reserved = Restriction { only: ["INT", "CARGO"] }
+  blank = flight("A320", 0, 60)
+  expect not is_kept_off(reserved, Flight { ..blank, traffic: "INT" })
+  expect not is_kept_off(reserved, Flight { ..blank, traffic: "CARGO" })
+  expect is_kept_off(reserved, Flight { ..blank, traffic: "DOM" })
+  expect is_kept_off(reserved, blank)
+  expect is_kept_off(Restriction {}, Flight { ..blank, traffic: "INT" })
+}
+
+test "a barred stand gives each restriction and no flights, unless it's too small" {
+  domestic = Flight { ..flight("A320", 0, 60), traffic: "DOM" }
+  var plan = restricted(
+    [Restriction { only: ["INT"] }, Restriction { only: ["DOM", "INT"] }, Restriction { from: 60 }],
+    [
+      Flight { ..domestic, departs: 30, traffic: "INT" },
+      domestic,
+      Flight { ..domestic, wingspan: 80 },
+    ],
+  )
+  expect plan.place(0, 0)
+  expect plan.obstacles(1, 0) == [:barred_by(0), :barred_by(2)]
+  expect plan.obstacles(2, 0) == [:too_small]
+  expect plan.obstacles(1, 1).is_empty()
 }

@@ -1,11 +1,12 @@
 // Small random airports, and a slow model of the spec that calls none of the search's code.
 import random
-import ./airport { Airport, Flight, Stand, Wingspan }
+import ./airport { Airport, Flight, Restriction, Stand, Traffic, Wingspan }
 
 pub data Day { airport: Airport, flights: List<Flight>, before: List<Size?>, now: Int? = none }
 
 const spans: [Wingspan; 3] = [36, 65, 80]
 const aircraft: [Str; 3] = ["X", "Y", "Z"]
+const traffic: List<Traffic> = ["DOM", "INT", "CARGO"]
 
 // The day is crowded, so most have flights that can't be placed, and many have ties.
 pub fn random_day(seed: Int, stand_count: Size, flight_count: Size) -> Day {
@@ -46,6 +47,28 @@ pub fn random_day(seed: Int, stand_count: Size, flight_count: Size) -> Day {
   Day { airport, flights, before }
 }
 
+// The same day, with traffic for most flights, and restrictions that often overlap.
+pub fn restricted_day(seed: Int, stand_count: Size, flight_count: Size) -> Day {
+  var day = random_day(seed, stand_count, flight_count), rng = random.new(-1 - seed)
+  for edit flight in day.flights {
+    if rng.chance(0.8) { flight.traffic = traffic[rng.below(3)] }
+  }
+
+  for edit stand in day.airport.stands {
+    for _ in 0..rng.below(3) {
+      start = rng.below(6 + 6 * flight_count / stand_count)
+      kind_count = rng.below(3)
+      stand.restrictions.push(Restriction {
+        from: if rng.chance(0.8) { start } else { none },
+        until: if rng.chance(0.8) { start + 1 + rng.below(6) } else { none },
+        only: rng.sample(traffic, kind_count),
+      })
+    }
+  }
+
+  day
+}
+
 fn some_stands(edit rng: random.Rng, stand_count: Size) -> List<Size> {
   count = rng.below(min(stand_count, 2) + 1)
   rng.sample(List<Size>.filled_by(stand_count, s => s), count)
@@ -53,6 +76,25 @@ fn some_stands(edit rng: random.Rng, stand_count: Size) -> List<Size> {
 
 // Whether flight f may be on stand s, given where the others are. It tries every minute.
 pub fn Day.allows(self, stand_of: [Size?], f: Size, s: Size) -> Bool {
+  @has_room(stand_of, f, s) and @barring(f, s).is_empty()
+}
+
+// Which of stand s's restrictions bar flight f.
+pub fn Day.barring(self, f: Size, s: Size) -> List<Size> {
+  (flight, stand) = (@flights[f], @airport.stands[s])
+  var found = List<Size>()
+  for r, row in stand.restrictions {
+    if row.only.any(kind => flight.traffic == kind) { continue }
+    for minute in flight.arrives - stand.tow_on..flight.departs + stand.tow_off {
+      if (row.from else minute) <= minute < (row.until else (minute + 1)) { found.push_unique(r) }
+    }
+  }
+
+  found
+}
+
+// The same as `allows`, but whatever the restrictions say.
+pub fn Day.has_room(self, stand_of: [Size?], f: Size, s: Size) -> Bool {
   (flight, stand) = (@flights[f], @airport.stands[s])
   if flight.wingspan > stand.max_wingspan { return false }
   for g, placed in stand_of {

@@ -93,6 +93,10 @@ pub spec fn is_barred(plan: Plan, f: Size, s: Size) -> Bool {
     }
 }
 
+pub spec fn holds_barred(plan: Plan, f: Size) -> Bool {
+  plan.stand_of.get(f) is some(some(s)) and is_barred(plan, f, s)
+}
+
 // Something that keeps a flight off a stand.
 pub type Obstacle =
   | too_small
@@ -140,12 +144,17 @@ pub spec fn could_move(plan: Plan, f: Size, s: Size) -> Bool {
     and every g in 0..plan.flights.size { not is_in_way(plan, g, f, s) }
 }
 
-// Whether a plan is for the same day as `part`, and leaves each flight that `part` places there.
-pub spec fn keeps(plan: Plan, part: Plan) -> Bool {
+// Whether a plan is for the same day as `part`, leaves each flight that `part` places there, and
+// gives no other flight a barred stand.
+pub spec fn builds_on(plan: Plan, part: Plan) -> Bool {
   identical(plan.airport, part.airport)
     and plan.flights == part.flights
     and every f in 0..part.flights.size {
-      part.stand_of[f] is none or plan.stand_of[f] == part.stand_of[f]
+      if part.stand_of[f] is none {
+        not holds_barred(plan, f)
+      } else {
+        plan.stand_of[f] == part.stand_of[f]
+      }
     }
 }
 

@@ -4,7 +4,7 @@ part proofs/repair
 
 import ./airport { Airport, Flight, has_waited }
 import ./clock { Minute }
-import ./plan { Plan, conflict, could_move, fits, is_in_way, keeps }
+import ./plan { Plan, conflict, could_move, fits, is_in_way, builds_on }
 
 // Whether a flight that has arrived by `now` could park on its old stand in this minute. Any
 // aircraft that parked earlier and was in its way has to have departed by `now`, and be out of its

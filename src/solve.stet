@@ -7,7 +7,7 @@ import ./board { Board }
 import ./branch
 import ./clock { Minute }
 import ./dive
-import ./plan { Plan, is_full, keeps }
+import ./plan { Plan, is_full, builds_on }
 import ./problem {
   Choice, Goal, Problem, Score, goal_count, is_at_most, offers, offers_all, ties_before,
 }
@@ -40,7 +40,7 @@ pub fn solve(
 ) -> Solution {
   claim is_full(result.plan)
   claim identical(result.plan.airport, airport) and result.plan.flights.size == flights.size
-  claim keeps(result.plan, repair.parked(airport, flights, before, now))
+  claim builds_on(result.plan, repair.parked(airport, flights, before, now))
   claim has_no_needless_move(result.plan, before)
   claim if now is some(minute) { repair.spares_arrived(result.plan, flights, before, minute) }
 
@@ -50,9 +50,10 @@ pub fn solve(
     repair.tells_all(notice, result.plan, flights, before, now, f)
   }
 
-  // The verdict is true of this plan, beside any other that leaves the parked aircraft alone.
+  // The verdict is true of this plan, beside any other that leaves the parked aircraft alone, and
+  // otherwise obeys the restrictions.
   claim every rival: Plan {
-    if keeps(rival, repair.parked(airport, flights, before, now)) {
+    if builds_on(rival, repair.parked(airport, flights, before, now)) {
       is_true(result.verdict, score_of(result.plan, before), score_of(rival, before))
     }
   }
@@ -60,7 +61,9 @@ pub fn solve(
   var plan = repair.parked(airport, flights, before, now)
   spec parked = plan
   var problem = Problem.new(airport, plan.flights, before)
-  if now is not none { pin_parked(edit problem, plan) }
+  if now is not none or airport.stands.any(stand => not stand.restrictions.is_empty()) {
+    narrow_choices(edit problem, plan)
+  }
 
   budget = effort * (steps_per_effort + steps_per_effort_and_choice * problem.choices.size)
   (board, ceilings) = search(problem, budget)
@@ -76,7 +79,7 @@ pub fn solve(
 }
 
 fn adopt(edit plan: Plan, problem: Problem, board: Board) {
-  claim keeps(plan, old plan)
+  claim builds_on(plan, old plan)
 
   for flight, chosen in board.chosen {
     stand = problem.choices[chosen else continue].stand
@@ -86,7 +89,8 @@ fn adopt(edit plan: Plan, problem: Problem, board: Board) {
 }
 
 // A parked aircraft's stand becomes its only choice, and nothing that could displace it is left.
-fn pin_parked(edit problem: Problem, parked: Plan) {
+// The other flights also lose the stands that they're barred from.
+fn narrow_choices(edit problem: Problem, parked: Plan) {
   proved require offers_all(problem.choices, parked.airport, parked.flights)
 
   claim is_part_of(problem, old problem) and offers_every_plan(problem, parked)
@@ -98,6 +102,9 @@ fn pin_parked(edit problem: Problem, parked: Plan) {
 
   problem.keep_only(problem.choices.map(choice => {
     if parked.stand_of[choice.flight] is some(stand) { return stand == choice.stand }
+
+    barring = parked.airport.stands[choice.stand].barring(parked.flights[choice.flight])
+    if not barring.is_empty() { return false }
 
     // The board is quick, but it isn't proved, so only the plan can rule a choice out.
     board.is_free(problem, choice) or parked.obstacles(choice.flight, choice.stand).is_empty()

@@ -65,3 +65,29 @@ test "once all have left, an aircraft has only lost a stand that never came free
     }
   }
 }
+
+test "a restricted day gets the best plan that obeys its restrictions, which is proven best" {
+  day = model.restricted_day(each(0..40), each(1, 2, 4), each(1, 7))
+  solution = solve(day.airport, day.flights, day.before, none, 1)
+  expect day.score(solution.plan.stand_of) == day.best_score()
+  expect solution.verdict == :proven_best
+}
+
+test "even with no search, a restricted day's plan is legal, and its reasons are true" (seed: u16) {
+  day = model.restricted_day(seed, 5, 20)
+  plan = solve(day.airport, day.flights, day.before, none, 0).plan
+  for f, stand in plan.stand_of {
+    if day.before[f] is some(s) and stand != s { expect not day.allows(plan.stand_of, f, s) }
+    if stand is some(s) {
+      expect day.allows(plan.stand_of, f, s)
+      continue
+    }
+
+    for s, obstacles in plan.explain(f) {
+      expect not day.allows(plan.stand_of, f, s)
+      named =
+        obstacles.filter_map(obstacle => if obstacle is :barred_by(r) { some(r) } else { none })
+      expect obstacles == [:too_small] or named == day.barring(f, s)
+    }
+  }
+}

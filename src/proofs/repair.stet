@@ -82,7 +82,7 @@ pub proof fn parking_spares_arrived(
   before: [Size?],
   now: Minute?,
 ) {
-  require keeps(plan, parked), parked.flights.size == given.size
+  require builds_on(plan, parked), parked.flights.size == given.size
   require every f in 0..given.size { is_settled(parked, given, before, now, f) }
 
   claim if now is some(time) { spares_arrived(plan, given, before, time) }

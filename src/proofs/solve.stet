@@ -23,7 +23,7 @@ spec fn offers_plan(problem: Problem, plan: Plan) -> Bool {
 
 spec fn offers_every_plan(problem: Problem, parked: Plan) -> Bool {
   every rival: Plan {
-    if keeps(rival, parked) { offers_plan(problem, rival) }
+    if builds_on(rival, parked) { offers_plan(problem, rival) }
   }
 }
 
@@ -77,7 +77,7 @@ proof fn ceilings_cover_plans(problem: Problem, parked: Plan, before: [Size?], c
   require offers_every_plan(problem, parked), is_unbeaten(ceilings, problem)
 
   claim every rival: Plan {
-    if keeps(rival, parked) { is_at_most(score_of(rival, before), ceilings) }
+    if builds_on(rival, parked) { is_at_most(score_of(rival, before), ceilings) }
   } by {
     picks = picks_of(problem, rival, rival.flights.size)
     prove problem.allows(picks)

@@ -134,7 +134,7 @@ pub fn Day.best_score(self) -> List<Int> { @score(@best_plan()) }
 
 // Plays the old plan minute by minute: each flight that has arrived by now takes its stand as soon
 // as it can, and gives up once an aircraft that departs after now is in its way. Returns the day
-// with those waits in its times, and the stands that were taken.
+// with those waits in its times, and the stands that were taken, barred or not.
 pub fn Day.parked(self) -> (Day, List<Size?>) {
   var day = copy self, stand_of = List<Size?>.filled(@flights.size, none)
   now = @now else return (day, stand_of)
@@ -144,10 +144,10 @@ pub fn Day.parked(self) -> (Day, List<Size?>) {
       s = @before[f] else continue
       is_waiting =
         stand_of[f] is none and flight.arrives <= min(minute, now) and minute < flight.departs
-      if not is_waiting or not day.allows(still_there, f, s) { continue }
+      if not is_waiting or not day.has_room(still_there, f, s) { continue }
 
       day.flights[f].arrives = minute
-      if day.allows(stand_of, f, s) {
+      if day.has_room(stand_of, f, s) {
         day.flights[f].delay.arrival += minute - flight.arrives
         stand_of[f] = s
         if flight.departs > now { still_there[f] = s }

@@ -93,6 +93,15 @@ pub spec fn is_barred(plan: Plan, f: Size, s: Size) -> Bool {
     }
 }
 
+// Whether these are all the restrictions that bar flight f from stand s, in the file's order.
+pub spec fn are_barring(plan: Plan, listed: [Size], f: Size, s: Size) -> Bool {
+  flight = plan.flights.get(f) else return false
+  stand = plan.airport.stands.get(s) else return false
+  every r in listed { bars(stand, r, flight) }
+    and every r in 0..stand.restrictions.size { listed.has(r) or not bars(stand, r, flight) }
+    and every i in 1..listed.size { listed[i - 1] < listed[i] }
+}
+
 pub spec fn holds_barred(plan: Plan, f: Size) -> Bool {
   plan.stand_of.get(f) is some(some(s)) and is_barred(plan, f, s)
 }
@@ -229,7 +238,22 @@ pub fn Plan.place(edit self, flight: Size, stand: Size) -> Bool {
     @stand_of[f] == if result and f == flight { some(stand) } else { (old @stand_of)[f] }
   }
 
-  if not @obstacles(flight, stand).is_empty() { return false }
+  @airport.stands[stand].barring(@flights[flight]).is_empty() and @park(flight, stand)
+}
+
+// Like `place`, but for an aircraft that has arrived, which keeps its saved stand even if that's
+// barred.
+pub fn Plan.park(edit self, flight: Size, stand: Size) -> Bool {
+  require flight < @flights.size, stand < @airport.stands.size, @stand_of[flight] is none
+
+  claim result == has_room(old self, flight, stand)
+  claim identical(@airport, old @airport) and identical(@flights, old @flights)
+  claim every f in 0..@flights.size {
+    @stand_of[f] == if result and f == flight { some(stand) } else { (old @stand_of)[f] }
+  }
+
+  if not @airport.stands[stand].fits(@flights[flight]) { return false }
+  if not @flights_in_way(flight, stand).is_empty() { return false }
   @stand_of[flight] = stand
   true
 }

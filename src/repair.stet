@@ -4,7 +4,7 @@ part proofs/repair
 
 import ./airport { Airport, Flight, has_waited }
 import ./clock { Minute }
-import ./plan { Plan, conflict, could_move, fits, is_in_way, builds_on }
+import ./plan { Plan, are_barring, conflict, could_move, fits, holds_barred, is_in_way, builds_on }
 
 // Whether a flight that has arrived by `now` could park on its old stand in this minute. Any
 // aircraft that parked earlier and was in its way has to have departed by `now`, and be out of its
@@ -63,7 +63,7 @@ spec fn is_first_chance(
 }
 
 // Returns a plan that has just the aircraft that have arrived by `now` and can keep their old
-// stands. Its flights' times include any wait.
+// stands, barred or not. Its flights' times include any wait.
 pub fn parked(airport: Airport, given: [Flight], before: [Size?], now: Minute?) -> Plan {
   require before.size == given.size
 
@@ -83,7 +83,7 @@ pub fn parked(airport: Airport, given: [Flight], before: [Size?], now: Minute?) 
 
     spec was = plan
     plan.wait_until(next.flight, next.minute)
-    if not plan.place(next.flight, next.stand) { panic("a wait broke a limit") }
+    if not plan.park(next.flight, next.stand) { panic("a wait broke a limit") }
     spec old_turns = turns
     turns = turns.map(turn => turn_after(plan, try turn, next, time))
     prove every f in 0..given.size { is_on_course(plan, given, before, now, f, turns[f]) } by {
@@ -134,10 +134,13 @@ fn turn_after(plan: Plan, turn: Turn, taken: Turn, now: Minute) -> Turn? {
 }
 
 // What the planner is told about an aircraft that has arrived, and its old stand.
-pub type Notice = waits(stand: Size, minutes: Int) | cant_keep(stand: Size)
+pub type Notice =
+  // It waits for the stand, or some of the stand's restrictions bar it, or both.
+  | keeps(stand: Size, wait: Int, barring: List<Size>)
+  | cant_keep(stand: Size)
 
-// Whether a flight's notice gives any change in its times, and says if it has arrived and lost its
-// stand.
+// Whether a flight's notice gives any change in its times, and any restriction that bars it from
+// its stand, and says if it has arrived and lost its stand.
 pub spec fn tells_all(
   notice: Notice?,
   plan: Plan,
@@ -149,15 +152,16 @@ pub spec fn tells_all(
   if f >= plan.flights.size or f >= given.size or f >= before.size { return false }
   has_arrived = now is some(time) and given[f].arrives <= time
   stays = plan.stand_of[f] == before[f]
+  is_ordinary = plan.flights[f] == given[f] and not holds_barred(plan, f)
   match notice {
-    some(:waits(stand, minutes)) => has_arrived
+    some(:keeps(stand, wait, barring)) => has_arrived
       and before[f] == stand
       and stays
-      and minutes > 0
-      and has_waited(plan.flights[f], given[f], minutes)
-    some(:cant_keep(stand)) =>
-      has_arrived and before[f] == stand and not stays and plan.flights[f] == given[f]
-    none => (not has_arrived or before[f] is none or stays) and plan.flights[f] == given[f]
+      and (wait > 0 or (wait == 0 and not barring.is_empty()))
+      and has_waited(plan.flights[f], given[f], wait)
+      and are_barring(plan, barring, f, stand)
+    some(:cant_keep(stand)) => has_arrived and before[f] == stand and not stays and is_ordinary
+    none => (not has_arrived or before[f] is none or stays) and is_ordinary
   }
 }
 
@@ -166,7 +170,8 @@ pub fn notice(plan: Plan, given: [Flight], before: [Size?], now: Minute?, f: Siz
   if given[f].arrives > time { return none }
   if plan.stand_of[f] != stand { return :cant_keep(stand) }
   wait = plan.flights[f].arrives - given[f].arrives
-  if wait > 0 { :waits(stand, wait) } else { none }
+  barring = plan.airport.stands[stand].barring(plan.flights[f])
+  if wait > 0 or not barring.is_empty() { :keeps(stand, wait, barring) } else { none }
 }
 
 // An aircraft that has arrived is only off its old stand if waiting couldn't have got it there.

@@ -2,7 +2,7 @@
 import unicode
 import ./airport { Delay }
 import ./clock
-import ./explanation
+import ./explanation { restriction_text }
 import ./plan { Plan, is_full }
 import ./problem { preference_points }
 import ./repair { Notice }
@@ -58,8 +58,20 @@ fn change_summary(plan: Plan, before: [Size?]) -> Text {
 fn notice_text(plan: Plan, flight: Size, notice: Notice) -> Text {
   name = plan.flights[flight].name
   match notice {
-    :waits(stand, minutes) =>
-      "{name} is taken to wait {minutes} min for {stand_name(plan, stand)}.\n"
+    :keeps(stand, wait, barring) => {
+      kept = plan.airport.stands[stand]
+      rows = barring.map(r => restriction_text(kept.restrictions[r], plan.flights[flight]))
+      var text = ""
+      if wait > 0 {
+        text.add("{name} is taken to wait {wait} min for {kept.name}.\n")
+      }
+
+      if not rows.is_empty() {
+        text.add("{name} keeps {kept.name}, though it's {rows.join("; ")}.\n")
+      }
+
+      text
+    }
     :cant_keep(stand) => "{name} has arrived, but can't keep {stand_name(plan, stand)}.\n"
   }
 }

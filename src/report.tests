@@ -1,4 +1,4 @@
-import ./airport { Airport, Flight, Stand, Wingspan }
+import ./airport { Airport, Flight, Restriction, Stand, Wingspan }
 import ./model
 
 fn stay(wingspan: Wingspan) -> Flight {
@@ -63,4 +63,21 @@ test "no plan that a verdict's words cover is ahead by more than its gap" {
       if [0, 1, 2].all(t => not tied[t] or rival[t] == best[t]) { expect rival[g] <= best[g] + 1 }
     }
   }
+}
+
+test "an aircraft that keeps a barred stand gets one line, for its hold after any wait" {
+  restrictions = [
+    Restriction { from: 90, reason: "works" },
+    Restriction { until: 60 },
+    Restriction { from: 70, only: ["INT"] },
+  ]
+  apron = Airport { stands: [Stand { name: "A", max_wingspan: 36, restrictions }] }
+  flights = [Flight { ..stay(36), name: "G", arrives: 30, departs: 120 }, stay(36)]
+  before: List<Size?> = [0, 0]
+  expect report(solve.solve(apron, flights, before, 60, 1), before).lines()[3..7] == [
+    "F keeps A, though it's closed until 1970-01-01 01:00.",
+    "G is taken to wait 30 min for A.",
+    "G keeps A, though it's closed from 1970-01-01 01:30 (works); only for INT from 1970-01-01 01:10.",
+    "This plan is proven best.",
+  ]
 }

@@ -91,3 +91,31 @@ test "even with no search, a restricted day's plan is legal, and its reasons are
     }
   }
 }
+
+test "restrictions change nothing for a parked aircraft, and each that's barred has a notice" (
+  seed: u16,
+  minute: u8,
+) {
+  now = Int(minute) % 30
+  day = model.restricted_day(2 * Int(seed) + 1, 4, 16)
+  (waited, parked) = model.Day { ..model.random_day(2 * Int(seed) + 1, 4, 16), now }.parked()
+  Solution { plan, notices, .. } = solve(day.airport, day.flights, day.before, now, 0)
+  planned = model.Day { ..day, flights: plan.flights }
+  for f, stand in plan.stand_of {
+    expect plan.flights[f].arrives == waited.flights[f].arrives
+    named: List<Size> = if notices[f] is some(:keeps(_, _, barring)) { barring } else { [] }
+    if parked[f] is some(s) {
+      expect stand == s and named == planned.barring(f, s)
+    } else {
+      expect named.is_empty()
+      if stand is some(s) { expect planned.allows(plan.stand_of, f, s) }
+    }
+  }
+}
+
+test "around the parked flights, the others get the best plan that obeys the restrictions" {
+  now = each(0, 6, 100)
+  day = model.Day { ..model.restricted_day(2 * each(0..30) + 1, 3, 7), now }
+  solution = solve(day.airport, day.flights, day.before, now, 1)
+  expect day.score(solution.plan.stand_of) == day.best_score() and solution.verdict == :proven_best
+}

@@ -88,6 +88,7 @@ pub fn Flight.waiting_until(self, minute: Minute) -> Flight {
 pub data Airport {
   stands: List<Stand>,
   incompatible: Set<(Aircraft, Aircraft)> = Set(),  // pairs of aircraft, in either order
+  restriction_rows: Size? = none,                   // how many restrictions.csv has, if it's there
 }
 
 // The time for which a flight holds a stand. The minute `until` is free again.

@@ -1,5 +1,5 @@
 // Reads the files that describe an airport and its flights.
-import ./airport { Aircraft, Airport, Flight, Meters, Stand, Wingspan }
+import ./airport { Aircraft, Airport, Flight, Meters, Restriction, Stand, Traffic, Wingspan }
 import ./clock { Minute, Minutes }
 import ./sheet { Row }
 
@@ -58,7 +58,7 @@ fn Names.find_all(self, row: Row, column: Str) -> List<Size> {
   row.cell(column).words().map(name => @find(row, name))
 }
 
-pub fn read_airport(stands: Str, incompatible: Str) -> Airport {
+pub fn read_airport(stands: Str, incompatible: Str, restrictions: Str? = none) -> Airport {
   var airport = Airport { stands: read_stands(stands) }
   advice = "; each pair needs its own row"
   for row in sheet.rows(
@@ -70,7 +70,32 @@ pub fn read_airport(stands: Str, incompatible: Str) -> Airport {
     airport.incompatible.add((aircraft(row, "aircraft", advice), aircraft(row, "beside", advice)))
   }
 
+  if restrictions is some(text) { add_restrictions(edit airport, text) }
   airport
+}
+
+fn add_restrictions(edit airport: Airport, text: Str) {
+  columns = ["stand", "from", "until", "only", "reason"]
+  rows = sheet.rows("restrictions.csv", text, columns, unheaded: :refused)
+  names = Names.of_stands(airport.stands)
+  for row in rows {
+    stands = Set.of(names.find_all(row, "stand"))
+    if stands.is_empty() { fail row.mistake("stand is blank") }
+    restriction = read_restriction(row)
+    for stand in stands { airport.stands[stand].restrictions.push(restriction) }
+  }
+
+  airport.restriction_rows = rows.size
+}
+
+fn read_restriction(row: Row) -> Restriction {
+  (from, until) = (minute_or_blank(row, "from"), minute_or_blank(row, "until"))
+  if from is some(start) and until is some(end) and end <= start {
+    fail row.mistake("until has to be after from")
+  }
+
+  kinds = row.cell("only").words().map(word => spelled(row, "only", word))
+  Restriction { from, until, only: Set.of(kinds).keys(), reason: row.cell("reason") }
 }
 
 fn read_stands(text: Str) -> List<Stand> {
@@ -102,7 +127,10 @@ fn read_stands(text: Str) -> List<Stand> {
 pub fn read_flights(text: Str, stands: [Stand]) -> List<Flight> {
   claim if succeeds { has_unique_names(result) }
 
-  columns = ["flight", "aircraft", "wingspan", "arrives", "departs", "preferred"]
+  var columns: List<Str> = ["flight", "aircraft", "wingspan", "arrives", "departs", "preferred"]
+  needs_traffic = stands.any(stand => stand.restrictions.any(row => not row.only.is_empty()))
+  if needs_traffic { columns.push("traffic") }
+
   stand_names = Names.of_stands(stands)
   var names = Names { kind: "flight" }, flights = List<Flight>()
   for row in sheet.rows("flights.csv", text, columns) {
@@ -118,16 +146,25 @@ pub fn read_flights(text: Str, stands: [Stand]) -> List<Flight> {
       arrives,
       departs,
       preferred: stand_names.find_all(row, "preferred"),
+      traffic: if needs_traffic { traffic(row) } else { none },
     })
   }
 
   flights
 }
 
-// Case is ignored, so that a rule about the A380 can't miss an a380. If a character is refused, the
-// message ends with `advice`.
 fn aircraft(row: Row, column: Str, advice: Str = "") -> Aircraft {
-  name = row.required(column)
+  spelled(row, column, row.required(column), advice)
+}
+
+fn traffic(row: Row) -> Traffic? {
+  kind = row.cell("traffic")
+  if kind.is_empty() { none } else { spelled(row, "traffic", kind) }
+}
+
+// Reads a type of aircraft or a kind of traffic. Case is ignored, so that a rule about the A380
+// can't miss an a380. If a character is refused, the message ends with `advice`.
+fn spelled(row: Row, column: Str, name: Str, advice: Str = "") -> Aircraft {
   if name.chars.first_where(c => Int(c) >= 128) is some(stray) {
     code = Int(stray).hex(4).upper_ascii()
     fail row.mistake("{column} should be in plain ASCII, but it has U+{code}{advice}")
@@ -148,4 +185,8 @@ fn minutes(row: Row, column: Str) -> Minutes {
 
 fn minute(row: Row, column: Str) -> Minute {
   row.parsed(column, "a time such as 2027-01-06 08:30", clock.parse)
+}
+
+fn minute_or_blank(row: Row, column: Str) -> Minute? {
+  if row.cell(column).is_empty() { none } else { minute(row, column) }
 }

@@ -150,3 +150,72 @@ test "a cell under a blank heading in the flights is ignored" (position: u8) {
   stands = read_stands(two_stands)
   expect read_flights(with_column(text, position, "", "B"), stands) == read_flights(text, stands)
 }
+
+const restrictions_header = "stand,from,until,only,reason\n"
+
+fn restricted(rows: Str) -> Airport {
+  read_airport(two_stands, "aircraft,beside\n", "{restrictions_header}{rows}")
+}
+
+fn restrictions_mistake(rows: Str, header: Str = restrictions_header) -> Text {
+  _ = read_airport(two_stands, "aircraft,beside\n", "{header}{rows}") catch e {
+    expect e.file == "restrictions.csv"
+    return "{e.line}: {e.message}"
+  }
+
+  "none"
+}
+
+test "each stand gets the rows that name it, once each and in the file's order" {
+  airport =
+    restricted("B  A B,,1970-01-01 02:00,int  Cargo INT,\n,,,,\nA,1970-01-01T01:00,,,\"Wet, oily\"")
+  reserved = Restriction { until: 120, only: ["INT", "CARGO"] }
+  expect airport.stands[0].restrictions == [reserved, Restriction { from: 60, reason: "Wet, oily" }]
+  expect airport.stands[1].restrictions == [reserved]
+  expect airport.restriction_rows == 2
+  expect restricted("").restriction_rows == 0
+}
+
+test "mistakes in the restrictions" {
+  expect restrictions_mistake("A,,,,\n,,,,works") == "3: stand is blank"
+  expect restrictions_mistake("A b,,,,") == "2: there's no stand called b"
+  expect restrictions_mistake("A,10:00,,,")
+    == "2: from should be a time such as 2027-01-06 08:30, but it's 10:00"
+  expect restrictions_mistake("A,,2027-01-06 24:00,,").starts_with("2: until should be a time")
+  expect restrictions_mistake("A,2027-01-06 10:00,2027-01-06 {each("10:00", "09:59")},,")
+    == "2: until has to be after from"
+  expect restrictions_mistake("A,,,DOM INT/CARGO,")
+    == "2: only should have only letters, digits and hyphens, but it's INT/CARGO"
+  expect restrictions_mistake("A,,,INT\u{a0}CARGO,")
+    == "2: only should be in plain ASCII, but it has U+00A0"
+  expect restrictions_mistake("A,,,,,B", "stand,from,until,only,reason,\n")
+    == "2: column 6 isn't blank, but has no heading"
+}
+
+test "restrictions.csv needs all its columns, even if it's empty" {
+  column = each("stand", "from", "until", "only", "reason")
+  expect restrictions_mistake("", restrictions_header.replace(column, "note"))
+    == "1: there's no column called {column}"
+  expect restrictions_mistake("", "") == "1: there's no column called stand"
+}
+
+fn read_traffic(restriction: Str, heading: Str, cell: Str) -> Traffic? {
+  text = "{heading},{flights_header}{cell},F,A320,36,2027-01-06 08:00,2027-01-06 09:00,"
+  read_flights(text, restricted(restriction).stands)[0].traffic
+}
+
+test "if a stand is reserved, each flight has one kind of traffic or a blank" {
+  rows = "A,,,,\nB,,,INT,"
+  expect read_traffic(rows, "Traffic", " non-eu ") == "NON-EU"
+  expect read_traffic(rows, "traffic", "") is none
+  expect read_traffic(
+    rows,
+    "traffic",
+    each("INT DOM", "INT/DOM", "\u{406}NT"),
+  ) fails sheet.Mistake { file: "flights.csv", line: 2, .. }
+  expect read_traffic(rows, "note", "INT") fails sheet.Mistake { file: "flights.csv", line: 1, .. }
+}
+
+test "otherwise the traffic is ignored" {
+  expect read_traffic(each("", "A,,,,"), each("traffic", "note"), each("INT", "a\tb/c")) is none
+}

@@ -12,7 +12,7 @@ import ./sheet { Mistake }
 import ./solve { Effort }
 
 // Assigns arriving aircraft to parking stands.
-// FOLDER has stands.csv, incompatible.csv and flights.csv.
+// FOLDER has stands.csv, incompatible.csv and flights.csv, and may have restrictions.csv.
 data Options {
   effort: Effort = 10,  // how long to search, if no plan is proven best
   out: cli.File?,       // save the plan there, as CSV
@@ -102,8 +102,15 @@ fn read_folder(folder: Path, out: Path?) -> Job {
       and result.flights == listed
   }
 
+  // A restrictions.csv that's there is never passed over, even if it's a broken link.
+  claim before input.read_airport(_, _, text) {
+    last io.exists returned is_there and is_there == (text is not none)
+  }
+
   stands = read("{folder}/stands.csv", out)
-  airport = input.read_airport(stands, read("{folder}/incompatible.csv", out))
+  incompatible = read("{folder}/incompatible.csv", out)
+  restrictions = read_if_there("{folder}/restrictions.csv", out)
+  airport = input.read_airport(stands, incompatible, restrictions)
   flights = input.read_flights(read("{folder}/flights.csv", out), airport.stands)
   Job { airport, flights }
 }
@@ -115,6 +122,10 @@ fn read(path: Path, out: Path?) -> Text {
   text = io.read_text(path)
   if out is some(target) and io.is_same_file(path, target) { fail OutIsAnInput {} }
   text
+}
+
+fn read_if_there(path: Path, out: Path?) -> Text? {
+  if io.exists(path) { read(path, out) } else { none }
 }
 
 fn stop(exit: Exit, message: Str) -> u8 {

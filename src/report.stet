@@ -15,6 +15,7 @@ pub fn report(solution: Solution, before: List<Size?>?) -> Text {
 
   plan = solution.plan
   var text = summary(plan)
+  if plan.airport.restriction_rows is some(count) { text.add("Restrictions read: {count}.\n") }
   if before is some(old_stands) { text.add(change_summary(plan, old_stands)) }
   for flight in by_arrival(plan) {
     if solution.notices[flight] is some(notice) { text.add(notice_text(plan, flight, notice)) }

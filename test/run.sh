@@ -31,5 +31,24 @@ expect_text out 'This plan is proven best'
 expect_exit 2 "$PROGRAM" plan missing
 expect_text err 'no such file or folder'
 
+# A restrictions.csv that can't be read must never pass for one that isn't there.
+mkdir day
+cp "$example"/*.csv day
+expect_unreadable() {
+  expect_exit 2 "$PROGRAM" plan day
+  expect_text err day/restrictions.csv
+  rm -r day/restrictions.csv
+}
+
+mkdir day/restrictions.csv
+expect_unreadable
+printf 'stand,from,until,only,reason\nA1,,,,caf\351\n' > day/restrictions.csv
+expect_unreadable
+ln -s gone.csv day/restrictions.csv
+expect_unreadable
+echo stand,from,until,only,reason > shared.csv
+ln -s ../shared.csv day/restrictions.csv
+expect_unreadable
+
 expect_exit 0 "$PROGRAM" --help
 expect_text out usage

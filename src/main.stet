@@ -37,11 +37,11 @@ Options is cli.Cli {
   effort as "--effort N", out as "-o --out FILE", command as "COMMAND"
 }
 
-table Exit    | code: u8 {
-  all_placed  | 0
-  some_left   | 1
-  bad_input   | 2
-  output_lost | 3
+table Exit     | code: u8 {
+  all_well     | 0
+  needs_action | 1
+  bad_input    | 2
+  output_lost  | 3
 }
 
 data Job {
@@ -154,8 +154,11 @@ fn main() -> u8 {
     last solve.solve returned found and identical(shown, found)
   }
 
-  // Once there's a plan, a script that sees exit code 0 can rely on every flight having a stand.
-  claim if result == 0 and last solve.solve returned found { not found.plan.stand_of.has(none) }
+  // Once there's a plan, a script that sees exit code 0 can rely on every flight having a stand,
+  // and on none being left on a barred one.
+  claim if result == 0 and last solve.solve(_, _, _, now, _) returned found {
+    solve.is_all_well(found.plan, now)
+  }
 
   options = cli.read<Options>("stands") catch e { return cli.report(e) }
   job = read_job(options.command, options.out?.path()) catch e {
@@ -178,5 +181,9 @@ fn main() -> u8 {
     return stop(:output_lost, "the report is incomplete: {e.unquoted()}")
   }
 
-  if solution.plan.stand_of.has(none) { Exit.some_left.code } else { Exit.all_placed.code }
+  if solve.needs_action(solution.plan, job.now) {
+    Exit.needs_action.code
+  } else {
+    Exit.all_well.code
+  }
 }

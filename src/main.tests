@@ -555,3 +555,85 @@ test "a reserved stand needs a traffic column, and a closure has to last" with s
       == refusal("restrictions.csv, line 2: until has to be after from")
   })
 }
+
+test "an aircraft keeps a closed stand, and the exit code is 1 until it departs" with scenarios {
+  with_tool(() => {
+    write_fuel_spill()
+    expect replan("", "--now 2027-01-06T10:59") == CommandResult {
+      exit_code: 1,
+      stdout: """
+        Placed 3 of 3 flights.
+        Preference points: 4 (2 on a first choice, 0 on another preferred stand).
+        Restrictions read: 1.
+        Changes: 1 moved to another stand, 0 lost a stand.
+        F1 keeps A, though it's closed from 2027-01-06 10:00 (fuel spill).
+        This plan is proven best.
+
+        Flight  Aircraft  Arrives           Departs           Stand  Was  Delay (in/out)
+        F3      A320      2027-01-06 07:00  2027-01-06 08:00  A
+        F1      A320      2027-01-06 09:00  2027-01-06 11:00  A
+        F2      A320      2027-01-06 12:00  2027-01-06 13:00  B      A
+
+        """,
+    }
+
+    departed = replan("", "--now 2027-01-06T11:00")
+    expect departed.exit_code == 0 and departed.stdout.contains("F1 keeps A, though it's closed")
+    expect replan("", "--now 2027-01-06T08:59") == replan("")
+  })
+}
+
+test "an aircraft waits for a barred stand, but one that can't keep its own obeys every row"
+    with scenarios {
+  with_tool(() => {
+    write_day(
+      ["A,36.00,10,5,", "B,36.00,10,5,", "C,36.00,10,5,", "D,36.00,10,5,"],
+      [],
+      [
+        "F1,A320,35.80,2027-01-06 08:00,2027-01-06 09:00,A",
+        "F2,A320,35.80,2027-01-06 09:15,2027-01-06 10:00,A",
+        "F3,A320,35.80,2027-01-06 08:10,2027-01-06 09:10,B",
+        "F4,A320,35.80,2027-01-06 09:30,2027-01-06 11:00,B C",
+      ],
+    )
+    write_restrictions(["A,2027-01-06 10:02,2027-01-06 11:00,,lamp repair", "C,,,,"])
+    write_file(
+      "plan.csv",
+      "flight,stand,arrival_delay,departure_delay\nF1,A,0,0\nF2,A,0,0\nF3,B,0,0\nF4,B,0,0",
+    )
+    expect replan("F1,0,7\nF3,0,80", "--now 2027-01-06T10:00") == CommandResult {
+      stdout: """
+        Placed 4 of 4 flights.
+        Preference points: 6 (3 on a first choice, 0 on another preferred stand).
+        Restrictions read: 2.
+        Changes: 1 moved to another stand, 0 lost a stand.
+        F2 is taken to wait 7 min for A.
+        F2 keeps A, though it's closed from 2027-01-06 10:02 until 2027-01-06 11:00 (lamp repair), too close for towing.
+        F4 has arrived, but can't keep B.
+        This plan is proven best.
+
+        Flight  Aircraft  Arrives           Departs           Stand  Was  Delay (in/out)
+        F1      A320      2027-01-06 08:00  2027-01-06 09:07  A           0/7 min
+        F3      A320      2027-01-06 08:10  2027-01-06 10:30  B           0/80 min
+        F2      A320      2027-01-06 09:22  2027-01-06 10:00  A           7/0 min
+        F4      A320      2027-01-06 09:30  2027-01-06 11:00  D      B
+
+        """,
+    }
+  })
+}
+
+test "in a later repair, an aircraft whose saved wait isn't over obeys a closure" with scenarios {
+  with_tool(() => {
+    write_tight_turnaround()
+    write_restrictions(["A,2027-01-06 10:00,2027-01-06 11:00,,"])
+    first = replan("F1,0,30", "--now 2027-01-06T09:30 --out new.csv")
+    expect first.exit_code == 1
+      and first.stdout.contains("F2 is taken to wait 30 min for A.\nF2 keeps A, though")
+
+    write_file("plan.csv", read_file("new.csv") else panic("the plan was saved"))
+    second = replan("", "--now 2027-01-06T09:40")
+    expect second.exit_code == 0
+      and second.stdout.contains("2027-01-06 09:50  2027-01-06 12:00  B      A")
+  })
+}

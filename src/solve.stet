@@ -7,7 +7,7 @@ import ./board { Board }
 import ./branch
 import ./clock { Minute }
 import ./dive
-import ./plan { Plan, is_full, builds_on }
+import ./plan { Plan, builds_on, holds_barred, is_full }
 import ./problem {
   Choice, Goal, Problem, Score, goal_count, is_at_most, offers, offers_all, ties_before,
 }
@@ -29,6 +29,27 @@ pub data Solution {
   notices: List<Notice?>,  // for each flight
 }
 
+// Whether each flight has a stand, and any that's on a barred one has departed by `now`.
+pub spec fn is_all_well(plan: Plan, now: Minute?) -> Bool {
+  not plan.stand_of.has(none) and every f, flight in plan.flights {
+    if holds_barred(plan, f) { now is some(time) and flight.departs <= time }
+  }
+}
+
+pub fn needs_action(plan: Plan, now: Minute?) -> Bool {
+  claim result == not is_all_well(plan, now)
+
+  for f, flight in plan.flights {
+    stand = plan.stand_of[f] else return true
+    has_departed = now is some(time) and flight.departs <= time
+    if not has_departed and not plan.airport.stands[stand].barring(flight).is_empty() {
+      return true
+    }
+  }
+
+  false
+}
+
 // `before` has each flight's stand in the plan that's being repaired. A first plan has none.
 // Flights that have arrived by `now` keep their stands, if need be by waiting for them.
 pub fn solve(
@@ -48,6 +69,17 @@ pub fn solve(
   // unannounced.
   claim result.notices.size == flights.size and every f, notice in result.notices {
     repair.tells_all(notice, result.plan, flights, before, now, f)
+  }
+
+  // Only an aircraft that has arrived, and keeps its saved stand, may hold a barred one.
+  claim every f in 0..flights.size {
+    if holds_barred(result.plan, f) {
+      now is some(time)
+        and flights[f].arrives <= time
+        and result.plan.stand_of[f] == before[f]
+        and result.notices[f] is some(:keeps(_, _, barring))
+        and not barring.is_empty()
+    }
   }
 
   // The verdict is true of this plan, beside any other that leaves the parked aircraft alone, and

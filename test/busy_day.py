@@ -5,7 +5,7 @@ import sys
 
 sys.dont_write_bytecode = True
 from checks import Day, rows, run_and_check
-from make_day import make_day
+from make_day import add_restrictions, make_day
 
 # The size of the day, the fewest flights to place, and the most that the repair may change. On the
 # default day, taking the best choices in turn places 545, and no plan places more than 613.
@@ -20,3 +20,11 @@ changes = [second[flight] for flight, stand in first.items() if stand and second
 moved = sum(map(bool, changes))
 assert f"{moved} moved to another stand, {len(changes) - moved} lost a stand" in summary, summary
 assert len(changes) <= most_changed, summary
+
+# Then stands are closed and reserved under that plan, and a repair has to clear them.
+add_restrictions("day", row_count=stand_count // 2, days=1, seed=1)
+day = Day(rows("day/delays.csv"))
+assert any(stand and day.barring(flight, stand) for flight, stand in second.items())
+repair = ["replan", "day", "second.csv", "day/delays.csv", "--effort", "2"]
+_, summary = run_and_check(day, repair, "third.csv")
+assert f"\nRestrictions read: {stand_count // 2 + 1}.\n" in summary, summary

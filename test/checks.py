@@ -24,6 +24,10 @@ class Day:
         self.stands = {row["stand"]: row for row in rows("day/stands.csv")}
         self.flights = {row["flight"]: row for row in rows("day/flights.csv")}
         self.incompatible = {frozenset(row.values()) for row in rows("day/incompatible.csv")}
+        self.restrictions = collections.defaultdict(list)
+        for row in rows("day/restrictions.csv") if os.path.exists("day/restrictions.csv") else []:
+            for stand in row["stand"].split():
+                self.restrictions[stand].append(row)
         self.neighbors = collections.defaultdict(set)
         for name, stand in self.stands.items():
             for other in stand["neighbors"].split():
@@ -45,6 +49,23 @@ class Day:
         span, room = self.flights[flight]["wingspan"], self.stands[stand]["max_wingspan"]
         return decimal.Decimal(span) <= decimal.Decimal(room)
 
+    def barring(self, flight, stand):
+        """The rows that bar the flight from the stand, in the report's words."""
+        found = []
+        for row in self.restrictions[stand]:
+            kinds, held = row["only"].upper().split(), self.minutes(flight, stand)
+            start = minute(row["from"]) if row["from"] else held.start
+            end = minute(row["until"]) if row["until"] else held.stop
+            shared = {at for at in held if start <= at < end}
+            if not shared or self.flights[flight]["traffic"].upper() in kinds:
+                continue
+            text = "only for " + " or ".join(kinds) if kinds else "closed"
+            for column, words in [("from", " from {}"), ("until", " until {}"), ("reason", " ({})")]:
+                text += words.format(row[column]) if row[column] else ""
+            is_towing = shared.isdisjoint(range(*self.flights[flight]["times"]))
+            found.append(text + (", too close for towing" if is_towing else ""))
+        return "; ".join(found)
+
     def in_the_way(self, holder, flight, stand):
         """The flights that keep this one off the stand, given who holds what in each minute."""
         found = set()
@@ -60,7 +81,7 @@ class Day:
         return frozenset(self.flights[f]["aircraft"] for f in flights) in self.incompatible
 
 
-def run_and_check(day, arguments, out):
+def run_and_check(day, arguments, out, parked=()):
     command = [os.environ["PROGRAM"], *arguments, "--out", out]
     run = subprocess.run(command, capture_output=True, text=True)
     assert run.returncode == 1, run.stderr
@@ -77,6 +98,7 @@ def run_and_check(day, arguments, out):
     for flight, stand in plan.items():
         if stand:
             assert day.fits(flight, stand) and not day.in_the_way(holder, flight, stand), flight
+            assert flight in parked or not day.barring(flight, stand), flight
             holder.update({(stand, at): flight for at in day.minutes(flight, stand)})
 
     explained = [check_explanation(day, holder, text) for text in explanations]
@@ -92,8 +114,10 @@ def check_explanation(day, holder, text):
         stands, reason = line.strip().split(": ")
         for stand in stands.split(", "):
             covered.append(stand)
-            if reason.startswith("too small"):
-                assert not day.fits(flight, stand), text
+            if not day.fits(flight, stand):
+                assert reason.startswith("too small"), text
+            elif barring := day.barring(flight, stand):
+                assert reason == barring, text
             else:
                 named = set(re.findall(r"(?:taken by|next to) (F\d+)", reason))
                 assert named and named == day.in_the_way(holder, flight, stand), text

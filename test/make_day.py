@@ -18,6 +18,12 @@ AIRCRAFT = [
 ]
 INCOMPATIBLE = [("A388", "A388"), ("A388", "B77W"), ("A388", "A359"), ("B77W", "B77W"),
                 ("B77W", "E190")]
+TRAFFIC = ["DOM", "int", "Cargo"]
+
+
+def read(folder, name):
+    with open(os.path.join(folder, name), newline="") as file:
+        return list(csv.reader(file))
 
 
 def write(folder, name, header, rows):
@@ -59,6 +65,25 @@ def make_day(folder, stand_count, flights_per_day, days, seed):
     write(folder, "incompatible.csv", "aircraft beside", INCOMPATIBLE)
     write(folder, "flights.csv", "flight aircraft wingspan arrives departs preferred", flights)
     write(folder, "delays.csv", "flight arrival_delay departure_delay", delays)
+
+
+def add_restrictions(folder, row_count, days, seed):
+    """Gives a made-up day's flights their traffic, and closes or reserves stands for some hours."""
+    rng = random.Random(seed)
+    header, *flights = read(folder, "flights.csv")
+    with_traffic = [[*flight, rng.choice(["", *TRAFFIC, *TRAFFIC])] for flight in flights]
+    write(folder, "flights.csv", " ".join([*header, "traffic"]), with_traffic)
+
+    names = [stand[0] for stand in read(folder, "stands.csv")[1:]]
+    restrictions = []
+    for r in range(row_count):
+        start = rng.randrange(0, days * 1440, 5)
+        end = start + rng.randrange(30, 480, 5)
+        stands, only = rng.sample(names, rng.randint(1, 3)), rng.sample(TRAFFIC, rng.randrange(3))
+        reason = rng.choice(["", f"job {r}"])
+        restrictions.append((" ".join(stands), clock(start), clock(end), " ".join(only), reason))
+    restrictions.append((" ".join(names[3::PIER_SIZE]), "", "", "DOM cargo", "no passport control"))
+    write(folder, "restrictions.csv", "stand from until only reason", restrictions)
 
 
 if __name__ == "__main__":

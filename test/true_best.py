@@ -8,7 +8,9 @@ import sys
 
 sys.dont_write_bytecode = True
 from checks import Day, rows, run_and_check
-from make_day import clock, make_day, write
+from make_day import add_restrictions, clock, make_day, write
+
+is_restricted = sys.argv[1:] == ["--restricted"]
 
 LONGEST_TOW = 20
 # How a verdict gives its gap, for each goal in order.
@@ -48,14 +50,21 @@ class Job:
                 yield f"{flight} is taken to wait {self.waits[flight]} min for {self.before[flight]}."
             elif flight in self.arrived and flight not in self.parked:
                 yield f"{flight} has arrived, but can't keep {self.before[flight]}."
+            if flight in self.parked and (barring := self.day.barring(flight, self.parked[flight])):
+                yield f"{flight} keeps {self.parked[flight]}, though it's {barring}."
 
     @functools.cache
     def clash(self, flight, stand, other, others_stand):
         holder = {(others_stand, at): other for at in self.day.minutes(other, others_stand)}
         return bool(self.day.in_the_way(holder, flight, stand))
 
+    @functools.cache
+    def may_use(self, flight, stand):
+        is_barred = self.day.barring(flight, stand) and self.parked.get(flight) != stand
+        return self.day.fits(flight, stand) and not is_barred
+
     def is_open(self, flight, stand, placed):
-        return self.day.fits(flight, stand) and not any(self.clash(flight, stand, *p) for p in placed)
+        return self.may_use(flight, stand) and not any(self.clash(flight, stand, *p) for p in placed)
 
     def points(self, flight, stand):
         preferred, was = self.day.flights[flight]["preferred"].split(), self.before.get(flight)
@@ -99,7 +108,7 @@ def check_verdict(summary, score, best):
 def check_job(job, arguments, out):
     best = job.best_score()
     for effort in ["0", "10"]:
-        plan, summary = run_and_check(job.day, [*arguments, "--effort", effort], out)
+        plan, summary = run_and_check(job.day, [*arguments, "--effort", effort], out, job.parked)
         were_proven.add(check_verdict(summary, job.score(plan), best))
         assert job.parked.items() <= plan.items()
         assert re.findall(r"^F\d+ .*", summary, re.MULTILINE) == list(job.notices()), summary
@@ -112,6 +121,8 @@ def check_job(job, arguments, out):
 
 were_proven = set()
 make_day("day", stand_count=4, flights_per_day=25, days=12, seed=1)
+if is_restricted:
+    add_restrictions("day", row_count=40, days=12, seed=3)
 first = check_job(Job(Day([]), {}, None), ["plan", "day"], "first.csv")
 
 delays = rows("day/delays.csv")
@@ -123,8 +134,12 @@ later = [(f"F{f}", -10, 25) for f in range(0, 300, 7)]
 write(".", "later.csv", "flight arrival_delay departure_delay", later)
 latest = {row["flight"]: row for row in delays + rows("later.csv")}
 now = 4 * 1440 + 9 * 60
+if is_restricted:
+    with open("day/restrictions.csv", "a") as file:
+        file.write(f"S0 S1,{clock(now - 1440)},{clock(now + 240)},,fuel spill\n")
 repair = ["replan", "day", "second.csv", "later.csv", "--now", clock(now)]
 job = Job(Day(latest.values()), second, now)
 check_job(job, repair, "third.csv")
 assert any(job.waits.values()), "some aircraft have to wait"
+assert any(" keeps " in notice for notice in job.notices()) == is_restricted
 assert were_proven == {True, False}, "both kinds of verdict have to be tried"

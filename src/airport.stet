@@ -108,19 +108,8 @@ pub fn Restriction.overlaps(self, hold: Hold) -> Bool {
   true
 }
 
-fn Restriction.admits(self, flight: Flight) -> Bool {
+pub fn Restriction.admits(self, flight: Flight) -> Bool {
   flight.traffic is some(kind) and @only.has(kind)
-}
-
-// Returns the positions of the stand's restrictions that bar a flight from it.
-pub fn Stand.barring(self, flight: Flight) -> List<Size> {
-  hold = @hold(flight)
-  var found = List<Size>()
-  for at, restriction in @restrictions {
-    if restriction.overlaps(hold) and not restriction.admits(flight) { found.push(at) }
-  }
-
-  found
 }
 
 pub fn Airport.are_neighbors(self, a: Size, b: Size) -> Bool {

@@ -1,5 +1,5 @@
 // A plan that can't break the airport's limits. Only this module can put a flight on a stand.
-import ./airport { Airport, Flight, Stand, has_waited }
+import ./airport { Airport, Flight, Restriction, Stand, has_waited }
 import ./clock { Minute }
 
 pub type Plan {
@@ -106,6 +106,20 @@ pub spec fn holds_barred(plan: Plan, f: Size) -> Bool {
   plan.stand_of.get(f) is some(some(s)) and is_barred(plan, f, s)
 }
 
+// What a planner relies on, minute by minute: an aircraft that isn't barred is only parked or under
+// tow during a restriction if that lists its traffic.
+pub proof fn no_minute_is_barred(plan: Plan, f: Size, restriction: Restriction, minute: Int) {
+  require f < plan.flights.size, not holds_barred(plan, f)
+
+  claim if plan.stand_of[f] is some(s)
+      and is_there(plan, f, s, minute)
+      and plan.airport.stands[s].restrictions.has(restriction) {
+    (restriction.from is some(start) and minute < start)
+      or (restriction.until is some(end) and minute >= end)
+      or (plan.flights[f].traffic is some(kind) and restriction.only.has(kind))
+  }
+}
+
 // Something that keeps a flight off a stand.
 pub type Obstacle =
   | too_small
@@ -178,6 +192,10 @@ spec fn names_all(plan: Plan, obstacles: [Obstacle], f: Size, s: Size) -> Bool {
       }
   }
 
+  names_flights(plan, obstacles, f, s)
+}
+
+spec fn names_flights(plan: Plan, obstacles: [Obstacle], f: Size, s: Size) -> Bool {
   every g in 0..plan.flights.size {
     obstacles.has(:taken_by(g)) == rules_out(plan, :taken_by(g), f, s)
       and obstacles.has(:beside(g)) == rules_out(plan, :beside(g), f, s)
@@ -193,6 +211,22 @@ pub fn Plan.new(take airport: Airport, take flights: List<Flight>) -> Plan {
   Plan { airport, flights, stand_of }
 }
 
+// Returns the positions of the stand's restrictions that bar a flight from it.
+pub fn Plan.barring(self, flight: Size, stand: Size) -> List<Size> {
+  require flight < @flights.size, stand < @airport.stands.size
+
+  claim are_barring(self, result, flight, stand)
+  claim result.is_empty() == not is_barred(self, flight, stand)
+
+  hold = @airport.stands[stand].hold(@flights[flight])
+  var found = List<Size>()
+  for at, restriction in @airport.stands[stand].restrictions {
+    if restriction.overlaps(hold) and not restriction.admits(@flights[flight]) { found.push(at) }
+  }
+
+  found
+}
+
 // Returns what keeps a flight off a stand. If the stand is too small, that's all that it says, and
 // if it's barred, no flights are named.
 pub fn Plan.obstacles(self, flight: Size, stand: Size) -> List<Obstacle> {
@@ -205,13 +239,19 @@ pub fn Plan.obstacles(self, flight: Size, stand: Size) -> List<Obstacle> {
   wanted = @airport.stands[stand]
   if not wanted.fits(@flights[flight]) { return [:too_small] }
 
-  barring = wanted.barring(@flights[flight])
+  barring = @barring(flight, stand)
   if not barring.is_empty() { return barring.map(r => Obstacle.barred_by(r)) }
 
   @flights_in_way(flight, stand)
 }
 
 fn Plan.flights_in_way(self, flight: Size, stand: Size) -> List<Obstacle> {
+  claim every obstacle in result {
+    obstacle is :taken_by(_) | :beside(_) and rules_out(self, obstacle, flight, stand)
+  }
+
+  claim names_flights(self, result, flight, stand)
+
   hold = @airport.stands[stand].hold(@flights[flight])
   var found = List<Obstacle>()
   for other, other_flight in @flights {
@@ -238,7 +278,7 @@ pub fn Plan.place(edit self, flight: Size, stand: Size) -> Bool {
     @stand_of[f] == if result and f == flight { some(stand) } else { (old @stand_of)[f] }
   }
 
-  @airport.stands[stand].barring(@flights[flight]).is_empty() and @park(flight, stand)
+  @barring(flight, stand).is_empty() and @park(flight, stand)
 }
 
 // Like `place`, but for an aircraft that has arrived, which keeps its saved stand even if that's
@@ -291,11 +331,8 @@ pub fn Plan.move(edit self, flight: Size, stand: Size) -> Bool {
 
 // Puts each flight that has no stand on the first one that's open to it, if there is one.
 pub fn Plan.fill(edit self) {
-  claim is_full(self)
+  claim is_full(self) and builds_on(self, old self)
   claim identical(@airport, old @airport) and identical(@flights, old @flights)
-  claim every f in 0..@flights.size {
-    if (old @stand_of)[f] is not none { @stand_of[f] == (old @stand_of)[f] }
-  }
 
   for flight in 0..@flights.size {
     if @stand_of[flight] is not none { continue }

@@ -4,7 +4,7 @@ part proofs/repair
 
 import ./airport { Airport, Flight, has_waited }
 import ./clock { Minute }
-import ./plan { Plan, are_barring, conflict, could_move, fits, holds_barred, is_in_way, builds_on }
+import ./plan { Plan, are_barring, builds_on, conflict, could_move, fits, holds_barred, is_in_way }
 
 // Whether a flight that has arrived by `now` could park on its old stand in this minute. Any
 // aircraft that parked earlier and was in its way has to have departed by `now`, and be out of its
@@ -170,7 +170,7 @@ pub fn notice(plan: Plan, given: [Flight], before: [Size?], now: Minute?, f: Siz
   if given[f].arrives > time { return none }
   if plan.stand_of[f] != stand { return :cant_keep(stand) }
   wait = plan.flights[f].arrives - given[f].arrives
-  barring = plan.airport.stands[stand].barring(plan.flights[f])
+  barring = plan.barring(f, stand)
   if wait > 0 or not barring.is_empty() { :keeps(stand, wait, barring) } else { none }
 }
 
@@ -207,7 +207,8 @@ pub fn undo_needless_moves(edit plan: Plan, before: [Size?]) {
   claim has_no_needless_move(plan, before)
   claim identical(plan.airport, old plan.airport) and identical(plan.flights, old plan.flights)
   claim every f in 0..before.size {
-    plan.stand_of[f] == (old plan.stand_of)[f] or plan.stand_of[f] == before[f]
+    plan.stand_of[f] == (old plan.stand_of)[f]
+      or (plan.stand_of[f] == before[f] and not holds_barred(plan, f))
   }
 
   loop {

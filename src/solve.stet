@@ -42,9 +42,7 @@ pub fn needs_action(plan: Plan, now: Minute?) -> Bool {
   for f, flight in plan.flights {
     stand = plan.stand_of[f] else return true
     has_departed = now is some(time) and flight.departs <= time
-    if not has_departed and not plan.airport.stands[stand].barring(flight).is_empty() {
-      return true
-    }
+    if not has_departed and not plan.barring(f, stand).is_empty() { return true }
   }
 
   false
@@ -134,9 +132,7 @@ fn narrow_choices(edit problem: Problem, parked: Plan) {
 
   problem.keep_only(problem.choices.map(choice => {
     if parked.stand_of[choice.flight] is some(stand) { return stand == choice.stand }
-
-    barring = parked.airport.stands[choice.stand].barring(parked.flights[choice.flight])
-    if not barring.is_empty() { return false }
+    if not parked.barring(choice.flight, choice.stand).is_empty() { return false }
 
     // The board is quick, but it isn't proved, so only the plan can rule a choice out.
     board.is_free(problem, choice) or parked.obstacles(choice.flight, choice.stand).is_empty()

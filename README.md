@@ -26,15 +26,17 @@ The report has a summary, a table of the flights, and an explanation for each th
 
 The exit code is 0 if every flight is placed, 1 if some aren't, 2 for bad input, and 3 if the plan or
 the report couldn't be written. If the report's reader stops early, as `| head` may, it's 141.
+It's also 1 if an aircraft keeps a barred stand and departs after `--now`, since someone has to act.
 
 ## The files
-They're CSV with a header. The first three are in one folder, as in example/.
+They're CSV with a header. All but the delays are in one folder, as in example/.
 
 | File | Columns |
 |-|-|
 | stands.csv | `stand`, `max_wingspan`, `tow_on`, `tow_off`, `neighbors` |
 | incompatible.csv | `aircraft`, `beside`: two types that can't be neighbors, which may be the same type |
-| flights.csv | `flight`, `aircraft`, `wingspan`, `arrives`, `departs`, `preferred` |
+| flights.csv | `flight`, `aircraft`, `wingspan`, `arrives`, `departs`, `preferred`, and `traffic` if any restriction has an `only` |
+| restrictions.csv, which is optional | `stand`, `from`, `until`, `only`, `reason` |
 | the delays | `flight`, `arrival_delay`, `departure_delay` |
 
 - Wingspans are meters, with up to two decimals. Tow buffers and delays are whole minutes.
@@ -42,13 +44,35 @@ They're CSV with a header. The first three are in one folder, as in example/.
   own row.
 - **There's no list of known types, so a flight with a misspelled type escapes its limits.** A B77W
   that's typed as B773 may be parked beside anything.
-- In stands.csv and incompatible.csv, a cell under a blank heading has to be blank too, so that no
-  limit is lost there.
+- In stands.csv, incompatible.csv and restrictions.csv, a cell under a blank heading has to be blank
+  too, so that no limit is lost there.
 - Times look like `2027-01-06 08:30`, and have no zone. Use UTC if the clocks change that day.
 - `neighbors` and `preferred` are stands with spaces between them, and may be blank.
 - A flight holds its stand from `tow_on` before it arrives until `tow_off` after it departs.
 - A delay counts from the time in flights.csv, and is negative if the flight is early. A saved plan
   remembers its delays, so the next list only needs those that have changed.
+
+## Closed and reserved stands
+Each row of restrictions.csv closes some stands for a while, or reserves them for certain traffic:
+
+    stand,from,until,only,reason
+    A1,2027-01-06 10:00,2027-01-06 14:00,,resurfacing
+    B1 B2,,,DOM CARGO,no passport control
+
+- A blank `from` or `until` means no start, or no end. The minute `until` is free again.
+- `only` lists the kinds of traffic that are allowed then, and a blank closes the stands to all. Kinds
+  are spelled like aircraft types, and ignore case. A flight's `traffic` is one kind, or blank.
+- A row bars a flight from its stands if the flight's hold there, tow buffers included, shares a minute
+  with it, and `only` doesn't list its traffic. No row lists blank traffic. Where rows overlap, each
+  applies. Neighboring stands are unaffected.
+- No flight is given a barred stand, except that an aircraft that has arrived by `--now` keeps its
+  saved one, as below. A move or a loss that a row forces counts like any other.
+
+If the file is there, the summary has a line such as `Restrictions read: 2.` In an explanation, a barred
+stand that's large enough gives each row that bars the flight, and no flights:
+
+    A1: closed from 2027-01-06 10:00 until 2027-01-06 14:00 (resurfacing), too close for towing
+    B1, B2: only for DOM or CARGO (no passport control)
 
 ## Aircraft that have arrived
 The delays may say that a stand wasn't clear when its aircraft came. The files can't say what really
@@ -63,11 +87,15 @@ happened then, so **this rule is an assumption**, and you should check it agains
   after `--now` hasn't parked, and may be moved.
 - It doesn't wait if the stand is too small, if an aircraft in its way departs after `--now`, or if it
   couldn't park before its own departure. Then it's moved or left out.
+- It waits for and keeps its saved stand even if that's barred. One that can't keep its stand, or had
+  none, obeys every restriction.
 
-The report names each that waits or loses its stand, right after its "Changes" line:
+The report names each that waits, keeps a barred stand or loses its stand, right after its "Changes"
+line:
 
     KL4 has arrived, but can't keep B.
     SQ2 is taken to wait 7 min for B.
+    SQ2 keeps B, though it's closed from 2027-01-06 10:00 (fuel spill).
 
 ## What "best" means
 In this order, a plan:
@@ -75,7 +103,8 @@ In this order, a plan:
 2. in a repair, takes a stand away from the fewest, and then moves the fewest;
 3. has the most preference points: 2 for a flight's first preferred stand, and 1 for any other.
 
-With `--now`, that's among the plans that leave the parked aircraft alone, including those that wait.
+That's among the plans that obey the restrictions and, with `--now`, leave the parked aircraft alone,
+including those that wait or are on barred stands.
 
 If the search can't rule out a better plan, the report says so, and how much better one could be.
 Days of 50 flights were proven best in under a second in our trials. Larger ones often aren't: 620
@@ -88,25 +117,30 @@ where 797 fit.
 Proved for every plan, first or repaired, of any size:
 - No aircraft has a stand that's too small for it. In no minute do two aircraft hold one stand, or
   incompatible ones hold neighboring stands, tow buffers included (src/plan.stet).
+- In no minute does a flight hold a barred stand, tow buffers included, unless it has arrived by `--now`
+  and keeps its saved stand (src/solve.stet, src/plan.stet).
 - A flight is only left out if every stand is ruled out. Each stand's reason is that it's too small,
-  or else names all the flights that are in the way, and no others (src/plan.stet).
+  or else names all the restrictions that bar the flight, or else all the flights that are in the way,
+  and no others (src/plan.stet).
 - If a plan is "proven best", no legal plan is better. Otherwise the verdict gives a gap in one of the
   goals above. No legal plan is better in the goals before that one, and none that ties in those is
-  ahead by more than the gap. With `--now`, this is among the plans that leave the parked aircraft
-  alone (src/solve.stet, src/verdict.stet).
-- With `--now`, aircraft wait and park just as the rule above says. One that has arrived only loses its
-  saved stand if that's too small, or if a parked aircraft in its way departs after `--now` or isn't
-  clear before its own departure. No flight is moved from a stand, or loses one, that's still open to
-  it (src/solve.stet, src/repair.stet).
-- The report is handed a notice of each wait, with its length, and of each arrived aircraft that loses
-  its saved stand, and no others (src/solve.stet).
+  ahead by more than the gap. This is among the plans that leave any parked aircraft alone, and give no
+  other a barred stand (src/solve.stet, src/verdict.stet).
+- With `--now`, aircraft wait and park just as the rule above says, so a restriction never moves a
+  parked one. One that has arrived only loses its saved stand if that's too small, or if a parked
+  aircraft in its way departs after `--now` or isn't clear before its own departure. No flight is moved
+  from a stand, or loses one, that's still open to it (src/solve.stet, src/repair.stet).
+- The report is handed a notice of each wait, with its length, of each aircraft that keeps a barred
+  stand, with just the restrictions that bar it, and of each arrived aircraft that loses its saved
+  stand, and no others (src/solve.stet).
 - A repair starts from the stands in the saved plan's rows. Each flight is given the delay in its row of
   the new list, or else the one in its row of the saved plan. Its times differ from its schedule by
   just that delay and the wait in its notice. Those flights are the ones that are planned, and that
   plan is the one that's handed over to be saved and reported (src/main.stet, src/delays.stet,
   src/solve.stet).
 - The stands and limits that were read, and the time that was read for `--now`, are the ones that are
-  planned with. A plan that leaves a flight out never ends with exit code 0 (src/main.stet).
+  planned with. A plan never ends with exit code 0 if it leaves a flight out, or has an aircraft on a
+  barred stand that departs after `--now` (src/main.stet).
 - Once a delay has been read and its flight found, it's only refused if the flight wouldn't depart
   after it arrives, or would be outside the years 0 to 9999 (src/airport.stet).
 
@@ -120,8 +154,10 @@ Only tested:
 - That the plans are good and the gaps are small. Hundreds of small days are compared with trying
   every plan.
 - Reading the options and the files: splitting them into rows and cells, making stands and flights of
-  those, and accepting every valid list of delays.
-- Writing the plan, its delays, the totals, the notices, the verdict and the reasons as text.
+  those, giving each stand the restrictions that name it, and accepting every valid list of delays.
+- Writing the plan, its delays, the totals, the notices, the verdict and the reasons as text,
+  including the order of an explanation's rows and "too close for towing".
   test/busy_day.py checks a busy day's plans and explanations against the input files, and
   slow/hub_day.sh does so for a hub. test/true_best.py also checks the printed notices, and the verdict
-  against the true best, for 300 flights on 4 stands through two repairs.
+  against the true best, for 300 flights on 4 stands through two repairs, and
+  test/true_best_restricted.sh does that with stands closed and reserved.

@@ -1,7 +1,14 @@
 # Notes
 
 ## Open questions
-None.
+The ticket for `fixed` doesn't say what happens when a fix can't be met. These are our answers for now:
+- **Should a fixed flight that can't have its stand get another?** It doesn't. If the stand is too small or
+  barred, or a parked aircraft is in the way, rules 1, 7 and 10 win, and it's left out and explained.
+- **Which of the fixed flights that clash should have its stand?** As many as can, and between plans
+  that tie in that, the usual goals decide. The rest are left out. A clash isn't bad input, since a delay
+  can cause one.
+- **Should it be an alarm if an aircraft has parked on one stand, and is fixed to another?** It stays, by
+  rule 7. That only shows in the count of fixed flights on their stands, and the exit code may be 0.
 
 ## Rules that must always hold
 1. No aircraft gets a stand that's too small for its wings.
@@ -9,15 +16,18 @@ None.
 3. Incompatible aircraft are never neighbors, even for a minute after a delay.
 4. A flight is only left out if every stand is ruled out, and its explanation names the actual
    flights or limits that rule out each one. Each row of restrictions.csv that it names really bars it.
+   A fix is a limit that rules out every other stand, here and in rule 6.
 5. A plan is only called "proven best" if there's no better one.
 6. A repair never forgets a delay, and never moves a flight from a stand that's still open to it.
-7. With `--now`, an aircraft that has parked is never moved, even by a restriction. One that has
-   arrived keeps its saved stand unless it can't wait for it, and then the report says so.
+7. With `--now`, an aircraft that has parked is never moved, even by a restriction or a fix. One that
+   has arrived keeps its saved stand unless it can't wait for it, and then the report says so.
 8. Waiting never breaks a limit on size, overlap or neighbors.
 9. A flight's times differ from its schedule only by its given delays and its reported waits.
 10. No flight holds a barred stand, even for a minute of a tow buffer, unless it has arrived by `--now`
     and keeps its saved stand. Then the report says so, and the exit code isn't 0 if it departs after
     `--now`.
+11. A fixed flight never goes without its stand just so that more flights are placed, fewer are moved,
+    or more points are earned. It's never on another, unless it has arrived and keeps its saved one.
 
 ## Other rules
 - Tow buffers belong to stands, and count between incompatible neighbors as they do on one stand.
@@ -47,4 +57,5 @@ None.
 - A reason is printed on one line, so like any other cell it can't have a line break or a tab in it.
 - An aircraft that waits is only barred by the rows that meet its hold after the wait. It never waits
   for a row to end.
+- `fixed` may be missing, but can't be there twice, and a cell that names one stand twice is refused.
 - The same files and options always give the same plan.

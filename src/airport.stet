@@ -36,6 +36,7 @@ pub data Flight {
   arrives: Minute,
   departs: Minute,
   preferred: List<Size> = [],  // The first choice comes first.
+  fixed: Size? = none,         // the only stand that it may be given
   traffic: Traffic? = none,
   delay: Delay = Delay {},  // The times above already include it.
 } where arrives < departs
@@ -84,6 +85,8 @@ pub fn Flight.waiting_until(self, minute: Minute) -> Flight {
   delay = Delay { ..@delay, arrival: @delay.arrival + (minute - @arrives) }
   Flight { ..self, arrives: minute, delay }
 }
+
+pub fn Flight.accepts(self, stand: Size) -> Bool { @fixed is none or @fixed == stand }
 
 pub data Airport {
   stands: List<Stand>,

@@ -26,6 +26,7 @@ fn describe(plan: Plan, unplaced: Size, stand: Size, obstacle: Obstacle) -> Text
   flight = plan.flights[unplaced]
   wanted = plan.airport.stands[stand]
   match obstacle {
+    :fixed_to(own) => "the flight is fixed to {plan.airport.stands[own].name}"
     :too_small => "too small, at {wanted.max_wingspan} m"
     :barred_by(r) => restriction_text(wanted.restrictions[r], flight)
     :taken_by(other) => {

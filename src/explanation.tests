@@ -76,3 +76,17 @@ test "a restriction gives whichever it has of its kinds, start, end and reason" 
     "closed from 1970-01-01 02:00 (works), too close for towing",
   ]
 }
+
+test "a fixed flight's other stands only give the fix, whatever else rules them out" {
+  stands = [
+    Stand { name: "S", max_wingspan: 30 },
+    Stand { name: "A", max_wingspan: 36 },
+    Stand { name: "B", max_wingspan: 36 },
+  ]
+  expect explain_last(stands, [stay("G", 0, 70), Flight { ..stay("F", 60, 120), fixed: 1 }]).lines()
+    == [
+      "F (A320, 35.80 m, 1970-01-01 01:00 to 02:00) can't be placed:",
+      "  S, B: the flight is fixed to A",
+      "  A: taken by G from 00:00 to 01:10",
+    ]
+}

@@ -120,8 +120,17 @@ pub proof fn no_minute_is_barred(plan: Plan, f: Size, restriction: Restriction, 
   }
 }
 
+pub spec fn is_fixed_elsewhere(plan: Plan, f: Size, s: Size) -> Bool {
+  f < plan.flights.size and plan.flights[f].fixed is some(own) and own != s
+}
+
+pub spec fn holds_other_than_fixed(plan: Plan, f: Size) -> Bool {
+  plan.stand_of.get(f) is some(some(s)) and is_fixed_elsewhere(plan, f, s)
+}
+
 // Something that keeps a flight off a stand.
 pub type Obstacle =
+  | fixed_to(stand: Size)  // another one
   | too_small
   | barred_by(restriction: Size)  // its position among the stand's
   | taken_by(flight: Size)
@@ -130,6 +139,7 @@ pub type Obstacle =
 // Whether the obstacle really keeps flight f off stand s.
 spec fn rules_out(plan: Plan, obstacle: Obstacle, f: Size, s: Size) -> Bool {
   f < plan.flights.size and s < plan.airport.stands.size and match obstacle {
+    :fixed_to(own) => plan.flights[f].fixed == own and own != s
     :too_small => plan.flights[f].wingspan > plan.airport.stands[s].max_wingspan
     :barred_by(r) => bars(plan.airport.stands[s], r, plan.flights[f])
     :taken_by(g) => g < plan.flights.size
@@ -142,7 +152,7 @@ spec fn rules_out(plan: Plan, obstacle: Obstacle, f: Size, s: Size) -> Bool {
 }
 
 spec fn is_open(plan: Plan, f: Size, s: Size) -> Bool {
-  has_room(plan, f, s) and not is_barred(plan, f, s)
+  has_room(plan, f, s) and not is_barred(plan, f, s) and not is_fixed_elsewhere(plan, f, s)
 }
 
 spec fn has_room(plan: Plan, f: Size, s: Size) -> Bool {
@@ -164,26 +174,28 @@ pub spec fn is_in_way(plan: Plan, g: Size, f: Size, s: Size) -> Bool {
 pub spec fn could_move(plan: Plan, f: Size, s: Size) -> Bool {
   fits(plan, f, s)
     and not is_barred(plan, f, s)
+    and not is_fixed_elsewhere(plan, f, s)
     and every g in 0..plan.flights.size { not is_in_way(plan, g, f, s) }
 }
 
 // Whether a plan is for the same day as `part`, leaves each flight that `part` places there, and
-// gives no other flight a barred stand.
+// gives no other flight a barred stand, or one that its fix rules out.
 pub spec fn builds_on(plan: Plan, part: Plan) -> Bool {
   identical(plan.airport, part.airport)
     and plan.flights == part.flights
     and every f in 0..part.flights.size {
       if part.stand_of[f] is none {
-        not holds_barred(plan, f)
+        not holds_barred(plan, f) and not holds_other_than_fixed(plan, f)
       } else {
         plan.stand_of[f] == part.stand_of[f]
       }
     }
 }
 
-// Whether these are all that keep flight f off stand s: its size, or else each restriction that
-// bars it, or else each flight that's in the way.
+// Whether these are all that keep flight f off stand s: a fix to another, or else its size, or
+// else each restriction that bars it, or else each flight that's in the way.
 spec fn names_all(plan: Plan, obstacles: [Obstacle], f: Size, s: Size) -> Bool {
+  if is_fixed_elsewhere(plan, f, s) { return obstacles is [:fixed_to(_)] }
   if rules_out(plan, :too_small, f, s) { return obstacles == [:too_small] }
   if is_barred(plan, f, s) {
     return every obstacle in obstacles { obstacle is :barred_by(_) }
@@ -227,14 +239,16 @@ pub fn Plan.barring(self, flight: Size, stand: Size) -> List<Size> {
   found
 }
 
-// Returns what keeps a flight off a stand. If the stand is too small, that's all that it says, and
-// if it's barred, no flights are named.
+// Returns what keeps a flight off a stand. If it's fixed to another, or the stand is too small,
+// that's all that it says, and if it's barred, no flights are named.
 pub fn Plan.obstacles(self, flight: Size, stand: Size) -> List<Obstacle> {
   require flight < @flights.size, stand < @airport.stands.size
 
   claim every obstacle in result { rules_out(self, obstacle, flight, stand) }
   claim names_all(self, result, flight, stand)
   claim result.is_empty() == is_open(self, flight, stand)
+
+  if @flights[flight].fixed is some(own) and own != stand { return [:fixed_to(own)] }
 
   wanted = @airport.stands[stand]
   if not wanted.fits(@flights[flight]) { return [:too_small] }
@@ -278,11 +292,11 @@ pub fn Plan.place(edit self, flight: Size, stand: Size) -> Bool {
     @stand_of[f] == if result and f == flight { some(stand) } else { (old @stand_of)[f] }
   }
 
-  @barring(flight, stand).is_empty() and @park(flight, stand)
+  @flights[flight].accepts(stand) and @barring(flight, stand).is_empty() and @park(flight, stand)
 }
 
 // Like `place`, but for an aircraft that has arrived, which keeps its saved stand even if that's
-// barred.
+// barred, or it's fixed to another.
 pub fn Plan.park(edit self, flight: Size, stand: Size) -> Bool {
   require flight < @flights.size, stand < @airport.stands.size, @stand_of[flight] is none
 

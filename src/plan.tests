@@ -122,3 +122,14 @@ test "a barred stand gives each restriction and no flights, unless it's too smal
   expect plan.obstacles(2, 0) == [:too_small]
   expect plan.obstacles(1, 1).is_empty()
 }
+
+test "a fixed flight is given no other stand, even if it can't have its own" {
+  fixed = Flight { ..flight("A320", 0, 60), fixed: 1 }
+  var plan = Plan.new(apron(), [fixed, fixed, Flight { ..fixed, wingspan: 65, fixed: 2 }])
+  plan.fill()
+  expect plan.stand_of == [1, none, none] and not plan.move(0, 0)
+  expect plan.explain(1) == [[:fixed_to(1)], [:taken_by(0)], [:fixed_to(1)]]
+  expect plan.explain(2) == [[:fixed_to(2)], [:fixed_to(2)], [:too_small]]
+}
+
+expect is_kept_off(Restriction {}, Flight { ..flight("A320", 0, 60), fixed: 0 })

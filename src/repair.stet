@@ -4,7 +4,10 @@ part proofs/repair
 
 import ./airport { Airport, Flight, has_waited }
 import ./clock { Minute }
-import ./plan { Plan, are_barring, builds_on, conflict, could_move, fits, holds_barred, is_in_way }
+import ./plan {
+  Plan, are_barring, builds_on, conflict, could_move, fits, holds_barred, holds_other_than_fixed,
+  is_in_way,
+}
 
 // Whether a flight that has arrived by `now` could park on its old stand in this minute. Any
 // aircraft that parked earlier and was in its way has to have departed by `now`, and be out of its
@@ -208,7 +211,9 @@ pub fn undo_needless_moves(edit plan: Plan, before: [Size?]) {
   claim identical(plan.airport, old plan.airport) and identical(plan.flights, old plan.flights)
   claim every f in 0..before.size {
     plan.stand_of[f] == (old plan.stand_of)[f]
-      or (plan.stand_of[f] == before[f] and not holds_barred(plan, f))
+      or (plan.stand_of[f] == before[f]
+        and not holds_barred(plan, f)
+        and not holds_other_than_fixed(plan, f))
   }
 
   loop {

@@ -81,7 +81,7 @@ pub fn solve(
   }
 
   // The verdict is true of this plan, beside any other that leaves the parked aircraft alone, and
-  // otherwise obeys the restrictions.
+  // otherwise obeys the restrictions and the fixes.
   claim every rival: Plan {
     if builds_on(rival, repair.parked(airport, flights, before, now)) {
       is_true(result.verdict, score_of(result.plan, before), score_of(rival, before))
@@ -91,7 +91,9 @@ pub fn solve(
   var plan = repair.parked(airport, flights, before, now)
   spec parked = plan
   var problem = Problem.new(airport, plan.flights, before)
-  if now is not none or airport.stands.any(stand => not stand.restrictions.is_empty()) {
+  if now is not none
+      or airport.stands.any(stand => not stand.restrictions.is_empty())
+      or flights.any(flight => flight.fixed is not none) {
     narrow_choices(edit problem, plan)
   }
 
@@ -119,7 +121,7 @@ fn adopt(edit plan: Plan, problem: Problem, board: Board) {
 }
 
 // A parked aircraft's stand becomes its only choice, and nothing that could displace it is left.
-// The other flights also lose the stands that they're barred from.
+// The other flights also lose the stands that they're barred from, or that their fixes rule out.
 fn narrow_choices(edit problem: Problem, parked: Plan) {
   proved require offers_all(problem.choices, parked.airport, parked.flights)
 
@@ -132,6 +134,7 @@ fn narrow_choices(edit problem: Problem, parked: Plan) {
 
   problem.keep_only(problem.choices.map(choice => {
     if parked.stand_of[choice.flight] is some(stand) { return stand == choice.stand }
+    if not parked.flights[choice.flight].accepts(choice.stand) { return false }
     if not parked.barring(choice.flight, choice.stand).is_empty() { return false }
 
     // The board is quick, but it isn't proved, so only the plan can rule a choice out.

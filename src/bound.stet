@@ -120,7 +120,10 @@ fn Tariff.earnings(self, _problem: Problem, market: Market, stand: Size) -> Earn
 
 fn Tariff.profit(self, slot: Slot, limits: [u32]) -> Int {
   claim result
-    == @reward([slot.points[0], slot.points[1], slot.points[2], slot.points[3]], goal_count)
+    == @reward(
+      [slot.points[0], slot.points[1], slot.points[2], slot.points[3], slot.points[4]],
+      goal_count,
+    )
       - item(@prices, slot.flight)
       - @price_of(limits)
 

@@ -12,7 +12,7 @@ test "branch and bound alone finds the best plan" {
 test "a search that runs out of budget still gives a true ceiling" {
   day = model.random_day(each(0..60), 3, 8)
   problem = Problem.new(day.airport, day.flights, day.before)
-  most = day.best_score()[0]
+  most = day.best_score()[Int(Goal.placed)]
   for budget in [0, 100, 1000, 3000] {
     var board = Board.new(problem)
     expect search(problem, edit board, :placed, budget) >= most

@@ -1,4 +1,5 @@
 import ./model
+import ./problem { Goal }
 
 // A dive never takes a choice back, so it can miss the best plan even on a small day.
 test "on a crowded day, a dive gives a legal plan that beats taking the earliest departures" {
@@ -13,5 +14,5 @@ test "on a crowded day, a dive gives a legal plan that beats taking the earliest
   var greedy = Board.new(problem)
   ids = List<Size>.filled_by(problem.choices.size, id => id)
   greedy.take_free(problem, ids.sorted_by(id => problem.choices[id].hold.until))
-  expect board.score[0] > greedy.score[0]
+  expect board.score[Int(Goal.placed)] > greedy.score[Int(Goal.placed)]
 }

@@ -174,7 +174,7 @@ fn sorted_by_end(problem: Problem, ids: [Size], _stand: Size) -> List<Size> {
 }
 
 // A temperature at which the first prices can move as far as they need to.
-pub fn Market.hot(self) -> F64 { max(@rewards[0] / 15.0, 0.5) }
+pub fn Market.hot(self) -> F64 { max(@rewards[Int(Goal.placed)] / 15.0, 0.5) }
 
 pub fn Market.snapshot(self) -> Snapshot { Snapshot { prices: @prices, rewards: @rewards } }
 
@@ -323,7 +323,7 @@ fn Use.add(edit self, share: F64, priced_limits: Int) {
 fn Market.adjust_rewards(edit self, floors: Score, temperature: F64) {
   claim @prices.size == old @prices.size
 
-  if @goal is :placed { return }
+  if @goal is :fixed | :placed { return }
   var earlier = copy @rewards, shortfall = 0.0
   earlier[Int(@goal)] = 0
   for g, floor in floors { shortfall += earlier[g] * F64(floor) }
@@ -331,8 +331,9 @@ fn Market.adjust_rewards(edit self, floors: Score, temperature: F64) {
     for slot in lane { shortfall -= @shares[slot.id] * worth(slot.points, earlier) }
   }
 
-  push = reward_pace * min(temperature, 1.0) * (shortfall / earlier[0] / 3.0).clamp(-1.0, 1.0)
-  scale = (earlier[0] * push.exp()).clamp(least_reward, most_reward) / earlier[0]
+  per_flight = earlier[Int(Goal.placed)]
+  push = reward_pace * min(temperature, 1.0) * (shortfall / per_flight / 3.0).clamp(-1.0, 1.0)
+  scale = (per_flight * push.exp()).clamp(least_reward, most_reward) / per_flight
   for g in 0..Int(@goal) { @rewards[g] *= scale }
   for edit price in @prices { price *= scale }
 }

@@ -69,6 +69,22 @@ pub fn restricted_day(seed: Int, stand_count: Size, flight_count: Size) -> Day {
   day
 }
 
+// The same day, with about half its flights fixed, often to a stand that they can't have.
+pub fn fixed_day(seed: Int, stand_count: Size, flight_count: Size) -> Day {
+  var day = if seed % 3 == 0 {
+    restricted_day(seed, stand_count, flight_count)
+  } else {
+    random_day(seed, stand_count, flight_count)
+  }
+
+  var rng = random.new(1_000_000 + seed)
+  for edit flight in day.flights {
+    if rng.chance(0.5) { flight.fixed = rng.below(stand_count) }
+  }
+
+  day
+}
+
 fn some_stands(edit rng: random.Rng, stand_count: Size) -> List<Size> {
   count = rng.below(min(stand_count, 2) + 1)
   rng.sample(List<Size>.filled_by(stand_count, s => s), count)
@@ -76,7 +92,7 @@ fn some_stands(edit rng: random.Rng, stand_count: Size) -> List<Size> {
 
 // Whether flight f may be on stand s, given where the others are. It tries every minute.
 pub fn Day.allows(self, stand_of: [Size?], f: Size, s: Size) -> Bool {
-  @has_room(stand_of, f, s) and @barring(f, s).is_empty()
+  (@flights[f].fixed else s) == s and @has_room(stand_of, f, s) and @barring(f, s).is_empty()
 }
 
 // Which of stand s's restrictions bar flight f.
@@ -93,7 +109,7 @@ pub fn Day.barring(self, f: Size, s: Size) -> List<Size> {
   found
 }
 
-// The same as `allows`, but whatever the restrictions say.
+// The same as `allows`, but whatever the restrictions and the fixes say.
 pub fn Day.has_room(self, stand_of: [Size?], f: Size, s: Size) -> Bool {
   (flight, stand) = (@flights[f], @airport.stands[s])
   if flight.wingspan > stand.max_wingspan { return false }
@@ -114,11 +130,13 @@ pub fn Day.has_room(self, stand_of: [Size?], f: Size, s: Size) -> Bool {
   true
 }
 
-// The flights placed, those that still have a stand, those not moved, and the preference points.
+// The fixed flights on their stands, the flights placed, those that still have a stand, those not
+// moved, and the preference points.
 pub fn Day.score(self, stand_of: [Size?]) -> List<Int> {
-  var placed = 0, retained = 0, unmoved = 0, points = 0
+  var fixed = 0, placed = 0, retained = 0, unmoved = 0, points = 0
   for f, stand in stand_of {
     s = stand else continue
+    if @flights[f].fixed == s { fixed += 1 }
     placed += 1
     if @before[f] is not none { retained += 1 }
     if @before[f] == s { unmoved += 1 }
@@ -127,7 +145,7 @@ pub fn Day.score(self, stand_of: [Size?]) -> List<Int> {
     }
   }
 
-  [placed, retained, unmoved, points]
+  [fixed, placed, retained, unmoved, points]
 }
 
 pub fn Day.best_score(self) -> List<Int> { @score(@best_plan()) }

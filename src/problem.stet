@@ -6,12 +6,13 @@ import ./sums
 
 // In order of importance. No gain in a later goal makes up for a loss in an earlier one.
 pub type Goal =
-  | placed     // a point for each flight with a stand
+  | fixed      // a point for each fixed flight that's on its stand
+  | placed     // for each flight with a stand
   | retained   // for each flight that had a stand before a repair, and still has one
   | unmoved    // for each flight that has the same stand as before
   | preferred  // see `preference_points`
 
-pub const goal_count = 4
+pub const goal_count = 5
 
 // The points for each goal. A greater score is a better plan.
 pub type Score = [Int; goal_count]
@@ -31,8 +32,8 @@ pub type Points = [u8; goal_count]
 
 // Weights only steer the search. Plans are always compared by their exact scores.
 pub type Weights = [F64; goal_count]
-const planning_weights: Weights = [30, 1, 1, 1]
-const repair_weights: Weights = [150, 50, 8, 1]
+const planning_weights: Weights = [300, 30, 1, 1, 1]
+const repair_weights: Weights = [1500, 150, 50, 8, 1]
 
 pub data Choice { flight: Size, stand: Size, hold: Hold, kind: Size, points: Points }
 
@@ -106,7 +107,7 @@ pub spec fn Problem.total(self, picks: [Size], goal: Int) -> Int {
 }
 
 pub spec fn Problem.score(self, picks: [Size]) -> [Int] {
-  [@total(picks, 0), @total(picks, 1), @total(picks, 2), @total(picks, 3)]
+  [@total(picks, 0), @total(picks, 1), @total(picks, 2), @total(picks, 3), @total(picks, 4)]
 }
 
 pub spec fn are_open(picks: [Size], is_open: [Bool]) -> Bool {
@@ -122,6 +123,7 @@ pub fn preference_points(flight: Flight, stand: Size) -> u8 {
 pub spec fn earned(flight: Flight, was: Size?, stand: Size, goal: Int) -> Int {
   named = Goal.all.get(goal) else return 0
   match named {
+    :fixed => Int(flight.fixed == stand)
     :placed => 1
     :retained => Int(was is not none)
     :unmoved => Int(was == stand)
@@ -132,7 +134,14 @@ pub spec fn earned(flight: Flight, was: Size?, stand: Size, goal: Int) -> Int {
 pub fn points_for(flight: Flight, was: Size?, stand: Size) -> Points {
   claim every g in 0..goal_count { result[g] == earned(flight, was, stand, g) }
 
-  [1, u8(Int(was is not none)), u8(Int(was == stand)), preference_points(flight, stand)]
+  is_fixed = flight.fixed == stand
+  [
+    u8(Int(is_fixed)),
+    1,
+    u8(Int(was is not none)),
+    u8(Int(was == stand)),
+    preference_points(flight, stand),
+  ]
 }
 
 // Whether each choice has its true points, and two only clash if the airport's limits say so.
@@ -291,7 +300,13 @@ pub fn Problem.ceilings(self) -> Score {
     }
   }
 
-  [@ceiling(:placed), @ceiling(:retained), @ceiling(:unmoved), @ceiling(:preferred)]
+  [
+    @ceiling(:fixed),
+    @ceiling(:placed),
+    @ceiling(:retained),
+    @ceiling(:unmoved),
+    @ceiling(:preferred),
+  ]
 }
 
 pub fn Problem.ceiling_among(self, goal: Goal, is_open: [Bool]) -> Int {

@@ -4,7 +4,7 @@ import ./airport { Delay }
 import ./clock
 import ./explanation { restriction_text }
 import ./plan { Plan, is_full }
-import ./problem { preference_points }
+import ./problem { Goal, preference_points }
 import ./repair { Notice }
 import ./solve { Solution }
 import ./verdict { Verdict }
@@ -80,18 +80,20 @@ fn notice_text(plan: Plan, flight: Size, notice: Notice) -> Text {
 fn verdict_text(verdict: Verdict, is_repair: Bool) -> Text {
   :unproven(goal, gap) = verdict else return "This plan is proven best."
   gain = match goal {
+    :fixed => "put up to {gap.with_noun("more fixed flight on its stand", "more fixed flights on their stands")}"
     :placed => "place up to {gap.with_noun("more flight", "more flights")}"
     :retained => "take a stand from up to {gap} fewer"
     :unmoved => "move up to {gap} fewer"
     :preferred => "have up to {gap.with_noun("more preference point", "more preference points")}"
   }
 
-  // The gap only holds among the plans that tie in the earlier goals.
-  goals: [Str; 3] = ["flights placed", "stands lost", "moves"]
-  settled = goals[..if is_repair { Int(goal) } else { 1 }].join(", then ")
-  doubt = if goal is :placed {
+  // The gap only holds among the plans that tie in the earlier goals. That goes without saying for
+  // the fixes.
+  doubt = if goal is :fixed | :placed {
     "Another might {gain}"
   } else {
+    goals: [Str; 3] = ["flights placed", "stands lost", "moves"]
+    settled = goals[..if is_repair { Int(goal) - Int(Goal.placed) } else { 1 }].join(", then ")
     "None beats it on {settled}, but one that ties there might {gain}"
   }
 

@@ -10,6 +10,8 @@ test "an unproven verdict says what's settled, and how much better a plan could 
     "This plan is NOT proven best. Another might place up to 2 more flights.",
     "A higher --effort searches for longer.",
   ]
+  expect verdict_text(:unproven(:fixed, 2), is_repair: true)
+    .contains("Another might put up to 2 more fixed flights on their stands.")
   expect verdict_text(:unproven(:retained, 1), is_repair: true).contains(
     "None beats it on flights placed, but one that ties there might take a stand from up to 1 fewer."
   )
@@ -46,9 +48,9 @@ test "a repair that moves two flights to save a third's stand doesn't claim the 
 // What a planner would count for each goal, so that more is better.
 fn merits(day: model.Day, stand_of: [Size?]) -> List<Int> {
   score = day.score(stand_of)
-  lost = day.before.count(stand => stand is not none) - score[1]
-  moved = score[1] - score[2]
-  [score[0], -lost, -moved, score[3]]
+  lost = day.before.count(stand => stand is not none) - score[2]
+  moved = score[2] - score[3]
+  [score[0], score[1], -lost, -moved, score[4]]
 }
 
 test "no plan that a verdict's words cover is ahead by more than its gap" {
@@ -60,7 +62,9 @@ test "no plan that a verdict's words cover is ahead by more than its gap" {
     tied = ["flights placed", "stands lost", "moves"].map(words => text.contains(words))
     for stand_of in day.legal_plans() {
       rival = merits(day, stand_of)
-      if [0, 1, 2].all(t => not tied[t] or rival[t] == best[t]) { expect rival[g] <= best[g] + 1 }
+      if [0, 1, 2].all(t => not tied[t] or rival[t + 1] == best[t + 1]) {
+        expect rival[g] <= best[g] + 1
+      }
     }
   }
 }

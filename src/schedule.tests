@@ -3,7 +3,7 @@ type Drawn = List<(u8, i8)> where it.size <= 8
 // The claims only say that no schedule earns more, which a useless ceiling would meet too.
 test "the earnings and the losses are those of the best schedules" (drawn: Drawn) {
   lane = List.filled_by(drawn.size, at => {
-    Slot { id: at, flight: at, before: Int(drawn[at].0) % (at + 1), points: [0; 4] }
+    Slot { id: at, flight: at, before: Int(drawn[at].0) % (at + 1), points: [0; 5] }
   })
 
   profits = drawn.map(((_, profit)) => Int(profit))

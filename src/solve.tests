@@ -119,3 +119,9 @@ test "around the parked flights, the others get the best plan that obeys the res
   solution = solve(day.airport, day.flights, day.before, now, 1)
   expect day.score(solution.plan.stand_of) == day.best_score() and solution.verdict == :proven_best
 }
+
+test "a day with fixes gets the best plan among those that meet the most, which is proven best" {
+  day = model.Day { ..model.fixed_day(each(0..80), each(1, 3), 8), now: each(none, 6) }
+  solution = solve(day.airport, day.flights, day.before, day.now, 1)
+  expect day.score(solution.plan.stand_of) == day.best_score() and solution.verdict == :proven_best
+}

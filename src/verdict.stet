@@ -21,7 +21,13 @@ pub spec fn is_true(verdict: Verdict, score: [Int], rival: [Int]) -> Bool {
 }
 
 pub spec fn score_of(plan: Plan, before: [Size?]) -> [Int] {
-  [total(plan, before, 0), total(plan, before, 1), total(plan, before, 2), total(plan, before, 3)]
+  [
+    total(plan, before, 0),
+    total(plan, before, 1),
+    total(plan, before, 2),
+    total(plan, before, 3),
+    total(plan, before, 4),
+  ]
 }
 
 pub spec fn total(plan: Plan, before: [Size?], goal: Int) -> Int {

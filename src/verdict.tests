@@ -1,10 +1,11 @@
 import ./model
 
 test judge {
-  [5, 4, 3, 2], [5, 4, 3, 2] => :proven_best
-  [5, 4, 3, 2], [7, 0, 0, 0] => :unproven(:placed, 2)
-  [5, 4, 3, 2], [5, 4, 4, 9] => :unproven(:unmoved, 1)
-  [5, 4, 3, 2], [5, 4, 3, 9] => :unproven(:preferred, 7)
+  [1, 5, 4, 3, 2], [1, 5, 4, 3, 2] => :proven_best
+  [1, 5, 4, 3, 2], [2, 0, 0, 0, 0] => :unproven(:fixed, 1)
+  [1, 5, 4, 3, 2], [1, 7, 0, 0, 0] => :unproven(:placed, 2)
+  [1, 5, 4, 3, 2], [1, 5, 4, 4, 9] => :unproven(:unmoved, 1)
+  [1, 5, 4, 3, 2], [1, 5, 4, 3, 9] => :unproven(:preferred, 7)
 }
 
 test "a plan's score is the model's" (seed: u16) {

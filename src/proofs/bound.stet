@@ -13,12 +13,19 @@ spec fn Tariff.reward(self, score: [Int], count: Int) -> Int {
     + (if count > 1 { @rewards[1] * item(score, 1) } else { 0 })
     + (if count > 2 { @rewards[2] * item(score, 2) } else { 0 })
     + (if count > 3 { @rewards[3] * item(score, 3) } else { 0 })
+    + (if count > 4 { @rewards[4] * item(score, 4) } else { 0 })
 }
 
 spec fn Tariff.price_of(self, limits: [u32]) -> Int { limits.sum(limit => item(@prices, limit)) }
 
 spec fn points_of(problem: Problem, id: Int) -> [Int] {
-  [problem.points(id, 0), problem.points(id, 1), problem.points(id, 2), problem.points(id, 3)]
+  [
+    problem.points(id, 0),
+    problem.points(id, 1),
+    problem.points(id, 2),
+    problem.points(id, 3),
+    problem.points(id, 4),
+  ]
 }
 
 spec fn reward_of(problem: Problem, tariff: Tariff, id: Int) -> Int {

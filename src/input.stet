@@ -133,7 +133,7 @@ pub fn read_flights(text: Str, stands: [Stand]) -> List<Flight> {
 
   stand_names = Names.of_stands(stands)
   var names = Names { kind: "flight" }, flights = List<Flight>()
-  for row in sheet.rows("flights.csv", text, columns) {
+  for row in sheet.rows("flights.csv", text, columns, optional: ["fixed"]) {
     invariant every flight in flights { names.positions.has(flight.name) }
 
     name = names.add(row)
@@ -146,11 +146,21 @@ pub fn read_flights(text: Str, stands: [Stand]) -> List<Flight> {
       arrives,
       departs,
       preferred: stand_names.find_all(row, "preferred"),
+      fixed: fixed_stand(row, stand_names),
       traffic: if needs_traffic { traffic(row) } else { none },
     })
   }
 
   flights
+}
+
+fn fixed_stand(row: Row, stand_names: Names) -> Size? {
+  name = try row.optional("fixed")
+  if name.has(' ') {
+    fail row.mistake("fixed should be one stand, but it's {name}")
+  }
+
+  stand_names.find(row, name)
 }
 
 fn aircraft(row: Row, column: Str, advice: Str = "") -> Aircraft {

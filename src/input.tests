@@ -219,3 +219,21 @@ test "if a stand is reserved, each flight has one kind of traffic or a blank" {
 test "otherwise the traffic is ignored" {
   expect read_traffic(each("", "A,,,,"), each("traffic", "note"), each("INT", "a\tb/c")) is none
 }
+
+fn read_fixed(heading: Str, cell: Str) -> Size? {
+  text = "{heading},{flights_header}{cell},F,A320,36,2027-01-06 08:00,2027-01-06 09:00,"
+  read_flights(text, read_stands(two_stands))[0].fixed
+}
+
+test "a flight may be fixed to one stand" {
+  expect read_fixed(each("fixed", " Fixed"), each("B", " B ")) == 1
+  expect read_fixed("fixed", each("", " ")) is none
+  expect read_fixed("note", "B") is none
+  expect read_fixed("fixed", each("Z", "b", "A B", "A A", "A\tB", "\"A,B\"")) fails sheet.Mistake {
+    file: "flights.csv",
+    line: 2,
+    ..,
+  }
+
+  expect read_fixed("fixed,FIXED", "A,") fails sheet.Mistake { file: "flights.csv", line: 1, .. }
+}

@@ -16,6 +16,7 @@ pub fn report(solution: Solution, before: List<Size?>?) -> Text {
   plan = solution.plan
   var text = summary(plan)
   if plan.airport.restriction_rows is some(count) { text.add("Restrictions read: {count}.\n") }
+  text.add(fixed_summary(plan))
   if before is some(old_stands) { text.add(change_summary(plan, old_stands)) }
   for flight in by_arrival(plan) {
     if solution.notices[flight] is some(notice) { text.add(notice_text(plan, flight, notice)) }
@@ -44,6 +45,18 @@ fn summary(plan: Plan) -> Text {
     Preference points: {2 * first + preferred} ({first} on a first choice, {preferred} on another preferred stand).
 
     """
+}
+
+fn fixed_summary(plan: Plan) -> Text {
+  var fixed = 0, met = 0
+  for f, flight in plan.flights {
+    stand = flight.fixed else continue
+    fixed += 1
+    if plan.stand_of[f] == stand { met += 1 }
+  }
+
+  if fixed == 0 { return "" }
+  "Fixed flights on their stands: {met.with_commas()} of {fixed.with_commas()}.\n"
 }
 
 fn change_summary(plan: Plan, before: [Size?]) -> Text {

@@ -10,18 +10,32 @@ pub type Row { file: Text, line: Int, cells: Map<Text, Text> }
 // What becomes of a cell that isn't blank, under a heading that is.
 pub type Unheaded = ignored | refused
 
-// The header has to have all the `columns`, so that a misspelled one can't drop a limit. Other
-// named columns are ignored, and so are rows whose cells are all blank.
-pub fn rows(file: Str, text: Str, columns: [Str], unheaded: Unheaded = :ignored) -> List<Row> {
-  read_rows(file, text, columns, unheaded) catch csv.ParseError(e) {
+// The header has to have all the `columns`, so that a misspelled one can't drop a limit. It may
+// have the `optional` ones. Other named columns are ignored, and so are rows whose cells are all
+// blank.
+pub fn rows(
+  file: Str,
+  text: Str,
+  columns: [Str],
+  unheaded: Unheaded = :ignored,
+  optional: [Str] = [],
+) -> List<Row> {
+  read_rows(file, text, columns, unheaded, optional) catch csv.ParseError(e) {
     fail Mistake { file, line: e.line, message: "{e.kind.message()}" }
   }
 }
 
-fn read_rows(file: Str, text: Str, columns: [Str], unheaded: Unheaded) -> List<Row> {
+fn read_rows(
+  file: Str,
+  text: Str,
+  columns: [Str],
+  unheaded: Unheaded,
+  optional: [Str],
+) -> List<Row> {
   var reader = csv.reader(text, ',')
   header: List<Text> = if next_row(edit reader) { reader.row.map(unicode.name_key) } else { [] }
-  for column in columns {
+  wanted = columns + optional.filter(column => header.any(name => name == column))
+  for column in wanted {
     count = header.count(name => name == column)
     if count == 1 { continue }
     how_many = if count == 0 { "no" } else { "more than one" }
@@ -40,7 +54,7 @@ fn read_rows(file: Str, text: Str, columns: [Str], unheaded: Unheaded) -> List<R
         fail row.mistake("column {at + 1} isn't blank, but has no heading")
       }
 
-      if not columns.has(column) { continue }
+      if not wanted.has(column) { continue }
       cell = unicode.trim(reader.row[at])
       if cell.char_list().any(c => c.is_unsafe_to_print()) {
         fail row.mistake("{column} has a control character in it")
@@ -82,6 +96,12 @@ pub spec fn Row.says_number(self, column: Str, number: Int) -> Bool {
 // Returns a cell that may be blank.
 pub fn Row.cell(self, column: Str) -> Str {
   @cells.get(column) else panic("the column was asked for")
+}
+
+// Returns a cell of an optional column, unless it's blank or the file doesn't have that column.
+pub fn Row.optional(self, column: Str) -> Str? {
+  cell = try @cells.get(column)
+  if cell.is_empty() { none } else { cell }
 }
 
 pub fn Row.required(self, column: Str) -> Str {

@@ -7,6 +7,7 @@ import ./board { Board }
 import ./branch
 import ./clock { Minute }
 import ./dive
+import ./fixes { gives_way }
 import ./plan { Plan, builds_on, holds_barred, is_full }
 import ./problem {
   Choice, Goal, Problem, Score, goal_count, is_at_most, offers, offers_all, ties_before,
@@ -80,6 +81,9 @@ pub fn solve(
     }
   }
 
+  // However soon the search stops, a fixed flight is never left out for one that could give way.
+  claim gives_way(result.plan, repair.parked(airport, flights, before, now))
+
   // The verdict is true of this plan, beside any other that leaves the parked aircraft alone, and
   // otherwise obeys the restrictions and the fixes.
   claim every rival: Plan {
@@ -110,14 +114,33 @@ pub fn solve(
   Solution { plan, verdict: judge(verdict.score(plan, before), ceilings), notices }
 }
 
+// The fixed flights go first, so that no other is ever in their way. A search that stopped early
+// may have missed one, and then any flight that it had in that one's way is left out.
 fn adopt(edit plan: Plan, problem: Problem, board: Board) {
-  claim builds_on(plan, old plan)
+  claim builds_on(plan, old plan) and gives_way(plan, old plan)
 
-  for flight, chosen in board.chosen {
-    stand = problem.choices[chosen else continue].stand
-    if plan.stand_of[flight] == stand { continue }
-    if not plan.place(flight, stand) { panic("the search broke a limit") }
+  proposed = board.chosen.filter_map(chosen => problem.choices[try chosen])
+  fixed = proposed.filter(choice => plan.flights[choice.flight].fixed is not none)
+  if not place_all(edit plan, fixed) { panic("the search broke a limit") }
+
+  has_missed = fixes.fill(edit plan)
+  if not place_all(edit plan, proposed) and not has_missed { panic("the search broke a limit") }
+}
+
+// Makes each of these choices that it can, and returns whether that was all of them.
+fn place_all(edit plan: Plan, choices: [Choice]) -> Bool {
+  claim builds_on(plan, old plan)
+  claim every f, stand in plan.stand_of {
+    stand == (old plan.stand_of)[f] or any choice in choices { choice.flight == f }
   }
+
+  var has_all = true
+  for choice in choices {
+    if plan.stand_of[choice.flight] == choice.stand { continue }
+    if not plan.place(choice.flight, choice.stand) { has_all = false }
+  }
+
+  has_all
 }
 
 // A parked aircraft's stand becomes its only choice, and nothing that could displace it is left.

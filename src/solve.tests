@@ -1,3 +1,4 @@
+import ./airport { Stand }
 import ./model
 
 test "a small day gets the best plan, which is proven best" {
@@ -124,4 +125,43 @@ test "a day with fixes gets the best plan among those that meet the most, which 
   day = model.Day { ..model.fixed_day(each(0..80), each(1, 3), 8), now: each(none, 6) }
   solution = solve(day.airport, day.flights, day.before, day.now, 1)
   expect day.score(solution.plan.stand_of) == day.best_score() and solution.verdict == :proven_best
+}
+
+test "a fixed flight that the search missed still gets its stand, and only those in its way lose" {
+  airport = Airport { stands: [Stand { name: "A", max_wingspan: 36 }] }
+  stay = Flight { name: "F", aircraft: "A320", wingspan: 36, arrives: 0, departs: 20 }
+  flights = [
+    stay,
+    Flight { ..stay, arrives: 10, departs: 30, fixed: 0 },
+    Flight { ..stay, arrives: 30, departs: 40 },
+    Flight { ..stay, arrives: 40, departs: 60, fixed: 0 },
+    Flight { ..stay, arrives: 50, departs: 70, fixed: 0 },
+  ]
+  problem = Problem.new(airport, flights, List<Size?>.filled(5, none))
+  var board = Board.new(problem), plan = Plan.new(airport, flights)
+  board.take_free(problem, [0, 2, 4])
+  adopt(edit plan, problem, board)
+  expect plan.stand_of == [none, 0, 0, none, 0]
+}
+
+test "even with no search, a fixed flight only yields to a limit, a parked aircraft or a fix" (
+  seed: u16,
+  minute: u8,
+) {
+  now = Int(minute) % 30
+  day = model.Day { ..model.fixed_day(seed, 5, 20), now }
+  (waited, parked) = day.parked()
+  stand_of = solve(day.airport, day.flights, day.before, now, 0).plan.stand_of
+  unyielding = List<Size?>.filled_by(20, f => {
+    if day.flights[f].fixed is none { parked[f] } else { stand_of[f] }
+  })
+
+  for f, flight in day.flights {
+    own = flight.fixed else continue
+    if parked[f] is not none {
+      expect stand_of[f] == parked[f]
+    } else if stand_of[f] != own {
+      expect stand_of[f] is none and not waited.allows(unyielding, f, own)
+    }
+  }
 }

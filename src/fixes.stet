@@ -1,0 +1,29 @@
+// What a fixed flight is owed. `parked` has just the aircraft that a repair has to leave alone.
+import ./plan { Plan, builds_on, fits, is_barred, is_in_way }
+
+// Whether each fixed flight has a stand, unless its own is too small or barred, or a flight that
+// needn't give way is in the way: a parked aircraft, or another fixed flight.
+pub spec fn gives_way(plan: Plan, parked: Plan) -> Bool {
+  every f, flight in plan.flights {
+    if flight.fixed is some(s) and fits(plan, f, s) and not is_barred(plan, f, s) {
+      plan.stand_of[f] is not none or any g in 0..plan.flights.size {
+        is_in_way(plan, g, f, s)
+          and (parked.stand_of.get(g) is some(some(_)) or plan.flights[g].fixed is not none)
+      }
+    }
+  }
+}
+
+// Puts each fixed flight that has no stand on its own, if that's open. Returns whether there were
+// any.
+pub fn fill(edit plan: Plan) -> Bool {
+  claim builds_on(plan, old plan) and gives_way(plan, old plan)
+
+  var has_added = false
+  for f in 0..plan.flights.size {
+    stand = plan.flights[f].fixed else continue
+    if plan.stand_of[f] is none and plan.place(f, stand) { has_added = true }
+  }
+
+  has_added
+}

@@ -122,3 +122,9 @@ pub fn Airport.are_neighbors(self, a: Size, b: Size) -> Bool {
 pub fn Airport.are_incompatible(self, a: Aircraft, b: Aircraft) -> Bool {
   @incompatible.has((a, b)) or @incompatible.has((b, a))
 }
+
+// Whether flight `a` on stand `s` and flight `b` on stand `t` would be in each other's way.
+pub fn Airport.are_in_conflict(self, a: Flight, s: Size, b: Flight, t: Size) -> Bool {
+  @stands[s].hold(a).overlaps(@stands[t].hold(b))
+    and (s == t or (@are_neighbors(s, t) and @are_incompatible(a.aircraft, b.aircraft)))
+}

@@ -14,6 +14,40 @@ pub spec fn gives_way(plan: Plan, parked: Plan) -> Bool {
   }
 }
 
+// Places each fixed flight whose stand is open, and that no other is competing with. The search
+// would be tempted to drop one that stays for long, since so many others could use its stand.
+pub fn place_uncontested(edit plan: Plan) {
+  claim builds_on(plan, old plan)
+  claim every f, stand in plan.stand_of {
+    stand == (old plan.stand_of)[f] or plan.flights[f].fixed is not none
+  }
+
+  // This rules out no plan in which the others give way.
+  claim every rival: Plan {
+    if builds_on(rival, old plan) and gives_way(rival, old plan) { builds_on(rival, plan) }
+  }
+
+  open = open_fixes(plan)
+  for (f, s) in open {
+    is_contested = open.any(((g, t)) => {
+      g != f and plan.airport.are_in_conflict(plan.flights[f], s, plan.flights[g], t)
+    })
+
+    if not is_contested and not plan.place(f, s) { panic("a fix broke a limit") }
+  }
+}
+
+// Each fixed flight that has no stand and could have its own, with that stand.
+fn open_fixes(plan: Plan) -> List<(Size, Size)> {
+  var open = List<(Size, Size)>()
+  for f, flight in plan.flights {
+    stand = flight.fixed else continue
+    if plan.stand_of[f] is none and plan.obstacles(f, stand).is_empty() { open.push((f, stand)) }
+  }
+
+  open
+}
+
 // Puts each fixed flight that has no stand on its own, if that's open. Returns whether there were
 // any.
 pub fn fill(edit plan: Plan) -> Bool {

@@ -123,14 +123,10 @@ fn turn_after(plan: Plan, turn: Turn, taken: Turn, now: Minute) -> Turn? {
 
   flight = plan.flights[turn.flight]
   other = plan.flights[taken.flight]
+  if not plan.airport.are_in_conflict(flight, turn.stand, other, taken.stand) { return turn }
+
   wanted = plan.airport.stands[turn.stand]
   held = plan.airport.stands[taken.stand].hold(other)
-  is_blocked = wanted.hold(flight).overlaps(held)
-    and (turn.stand == taken.stand
-      or (plan.airport.are_neighbors(turn.stand, taken.stand)
-        and plan.airport.are_incompatible(flight.aircraft, other.aircraft)))
-  if not is_blocked { return turn }
-
   minute = max(turn.minute, held.until + wanted.tow_on)
   if other.departs > now or minute >= flight.departs { return none }
   Turn { ..turn, minute }

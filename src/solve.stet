@@ -85,15 +85,17 @@ pub fn solve(
   claim gives_way(result.plan, repair.parked(airport, flights, before, now))
 
   // The verdict is true of this plan, beside any other that leaves the parked aircraft alone, and
-  // otherwise obeys the restrictions and the fixes.
+  // otherwise obeys the restrictions and gives way to the fixed flights.
   claim every rival: Plan {
-    if builds_on(rival, repair.parked(airport, flights, before, now)) {
+    if builds_on(rival, repair.parked(airport, flights, before, now))
+        and gives_way(rival, repair.parked(airport, flights, before, now)) {
       is_true(result.verdict, score_of(result.plan, before), score_of(rival, before))
     }
   }
 
   var plan = repair.parked(airport, flights, before, now)
   spec parked = plan
+  fixes.place_uncontested(edit plan)
   var problem = Problem.new(airport, plan.flights, before)
   if now is not none
       or airport.stands.any(stand => not stand.restrictions.is_empty())
@@ -143,25 +145,26 @@ fn place_all(edit plan: Plan, choices: [Choice]) -> Bool {
   has_all
 }
 
-// A parked aircraft's stand becomes its only choice, and nothing that could displace it is left.
-// The other flights also lose the stands that they're barred from, or that their fixes rule out.
-fn narrow_choices(edit problem: Problem, parked: Plan) {
-  proved require offers_all(problem.choices, parked.airport, parked.flights)
+// A flight that's already placed keeps just that choice, and nothing that could displace it is
+// left. The other flights also lose the stands that they're barred from, or that their fixes rule
+// out.
+fn narrow_choices(edit problem: Problem, settled: Plan) {
+  proved require offers_all(problem.choices, settled.airport, settled.flights)
 
-  claim is_part_of(problem, old problem) and offers_every_plan(problem, parked)
+  claim is_part_of(problem, old problem) and offers_every_plan(problem, settled)
 
   var board = Board.new(problem)
   for id, choice in problem.choices {
-    if parked.stand_of[choice.flight] == choice.stand { board.set(problem, choice.flight, id) }
+    if settled.stand_of[choice.flight] == choice.stand { board.set(problem, choice.flight, id) }
   }
 
   problem.keep_only(problem.choices.map(choice => {
-    if parked.stand_of[choice.flight] is some(stand) { return stand == choice.stand }
-    if not parked.flights[choice.flight].accepts(choice.stand) { return false }
-    if not parked.barring(choice.flight, choice.stand).is_empty() { return false }
+    if settled.stand_of[choice.flight] is some(stand) { return stand == choice.stand }
+    if not settled.flights[choice.flight].accepts(choice.stand) { return false }
+    if not settled.barring(choice.flight, choice.stand).is_empty() { return false }
 
     // The board is quick, but it isn't proved, so only the plan can rule a choice out.
-    board.is_free(problem, choice) or parked.obstacles(choice.flight, choice.stand).is_empty()
+    board.is_free(problem, choice) or settled.obstacles(choice.flight, choice.stand).is_empty()
   }))
 }
 

@@ -11,9 +11,16 @@ const sure_share = 0.95
 // With fewer rounds than this, the prices say nothing yet.
 pub const min_rounds = 10
 
-pub fn dive(problem: Problem, rounds: Int) -> Board {
+// It makes the `given` choices first, whatever their shares.
+pub fn dive(problem: Problem, rounds: Int, given: [Size] = []) -> Board {
   var market = Market.new(problem, :preferred), board = Board.new(problem)
   var is_open = List.filled(problem.choices.size, true)
+  if not given.is_empty() {
+    board.take_free(problem, given)
+    is_open = problem.choices.map(choice => board.is_free(problem, choice))
+    market.open_only(problem, is_open)
+  }
+
   market.settle(problem, market.hot(), temperature, rounds, none)
   loop {
     var undecided = List<Size>()

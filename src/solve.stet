@@ -177,7 +177,7 @@ fn search(problem: Problem, most_budget: Int) -> (Board, Score) {
     if judge(best.score, ceilings) is :proven_best { break }
     rounds = budget / (3 * problem.choices.size)
     if rounds >= dive.min_rounds {
-      dived = dive.dive(problem, rounds)
+      dived = dive_with_fixes(problem, rounds, best)
       if dived.score > best.score { best = dived }
     }
 
@@ -193,6 +193,17 @@ fn search(problem: Problem, most_budget: Int) -> (Board, Score) {
 
   best.take_better(problem)
   (best, ceilings)
+}
+
+// Among fixed flights that clash, a dive may drop some to place many others. That plan is no use,
+// so it then dives again around the ones that `best` has.
+fn dive_with_fixes(problem: Problem, rounds: Int, best: Board) -> Board {
+  goal = Int(Goal.fixed)
+  dived = dive.dive(problem, rounds)
+  if dived.score[goal] >= best.score[goal] { return dived }
+
+  met = best.chosen.filter_map(id => id).filter(id => problem.choices[id].points[goal] > 0)
+  dive.dive(problem, rounds, met)
 }
 
 // Lowers one goal's ceiling by branch and bound. The later goals have their first ceilings, which

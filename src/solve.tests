@@ -165,3 +165,15 @@ test "even with no search, a fixed flight only yields to a limit, a parked aircr
     }
   }
 }
+
+test "a dive keeps one of two fixed flights that clash, however many others could use the stand" {
+  airport = Airport { stands: ["A", "B"].map(name => Stand { name, max_wingspan: 36 }) }
+  long = Flight { name: "F", aircraft: "A320", wingspan: 36, arrives: 0, departs: 999, fixed: 0 }
+  flights = [long, long] + List.filled_by(60, f => {
+    Flight { ..long, arrives: 10 * f, departs: 10 * f + 20, fixed: none }
+  })
+
+  problem = Problem.new(airport, flights, List<Size?>.filled(flights.size, none))
+  expect dive.dive(problem, 200).score[..2] == [0, 60]
+  expect dive_with_fixes(problem, 200, first_board(problem)).score[..2] == [1, 31]
+}

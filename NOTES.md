@@ -8,7 +8,7 @@ The ticket for `fixed` doesn't say what happens when a fix can't be met. These a
   that tie in that, the usual goals decide. The rest are left out. A clash isn't bad input, since a delay
   can cause one.
 - **Should it be an alarm if an aircraft has parked on one stand, and is fixed to another?** It stays, by
-  rule 7. That only shows in the count of fixed flights on their stands, and the exit code may be 0.
+  rule 7, and the report names it. The exit code may still be 0, since it has a stand that's safe.
 
 ## Rules that must always hold
 1. No aircraft gets a stand that's too small for its wings.
@@ -28,6 +28,7 @@ The ticket for `fixed` doesn't say what happens when a fix can't be met. These a
     `--now`.
 11. A fixed flight never goes without its stand just so that more flights are placed, fewer are moved,
     or more points are earned. It's never on another, unless it has arrived and keeps its saved one.
+    Then the report says so.
 
 ## Other rules
 - Tow buffers belong to stands, and count between incompatible neighbors as they do on one stand.

@@ -835,3 +835,40 @@ test "a fix to an unknown stand, or to two, is refused" with scenarios {
     expect run_command("plan day") == refusal("flights.csv, line 3: {message}")
   })
 }
+
+test "a parked aircraft isn't moved by its own fix or another's, and the report says so"
+    with scenarios {
+  with_tool(() => {
+    write_day(["A,65.00,10,5,", "B,65.00,10,5,"], [], [])
+    write_fixed([
+      "GOV1,A320,35.80,2027-01-06 08:00,2027-01-06 11:00,,,A",
+      "MED2,A320,35.80,2027-01-06 10:00,2027-01-06 12:00,,,B",
+    ])
+    write_saved([
+      "GOV1,B,2027-01-06 08:00,2027-01-06 11:00,0,0",
+      "MED2,A,2027-01-06 10:00,2027-01-06 12:00,0,0",
+    ])
+    expect replan("", "--now 2027-01-06T07:59").stdout.contains("on their stands: 2 of 2.\n")
+    expect replan("", "--now 2027-01-06T10:00").exit_code == 0
+    expect replan("", "--now 2027-01-06T08:00") == CommandResult {
+      exit_code: 1,
+      stdout: """
+        Placed 1 of 2 flights.
+        Preference points: 0 (0 on a first choice, 0 on another preferred stand).
+        Fixed flights on their stands: 0 of 2.
+        Changes: 0 moved to another stand, 1 lost a stand.
+        GOV1 keeps B, though it's fixed to A.
+        This plan is proven best.
+
+        Flight  Aircraft  Arrives           Departs           Stand   Was  Delay (in/out)
+        GOV1    A320      2027-01-06 08:00  2027-01-06 11:00  B
+        MED2    A320      2027-01-06 10:00  2027-01-06 12:00  (none)  A
+
+        MED2 (A320, 35.80 m, 2027-01-06 10:00 to 12:00) can't be placed:
+          A: the flight is fixed to B
+          B: taken by GOV1 from 08:00 to 11:00
+
+        """,
+    }
+  })
+}

@@ -134,12 +134,12 @@ fn turn_after(plan: Plan, turn: Turn, taken: Turn, now: Minute) -> Turn? {
 
 // What the planner is told about an aircraft that has arrived, and its old stand.
 pub type Notice =
-  // It waits for the stand, or some of the stand's restrictions bar it, or both.
+  // It waits for the stand, some of the stand's restrictions bar it, or it's fixed to another.
   | keeps(stand: Size, wait: Int, barring: List<Size>)
   | cant_keep(stand: Size)
 
 // Whether a flight's notice gives any change in its times, and any restriction that bars it from
-// its stand, and says if it has arrived and lost its stand.
+// its stand, and says if it has arrived and lost its stand, or keeps one against its fix.
 pub spec fn tells_all(
   notice: Notice?,
   plan: Plan,
@@ -151,12 +151,14 @@ pub spec fn tells_all(
   if f >= plan.flights.size or f >= given.size or f >= before.size { return false }
   has_arrived = now is some(time) and given[f].arrives <= time
   stays = plan.stand_of[f] == before[f]
-  is_ordinary = plan.flights[f] == given[f] and not holds_barred(plan, f)
+  is_ordinary = plan.flights[f] == given[f]
+    and not holds_barred(plan, f)
+    and not holds_other_than_fixed(plan, f)
   match notice {
     some(:keeps(stand, wait, barring)) => has_arrived
       and before[f] == stand
       and stays
-      and (wait > 0 or (wait == 0 and not barring.is_empty()))
+      and (wait > 0 or (wait == 0 and (not barring.is_empty() or holds_other_than_fixed(plan, f))))
       and has_waited(plan.flights[f], given[f], wait)
       and are_barring(plan, barring, f, stand)
     some(:cant_keep(stand)) => has_arrived and before[f] == stand and not stays and is_ordinary
@@ -170,7 +172,8 @@ pub fn notice(plan: Plan, given: [Flight], before: [Size?], now: Minute?, f: Siz
   if plan.stand_of[f] != stand { return :cant_keep(stand) }
   wait = plan.flights[f].arrives - given[f].arrives
   barring = plan.barring(f, stand)
-  if wait > 0 or not barring.is_empty() { :keeps(stand, wait, barring) } else { none }
+  if wait == 0 and barring.is_empty() and given[f].accepts(stand) { return none }
+  :keeps(stand, wait, barring)
 }
 
 // An aircraft that has arrived is only off its old stand if waiting couldn't have got it there.

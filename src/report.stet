@@ -84,6 +84,10 @@ fn notice_text(plan: Plan, flight: Size, notice: Notice) -> Text {
         text.add("{name} keeps {kept.name}, though it's {rows.join("; ")}.\n")
       }
 
+      if plan.flights[flight].fixed is some(own) and own != stand {
+        text.add("{name} keeps {kept.name}, though it's fixed to {stand_name(plan, own)}.\n")
+      }
+
       text
     }
     :cant_keep(stand) => "{name} has arrived, but can't keep {stand_name(plan, stand)}.\n"

@@ -81,6 +81,16 @@ pub fn solve(
     }
   }
 
+  // The same goes for a fixed flight on any stand but its own.
+  claim every f, flight in flights {
+    if flight.fixed is some(own) and result.plan.stand_of[f] is some(stand) and stand != own {
+      now is some(time)
+        and flight.arrives <= time
+        and before[f] == stand
+        and result.notices[f] is some(:keeps(_, _, _))
+    }
+  }
+
   // However soon the search stops, a fixed flight is never left out for one that could give way.
   claim gives_way(result.plan, repair.parked(airport, flights, before, now))
 

@@ -1,44 +1,78 @@
 // What a fixed flight is owed. `parked` has just the aircraft that a repair has to leave alone.
-import ./plan { Plan, builds_on, fits, is_barred, is_in_way }
+part proofs/fixes
+
+import ./plan { Plan, builds_on, conflict, could_move, fits, is_barred, is_in_way }
 
 // Whether each fixed flight has a stand, unless its own is too small or barred, or a flight that
 // needn't give way is in the way: a parked aircraft, or another fixed flight.
 pub spec fn gives_way(plan: Plan, parked: Plan) -> Bool {
-  every f, flight in plan.flights {
-    if flight.fixed is some(s) and fits(plan, f, s) and not is_barred(plan, f, s) {
-      plan.stand_of[f] is not none or any g in 0..plan.flights.size {
-        is_in_way(plan, g, f, s)
-          and (parked.stand_of.get(g) is some(some(_)) or plan.flights[g].fixed is not none)
-      }
+  every f in 0..plan.flights.size { gives_way_to(plan, parked, f) }
+}
+
+spec fn gives_way_to(plan: Plan, parked: Plan, f: Size) -> Bool {
+  if plan.flights.get(f)?.fixed is some(s) and fits(plan, f, s) and not is_barred(plan, f, s) {
+    plan.stand_of[f] is not none or any g in 0..plan.flights.size {
+      is_in_way(plan, g, f, s)
+        and (parked.stand_of.get(g) is some(some(_)) or plan.flights[g].fixed is not none)
     }
+  } else {
+    true
+  }
+}
+
+// Whether `plan` is `part`, with perhaps some more fixed flights on their stands.
+pub spec fn only_adds_fixed(plan: Plan, part: Plan) -> Bool {
+  builds_on(plan, part) and every f, stand in plan.stand_of {
+    stand == part.stand_of[f] or plan.flights[f].fixed is not none
   }
 }
 
 // Places each fixed flight whose stand is open, and that no other is competing with. The search
 // would be tempted to drop one that stays for long, since so many others could use its stand.
 pub fn place_uncontested(edit plan: Plan) {
-  claim builds_on(plan, old plan)
-  claim every f, stand in plan.stand_of {
-    stand == (old plan.stand_of)[f] or plan.flights[f].fixed is not none
-  }
+  claim only_adds_fixed(plan, old plan)
 
   // This rules out no plan in which the others give way.
   claim every rival: Plan {
     if builds_on(rival, old plan) and gives_way(rival, old plan) { builds_on(rival, plan) }
   }
 
-  open = open_fixes(plan)
-  for (f, s) in open {
-    is_contested = open.any(((g, t)) => {
-      g != f and plan.airport.are_in_conflict(plan.flights[f], s, plan.flights[g], t)
-    })
+  for (f, s) in uncontested(plan) {
+    invariant only_adds_fixed(plan, old plan)
+    invariant every g, stand in plan.stand_of {
+      stand == (old plan.stand_of)[g] or (stand is some(t) and is_uncontested(old plan, g, t))
+    }
 
-    if not is_contested and not plan.place(f, s) { panic("a fix broke a limit") }
+    if not plan.place(f, s) { panic("a fix broke a limit") }
   }
+
+  prove every rival: Plan {
+    if builds_on(rival, old plan) and gives_way(rival, old plan) {
+      every f, stand in plan.stand_of {
+        if stand is some(s) { rival.stand_of[f] == s }
+      }
+    }
+  } by {
+    uncontested_are_met(rival, old plan)
+  }
+}
+
+fn uncontested(plan: Plan) -> List<(Size, Size)> {
+  claim every fix in result { is_uncontested(plan, fix.0, fix.1) }
+
+  open = open_fixes(plan)
+  open.filter(((f, s)) => not open.any(((g, t)) => {
+    g != f and plan.airport.are_in_conflict(plan.flights[f], s, plan.flights[g], t)
+  }))
 }
 
 // Each fixed flight that has no stand and could have its own, with that stand.
 fn open_fixes(plan: Plan) -> List<(Size, Size)> {
+  claim every fix in result { is_open_fix(plan, fix.0, fix.1) }
+  claim every f, flight in plan.flights {
+    if flight.fixed is some(s) and is_open_fix(plan, f, s) { result.has((f, s)) }
+  }
+
   var open = List<(Size, Size)>()
   for f, flight in plan.flights {
     stand = flight.fixed else continue
@@ -51,10 +85,13 @@ fn open_fixes(plan: Plan) -> List<(Size, Size)> {
 // Puts each fixed flight that has no stand on its own, if that's open. Returns whether there were
 // any.
 pub fn fill(edit plan: Plan) -> Bool {
-  claim builds_on(plan, old plan) and gives_way(plan, old plan)
+  claim only_adds_fixed(plan, old plan) and gives_way(plan, old plan)
 
   var has_added = false
   for f in 0..plan.flights.size {
+    invariant only_adds_fixed(plan, old plan)
+    invariant every done in 0..f { gives_way_to(plan, old plan, done) }
+
     stand = plan.flights[f].fixed else continue
     if plan.stand_of[f] is none and plan.place(f, stand) { has_added = true }
   }

@@ -211,6 +211,7 @@ pub fn undo_needless_moves(edit plan: Plan, before: [Size?]) {
   claim every f in 0..before.size {
     plan.stand_of[f] == (old plan.stand_of)[f]
       or (plan.stand_of[f] == before[f]
+        and before[f] is not none
         and not holds_barred(plan, f)
         and not holds_other_than_fixed(plan, f))
   }

@@ -117,9 +117,12 @@ pub fn solve(
   (board, ceilings) = search(problem, budget)
   proof ceilings_cover_plans(problem, plan, before, ceilings)
 
+  spec settled = plan
   adopt(edit plan, problem, board)
+  spec adopted = plan
   repair.undo_needless_moves(edit plan, before)
   plan.fill()
+  proof fixes.still_gives_way(plan, adopted, settled, parked)
   proof repair.parking_spares_arrived(plan, parked, flights, before, now)
 
   notices = List<Notice?>.filled_by(flights.size, f => repair.notice(plan, flights, before, now, f))

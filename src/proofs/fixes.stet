@@ -1,0 +1,39 @@
+// Why an uncontested fix is met in every plan that gives way, and a fix that's met stays so.
+part of fixes
+
+spec fn is_open_fix(plan: Plan, f: Size, s: Size) -> Bool {
+  could_move(plan, f, s) and plan.flights[f].fixed == s and plan.stand_of[f] is none
+}
+
+spec fn is_uncontested(plan: Plan, f: Size, s: Size) -> Bool {
+  is_open_fix(plan, f, s) and every g, other in plan.flights {
+    if g != f and other.fixed is some(t) and is_open_fix(plan, g, t) {
+      not conflict(plan.airport, plan.flights[f], s, other, t)
+    }
+  }
+}
+
+proof fn uncontested_are_met(rival: Plan, parked: Plan) {
+  require builds_on(rival, parked), gives_way(rival, parked)
+
+  claim every f, flight in parked.flights {
+    if flight.fixed is some(s) and is_uncontested(parked, f, s) { rival.stand_of[f] == s }
+  }
+
+  prove every g, stand in rival.stand_of {
+    if stand is some(t) and parked.stand_of[g] is none and rival.flights[g].fixed is not none {
+      is_open_fix(parked, g, t)
+    }
+  }
+}
+
+// Moving the flights that are neither parked nor fixed can't wrong a fixed one.
+pub proof fn still_gives_way(plan: Plan, was: Plan, settled: Plan, parked: Plan) {
+  require builds_on(was, settled), only_adds_fixed(settled, parked), gives_way(was, settled)
+  require builds_on(plan, parked)
+  require every f, stand in was.stand_of {
+    if stand is not none and was.flights[f].fixed is not none { plan.stand_of[f] is not none }
+  }
+
+  claim gives_way(plan, parked)
+}

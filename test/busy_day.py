@@ -5,7 +5,7 @@ import sys
 
 sys.dont_write_bytecode = True
 from checks import Day, rows, run_and_check
-from make_day import add_restrictions, make_day
+from make_day import add_restrictions, make_day, set_fixes
 
 # The size of the day, the fewest flights to place, and the most that the repair may change. On the
 # default day, taking the best choices in turn places 545, and no plan places more than 613.
@@ -28,3 +28,9 @@ assert any(stand and day.barring(flight, stand) for flight, stand in second.item
 repair = ["replan", "day", "second.csv", "day/delays.csv", "--effort", "2"]
 _, summary = run_and_check(day, repair, "third.csv")
 assert f"\nRestrictions read: {stand_count // 2 + 1}.\n" in summary, summary
+
+# Then a third of the flights are fixed, with no care for the rows or for each other.
+set_fixes("day", share=1 / 3, seed=1)
+repair = ["replan", "day", "third.csv", "day/delays.csv", "--effort", "2"]
+_, summary = run_and_check(Day(rows("day/delays.csv")), repair, "fourth.csv")
+assert "\nFixed flights on their stands: " in summary, summary

@@ -49,6 +49,11 @@ class Day:
         span, room = self.flights[flight]["wingspan"], self.stands[stand]["max_wingspan"]
         return decimal.Decimal(span) <= decimal.Decimal(room)
 
+    def fixed_elsewhere(self, flight, stand):
+        """The stand that the flight is fixed to, unless it's this one."""
+        own = self.flights[flight].get("fixed")
+        return own if own and own != stand else None
+
     def barring(self, flight, stand):
         """The rows that bar the flight from the stand, in the report's words."""
         found = []
@@ -99,12 +104,24 @@ def run_and_check(day, arguments, out, parked=()):
         if stand:
             assert day.fits(flight, stand) and not day.in_the_way(holder, flight, stand), flight
             assert flight in parked or not day.barring(flight, stand), flight
+            assert flight in parked or not day.fixed_elsewhere(flight, stand), flight
             holder.update({(stand, at): flight for at in day.minutes(flight, stand)})
 
     explained = [check_explanation(day, holder, text) for text in explanations]
     assert sorted(explained) == sorted(flight for flight in plan if not plan[flight])
     assert f"Placed {len(plan) - len(explained):,} of" in summary
+    check_fixes(day, holder, plan, summary, parked)
     return plan, summary
+
+
+def check_fixes(day, holder, plan, summary, parked):
+    fixed = {flight: row["fixed"] for flight, row in day.flights.items() if row.get("fixed")}
+    for flight, stand in fixed.items():
+        if not plan[flight] and day.fits(flight, stand) and not day.barring(flight, stand):
+            assert any(other in fixed or other in parked for other in day.in_the_way(holder, flight, stand)), flight
+    met = sum(plan[flight] == stand for flight, stand in fixed.items())
+    expected = [f"{met:,} of {len(fixed):,}."] if fixed else []
+    assert re.findall(r"Fixed flights on their stands: (.*)", summary) == expected, summary
 
 
 def check_explanation(day, holder, text):
@@ -114,7 +131,9 @@ def check_explanation(day, holder, text):
         stands, reason = line.strip().split(": ")
         for stand in stands.split(", "):
             covered.append(stand)
-            if not day.fits(flight, stand):
+            if own := day.fixed_elsewhere(flight, stand):
+                assert reason == f"the flight is fixed to {own}", text
+            elif not day.fits(flight, stand):
                 assert reason.startswith("too small"), text
             elif barring := day.barring(flight, stand):
                 assert reason == barring, text

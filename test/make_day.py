@@ -86,5 +86,15 @@ def add_restrictions(folder, row_count, days, seed):
     write(folder, "restrictions.csv", "stand from until only reason", restrictions)
 
 
+def set_fixes(folder, share, seed):
+    """Fixes about this share of the flights to their first choices, in place of any earlier fixes."""
+    rng = random.Random(seed)
+    header, *flights = read(folder, "flights.csv")
+    kept, preferred = [*header, "fixed"].index("fixed"), header.index("preferred")
+    fixed = [[*flight[:kept], flight[preferred].partition(" ")[0] if rng.random() < share else ""]
+             for flight in flights]
+    write(folder, "flights.csv", " ".join([*header[:kept], "fixed"]), fixed)
+
+
 if __name__ == "__main__":
     make_day(sys.argv[1], *map(int, sys.argv[2:]))

@@ -8,13 +8,13 @@ import sys
 
 sys.dont_write_bytecode = True
 from checks import Day, rows, run_and_check
-from make_day import add_restrictions, clock, make_day, write
+from make_day import add_restrictions, clock, make_day, set_fixes, write
 
-is_restricted = sys.argv[1:] == ["--restricted"]
+is_restricted, has_fixes = "--restricted" in sys.argv, "--fixed" in sys.argv
 
 LONGEST_TOW = 20
 # How a verdict gives its gap, for each goal in order.
-DOUBTS = [r"place up to (\d+) more", r"take a stand from up to (\d+) fewer",
+DOUBTS = [r"put up to (\d+) more fixed", r"place up to (\d+) more", r"take a stand from up to (\d+) fewer",
           r"move up to (\d+) fewer", r"have up to (\d+) more preference"]
 
 
@@ -52,6 +52,8 @@ class Job:
                 yield f"{flight} has arrived, but can't keep {self.before[flight]}."
             if flight in self.parked and (barring := self.day.barring(flight, self.parked[flight])):
                 yield f"{flight} keeps {self.parked[flight]}, though it's {barring}."
+            if flight in self.parked and (own := self.day.fixed_elsewhere(flight, self.parked[flight])):
+                yield f"{flight} keeps {self.parked[flight]}, though it's fixed to {own}."
 
     @functools.cache
     def clash(self, flight, stand, other, others_stand):
@@ -60,22 +62,23 @@ class Job:
 
     @functools.cache
     def may_use(self, flight, stand):
-        is_barred = self.day.barring(flight, stand) and self.parked.get(flight) != stand
-        return self.day.fits(flight, stand) and not is_barred
+        is_ruled_out = self.day.barring(flight, stand) or self.day.fixed_elsewhere(flight, stand)
+        return self.day.fits(flight, stand) and (not is_ruled_out or self.parked.get(flight) == stand)
 
     def is_open(self, flight, stand, placed):
         return self.may_use(flight, stand) and not any(self.clash(flight, stand, *p) for p in placed)
 
     def points(self, flight, stand):
         preferred, was = self.day.flights[flight]["preferred"].split(), self.before.get(flight)
-        return 1, bool(was), was == stand, (stand in preferred) + (stand in preferred[:1])
+        is_fixed = self.day.flights[flight].get("fixed") == stand
+        return is_fixed, 1, bool(was), was == stand, (stand in preferred) + (stand in preferred[:1])
 
     def score(self, plan):
         return add(*(self.points(flight, stand) for flight, stand in plan.items() if stand))
 
     def best_score(self):
         """Keeps the best score for each way to place the flights that could still be in the way."""
-        best = {(): (0, 0, 0, 0)}
+        best = {(): (0, 0, 0, 0, 0)}
         for flight in self.in_order:
             gone_by = self.day.flights[flight]["times"][0] - 2 * LONGEST_TOW
             scores = collections.defaultdict(list)
@@ -96,7 +99,7 @@ def add(*scores):
 
 def check_verdict(summary, score, best):
     """Returns whether the plan was called proven best."""
-    assert f"Preference points: {score[3]} " in summary and score <= best, (summary, score, best)
+    assert f"Preference points: {score[4]} " in summary and score <= best, (summary, score, best)
     if "This plan is proven best." in summary:
         assert score == best, (summary, score, best)
         return True
@@ -123,6 +126,8 @@ were_proven = set()
 make_day("day", stand_count=4, flights_per_day=25, days=12, seed=1)
 if is_restricted:
     add_restrictions("day", row_count=40, days=12, seed=3)
+if has_fixes:
+    set_fixes("day", share=0.2, seed=1)
 first = check_job(Job(Day([]), {}, None), ["plan", "day"], "first.csv")
 
 delays = rows("day/delays.csv")
@@ -137,9 +142,13 @@ now = 4 * 1440 + 9 * 60
 if is_restricted:
     with open("day/restrictions.csv", "a") as file:
         file.write(f"S0 S1,{clock(now - 1440)},{clock(now + 240)},,fuel spill\n")
+if has_fixes:
+    set_fixes("day", share=0.2, seed=2)
 repair = ["replan", "day", "second.csv", "later.csv", "--now", clock(now)]
 job = Job(Day(latest.values()), second, now)
 check_job(job, repair, "third.csv")
 assert any(job.waits.values()), "some aircraft have to wait"
-assert any(" keeps " in notice for notice in job.notices()) == is_restricted
+kept = [notice for notice in job.notices() if " keeps " in notice]
+assert any(" fixed to " not in notice for notice in kept) == is_restricted
+assert any(" fixed to " in notice for notice in kept) == has_fixes
 assert were_proven == {True, False}, "both kinds of verdict have to be tried"

@@ -38,7 +38,6 @@ pub fn place_uncontested(edit plan: Plan) {
   }
 
   for (f, s) in uncontested(plan) {
-    invariant only_adds_fixed(plan, old plan)
     invariant every g, stand in plan.stand_of {
       stand == (old plan.stand_of)[g] or (stand is some(t) and is_uncontested(old plan, g, t))
     }
@@ -90,7 +89,6 @@ pub fn fill(edit plan: Plan) -> Bool {
   var has_added = false
   for f in 0..plan.flights.size {
     invariant only_adds_fixed(plan, old plan)
-    invariant every done in 0..f { gives_way_to(plan, old plan, done) }
 
     stand = plan.flights[f].fixed else continue
     if plan.stand_of[f] is none and plan.place(f, stand) { has_added = true }

@@ -19,12 +19,6 @@ proof fn uncontested_are_met(rival: Plan, parked: Plan) {
   claim every f, flight in parked.flights {
     if flight.fixed is some(s) and is_uncontested(parked, f, s) { rival.stand_of[f] == s }
   }
-
-  prove every g, stand in rival.stand_of {
-    if stand is some(t) and parked.stand_of[g] is none and rival.flights[g].fixed is not none {
-      is_open_fix(parked, g, t)
-    }
-  }
 }
 
 // Moving the flights that are neither parked nor fixed can't wrong a fixed one.

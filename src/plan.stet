@@ -1,5 +1,5 @@
 // A plan that can't break the airport's limits. Only this module can put a flight on a stand.
-import ./airport { Airport, Flight, Restriction, Stand, has_waited }
+import ./airport { Airport, Flight, Hold, Restriction, Stand, has_waited }
 import ./clock { Minute }
 
 pub type Plan {
@@ -267,8 +267,13 @@ fn Plan.flights_in_way(self, flight: Size, stand: Size) -> List<Obstacle> {
   claim names_flights(self, result, flight, stand)
 
   hold = @airport.stands[stand].hold(@flights[flight])
+  tow = @airport.stands.map(any_stand => max(any_stand.tow_on, any_stand.tow_off)).max() else 0
+  widened = Hold { from: hold.from - tow, until: hold.until + tow }
   var found = List<Obstacle>()
   for other, other_flight in @flights {
+    // Most flights are at quite other times, and that's quicker to see than where they are.
+    if other_flight.departs <= widened.from or widened.until <= other_flight.arrives { continue }
+
     other_stand = @stand_of[other] else continue
     if not hold.overlaps(@airport.stands[other_stand].hold(other_flight)) { continue }
     if other_stand == stand {

@@ -35,7 +35,7 @@ They're CSV with a header. All but the delays are in one folder, as in example/.
 |-|-|
 | stands.csv | `stand`, `max_wingspan`, `tow_on`, `tow_off`, `neighbors` |
 | incompatible.csv | `aircraft`, `beside`: two types that can't be neighbors, which may be the same type |
-| flights.csv | `flight`, `aircraft`, `wingspan`, `arrives`, `departs`, `preferred`, and `traffic` if any restriction has an `only` |
+| flights.csv | `flight`, `aircraft`, `wingspan`, `arrives`, `departs`, `preferred`, optionally `fixed`, and `traffic` if any restriction has an `only` |
 | restrictions.csv, which is optional | `stand`, `from`, `until`, `only`, `reason` |
 | the delays | `flight`, `arrival_delay`, `departure_delay` |
 
@@ -74,6 +74,30 @@ stand that's large enough gives each row that bars the flight, and no flights:
     A1: closed from 2027-01-06 10:00 until 2027-01-06 14:00 (resurfacing), too close for towing
     B1, B2: only for DOM or CARGO (no passport control)
 
+## Fixed flights
+A flight that needs one particular stand names it in the `fixed` column, which is blank for the rest:
+
+    flight,aircraft,wingspan,arrives,departs,preferred,fixed
+    MED2,A320,35.80,2027-01-06 10:10,2027-01-06 11:10,,A3
+
+- `plan` and `replan` put it on that stand, and never choose another for it. Other flights give way, even
+  if that places fewer or moves more. An unknown stand, or more than one, is bad input.
+- It earns preference points as usual. A move or a loss that a fix forces counts like any other,
+  including the fixed flight's own move from its saved stand.
+- Fixes are read from flights.csv on every run, and aren't saved with the plan. So you can add, change or
+  blank one during the day.
+- **A fix doesn't override a limit.** The flight is left out and explained if its stand is too small or
+  barred, or if an aircraft that has parked by `--now` is in the way. Of fixed flights that are in each
+  other's way, the search places as many as it can, and the rest are left out.
+- An aircraft that has arrived by `--now` keeps its saved stand as below, even if it's fixed to another.
+  The report names it, but that doesn't change the exit code.
+
+If any flight is fixed, the summary has a line such as `Fixed flights on their stands: 2 of 2.` A fixed
+flight's explanation gives only the fix for its other stands:
+
+    A1, A2, B1, B2, R1: the flight is fixed to A3
+    A3: taken by GOV1 from 09:00 to 13:00
+
 ## Aircraft that have arrived
 The delays may say that a stand wasn't clear when its aircraft came. The files can't say what really
 happened then, so **this rule is an assumption**, and you should check it against the apron:
@@ -87,31 +111,34 @@ happened then, so **this rule is an assumption**, and you should check it agains
   after `--now` hasn't parked, and may be moved.
 - It doesn't wait if the stand is too small, if an aircraft in its way departs after `--now`, or if it
   couldn't park before its own departure. Then it's moved or left out.
-- It waits for and keeps its saved stand even if that's barred. One that can't keep its stand, or had
-  none, obeys every restriction.
+- It waits for and keeps its saved stand even if that's barred, or it's fixed to another. One that can't
+  keep its stand, or had none, obeys every restriction, and its fix.
 
-The report names each that waits, keeps a barred stand or loses its stand, right after its "Changes"
-line:
+The report names each that waits, keeps a barred stand, keeps one against its fix or loses its stand,
+right after its "Changes" line:
 
     KL4 has arrived, but can't keep B.
     SQ2 is taken to wait 7 min for B.
     SQ2 keeps B, though it's closed from 2027-01-06 10:00 (fuel spill).
+    MED3 keeps C, though it's fixed to A.
 
 ## What "best" means
 In this order, a plan:
-1. places the most flights;
-2. in a repair, takes a stand away from the fewest, and then moves the fewest;
-3. has the most preference points: 2 for a flight's first preferred stand, and 1 for any other.
+1. has the most fixed flights on their stands;
+2. places the most flights;
+3. in a repair, takes a stand away from the fewest, and then moves the fewest;
+4. has the most preference points: 2 for a flight's first preferred stand, and 1 for any other.
 
-That's among the plans that obey the restrictions and, with `--now`, leave the parked aircraft alone,
-including those that wait or are on barred stands.
+That's among the plans that obey the restrictions, give way to the fixed flights and, with `--now`,
+leave the parked aircraft alone, including those that wait, are on barred stands or are fixed to others.
+A verdict that doesn't mention fixed flights is about the plans that have as many on their stands.
 
 If the search can't rule out a better plan, the report says so, and how much better one could be.
 Days of 50 flights were proven best in under a second in our trials. Larger ones often aren't: 620
 flights on 80 stands took 8 s, and 1,400 on 160 took 22 s, and each came within 0.5% of the ceiling on
 flights placed. A week of 8,400 flights took about 2.5 minutes, and came within 2%. The search does
 worse when the stands are all alike: 900 flights on 80 such stands took about 35 s, and it placed 791
-where 797 fit.
+where 797 fit. If hundreds of fixes clash, the gap that's printed can be far wider than the real one.
 
 ## What's proved, and what's only tested
 Proved for every plan, first or repaired, of any size:
@@ -119,20 +146,24 @@ Proved for every plan, first or repaired, of any size:
   incompatible ones hold neighboring stands, tow buffers included (src/plan.stet).
 - In no minute does a flight hold a barred stand, tow buffers included, unless it has arrived by `--now`
   and keeps its saved stand (src/solve.stet, src/plan.stet).
-- A flight is only left out if every stand is ruled out. Each stand's reason is that it's too small,
-  or else names all the restrictions that bar the flight, or else all the flights that are in the way,
-  and no others (src/plan.stet).
+- A fixed flight is never on another stand, unless it has arrived by `--now` and keeps its saved one.
+  At any effort, it's only left out if its stand is too small or barred, or if a parked aircraft or
+  another fixed flight is in the way (src/solve.stet, src/fixes.stet).
+- A flight is only left out if every stand is ruled out. Each stand's reason is that the flight is fixed
+  to another, or else that it's too small, or else names all the restrictions that bar the flight, or else
+  all the flights that are in the way, and no others (src/plan.stet).
 - If a plan is "proven best", no legal plan is better. Otherwise the verdict gives a gap in one of the
   goals above. No legal plan is better in the goals before that one, and none that ties in those is
-  ahead by more than the gap. This is among the plans that leave any parked aircraft alone, and give no
-  other a barred stand (src/solve.stet, src/verdict.stet).
-- With `--now`, aircraft wait and park just as the rule above says, so a restriction never moves a
+  ahead by more than the gap. This is among the plans that leave any parked aircraft alone, give no
+  other a barred stand, and treat the fixed flights as above (src/solve.stet, src/verdict.stet).
+- With `--now`, aircraft wait and park just as the rule above says, so no restriction or fix moves a
   parked one. One that has arrived only loses its saved stand if that's too small, or if a parked
   aircraft in its way departs after `--now` or isn't clear before its own departure. No flight is moved
-  from a stand, or loses one, that's still open to it (src/solve.stet, src/repair.stet).
+  from a stand, or loses one, that's still open to it. A fix closes every other stand to its flight
+  (src/solve.stet, src/repair.stet).
 - The report is handed a notice of each wait, with its length, of each aircraft that keeps a barred
-  stand, with just the restrictions that bar it, and of each arrived aircraft that loses its saved
-  stand, and no others (src/solve.stet).
+  stand, with just the restrictions that bar it, of each that keeps a stand against its fix, and of each
+  arrived aircraft that loses its saved stand, and no others (src/solve.stet).
 - A repair starts from the stands in the saved plan's rows. Each flight is given the delay in its row of
   the new list, or else the one in its row of the saved plan. Its times differ from its schedule by
   just that delay and the wait in its notice. Those flights are the ones that are planned, and that
@@ -148,16 +179,20 @@ The proofs are about runs that give a plan. They don't show that the program fin
 
 Checked on every run: the code that finds good plans isn't proved, so each stand that it proposes is
 checked, and the program would stop without a plan if one broke a limit or moved a parked aircraft.
-An aircraft that has waited is checked against the limits in the same way.
+But if the search has missed a fixed flight, that's placed, and any proposal that no longer passes is
+dropped. An aircraft that has waited is checked against the limits in the same way, and so is a
+fixed flight that's placed before the search.
 
 Only tested:
 - That the plans are good and the gaps are small. Hundreds of small days are compared with trying
   every plan.
 - Reading the options and the files: splitting them into rows and cells, making stands and flights of
-  those, giving each stand the restrictions that name it, and accepting every valid list of delays.
+  those, with their fixes, giving each stand the restrictions that name it, and accepting every valid
+  list of delays.
 - Writing the plan, its delays, the totals, the notices, the verdict and the reasons as text,
   including the order of an explanation's rows and "too close for towing".
   test/busy_day.py checks a busy day's plans and explanations against the input files, and
   slow/hub_day.sh does so for a hub. test/true_best.py also checks the printed notices, and the verdict
   against the true best, for 300 flights on 4 stands through two repairs, and
-  test/true_best_restricted.sh does that with stands closed and reserved.
+  test/true_best_restricted.sh does that with stands closed and reserved. test/true_best_fixed.sh adds
+  fixes, and changes them during the day.

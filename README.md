@@ -87,8 +87,9 @@ A flight that needs one particular stand names it in the `fixed` column, which i
 - Fixes are read from flights.csv on every run, and aren't saved with the plan. So you can add, change or
   blank one during the day.
 - **A fix doesn't override a limit.** The flight is left out and explained if its stand is too small or
-  barred, or if an aircraft that has parked by `--now` is in the way. Of fixed flights that are in each
-  other's way, the search places as many as it can, and the rest are left out.
+  barred, or if an aircraft that has arrived by `--now` and keeps its saved stand is in the way, even one
+  that's still waiting for it. Of fixed flights that are in each other's way, the search places as many
+  as it can, and the rest are left out.
 - An aircraft that has arrived by `--now` keeps its saved stand as below, even if it's fixed to another.
   The report names it, but that doesn't change the exit code.
 
@@ -138,50 +139,58 @@ Days of 50 flights were proven best in under a second in our trials. Larger ones
 flights on 80 stands took 8 s, and 1,400 on 160 took 22 s, and each came within 0.5% of the ceiling on
 flights placed. A week of 8,400 flights took about 2.5 minutes, and came within 2%. The search does
 worse when the stands are all alike: 900 flights on 80 such stands took about 35 s, and it placed 791
-where 797 fit. If hundreds of fixes clash, the gap that's printed can be far wider than the real one.
+where 797 fit. If any fixes clash, even on a small day, the search may use all its effort, and the gap
+that's printed can be far wider than the real one.
 
 ## What's proved, and what's only tested
+Two limits apply to all the proofs:
+- They start from the stands, flights and limits as they were read, and end before anything is printed.
+  So they can't catch a misspelled aircraft type, or a `fixed` column or a restrictions.csv that's
+  ignored because its name is misspelled. Check that the summary counts your fixes and restrictions.
+- They're about runs that give a plan. They don't show that the program finishes, or never panics.
+
+Here a *parked* aircraft is one that has arrived by `--now` and keeps its saved stand, even if it's still
+waiting for it. Tow buffers always count as part of a flight's time on a stand.
+
 Proved for every plan, first or repaired, of any size:
 - No aircraft has a stand that's too small for it. In no minute do two aircraft hold one stand, or
-  incompatible ones hold neighboring stands, tow buffers included (src/plan.stet).
-- In no minute does a flight hold a barred stand, tow buffers included, unless it has arrived by `--now`
-  and keeps its saved stand (src/solve.stet, src/plan.stet).
-- A fixed flight is never on another stand, unless it has arrived by `--now` and keeps its saved one.
-  At any effort, it's only left out if its stand is too small or barred, or if a parked aircraft or
-  another fixed flight is in the way (src/solve.stet, src/fixes.stet).
-- A flight is only left out if every stand is ruled out. Each stand's reason is that the flight is fixed
-  to another, or else that it's too small, or else names all the restrictions that bar the flight, or else
-  all the flights that are in the way, and no others (src/plan.stet).
-- If a plan is "proven best", no legal plan is better. Otherwise the verdict gives a gap in one of the
-  goals above. No legal plan is better in the goals before that one, and none that ties in those is
-  ahead by more than the gap. This is among the plans that leave any parked aircraft alone, give no
-  other a barred stand, and treat the fixed flights as above (src/solve.stet, src/verdict.stet).
-- With `--now`, aircraft wait and park just as the rule above says, so no restriction or fix moves a
-  parked one. One that has arrived only loses its saved stand if that's too small, or if a parked
-  aircraft in its way departs after `--now` or isn't clear before its own departure. No flight is moved
-  from a stand, or loses one, that's still open to it. A fix closes every other stand to its flight
+  incompatible ones hold neighboring stands (src/plan.stet).
+- In no minute does a flight hold a barred stand, unless it's parked (src/solve.stet, src/plan.stet).
+- A fixed flight is never on another stand, unless it's parked. At any effort, it's only left out if its
+  stand is too small or barred, or if a parked aircraft or another fixed flight is in the way. Where fixes
+  clash, the search may meet fewer than it could, but then the verdict says that another plan might meet
+  more (src/solve.stet, src/fixes.stet).
+- A flight is only left out if every stand is ruled out. Each stand's reason is true, and is the first of
+  these that applies: a fix to another stand, its size, all the restrictions that bar the flight, or all
+  the flights that are in the way (src/plan.stet).
+- If a plan is "proven best", no other is better, among the plans that the section above allows.
+  Otherwise the verdict names a goal and a gap. None of those plans is better in the earlier goals, and
+  none that ties in them is ahead by more than the gap (src/solve.stet, src/verdict.stet).
+- With `--now`, aircraft wait and park just as "Aircraft that have arrived" says, so no restriction or fix
+  moves a parked one. One that has arrived only loses its saved stand if that's too small, or if a parked
+  aircraft in its way departs after `--now` or isn't clear before its own departure (src/solve.stet,
+  src/repair.stet).
+- A repair never takes a flight off a stand that it could go back to without moving another
   (src/solve.stet, src/repair.stet).
-- The report is handed a notice of each wait, with its length, of each aircraft that keeps a barred
-  stand, with just the restrictions that bar it, of each that keeps a stand against its fix, and of each
-  arrived aircraft that loses its saved stand, and no others (src/solve.stet).
-- A repair starts from the stands in the saved plan's rows. Each flight is given the delay in its row of
-  the new list, or else the one in its row of the saved plan. Its times differ from its schedule by
-  just that delay and the wait in its notice. Those flights are the ones that are planned, and that
-  plan is the one that's handed over to be saved and reported (src/main.stet, src/delays.stet,
+- The report is given a notice of each wait and its length, each parked aircraft that's on a barred stand
+  or is fixed to another, and each arrived aircraft that loses its saved stand. Every notice is true, and
+  one about a barred stand has just the restrictions that bar the flight (src/solve.stet).
+- A repair starts from the stands in the saved plan. Each flight has its delay from the new list, or
+  else from the saved plan, and its times differ from its schedule by just that delay and its reported
+  wait. A flight that's missing from the saved plan counts as new (src/main.stet, src/delays.stet,
   src/solve.stet).
-- The stands and limits that were read, and the time that was read for `--now`, are the ones that are
-  planned with. A plan never ends with exit code 0 if it leaves a flight out, or has an aircraft on a
-  barred stand that departs after `--now` (src/main.stet).
+- The stands, flights, limits and `--now` that were read are the ones that are planned with, and the plan
+  that's found is the one that's handed over to be saved and reported (src/main.stet).
+- The exit code is never 0 if the plan leaves a flight out, or has an aircraft on a barred stand that
+  departs after `--now`. It can be 0 while a parked aircraft is off its fixed stand (src/main.stet).
 - Once a delay has been read and its flight found, it's only refused if the flight wouldn't depart
   after it arrives, or would be outside the years 0 to 9999 (src/airport.stet).
 
-The proofs are about runs that give a plan. They don't show that the program finishes, or never panics.
-
-Checked on every run: the code that finds good plans isn't proved, so each stand that it proposes is
-checked, and the program would stop without a plan if one broke a limit or moved a parked aircraft.
-But if the search has missed a fixed flight, that's placed, and any proposal that no longer passes is
-dropped. An aircraft that has waited is checked against the limits in the same way, and so is a
-fixed flight that's placed before the search.
+Checked on every run: the search for good plans isn't proved, so each stand that it proposes is checked
+against the limits and the parked aircraft. If one fails, the program stops without a plan. The exception
+is when the search has left out a fixed flight that could have its stand. That flight is then placed, and
+any proposal that fails is just dropped. The stands of parked aircraft, and of fixed flights that are
+placed before the search, are checked too.
 
 Only tested:
 - That the plans are good and the gaps are small. Hundreds of small days are compared with trying
@@ -189,7 +198,7 @@ Only tested:
 - Reading the options and the files: splitting them into rows and cells, making stands and flights of
   those, with their fixes, giving each stand the restrictions that name it, and accepting every valid
   list of delays.
-- Writing the plan, its delays, the totals, the notices, the verdict and the reasons as text,
+- Writing the plan, its delays, the totals, the changes, the notices, the verdict and the reasons as text,
   including the order of an explanation's rows and "too close for towing".
   test/busy_day.py checks a busy day's plans and explanations against the input files, and
   slow/hub_day.sh does so for a hub. test/true_best.py also checks the printed notices, and the verdict

@@ -872,3 +872,43 @@ test "a parked aircraft isn't moved by its own fix or another's, and the report 
     }
   })
 }
+
+const two_alike_stands: [Str] = ["A,80.00,10,5,", "B,80.00,10,5,"]
+
+// Both are saved on A, and KL1 would also take B.
+fn write_two_on_one_stand() {
+  write_day(two_alike_stands, [], [])
+  write_fixed([
+    "KL1,A320,35.80,2027-01-06 09:00,2027-01-06 10:00,A B,,",
+    "LH2,A320,35.80,2027-01-06 10:20,2027-01-06 11:30,A,,",
+  ])
+  write_saved([
+    "KL1,A,2027-01-06 09:00,2027-01-06 10:00,0,0",
+    "LH2,A,2027-01-06 10:20,2027-01-06 11:30,0,0",
+  ])
+}
+
+test "ditto marks don't swallow an incompatible pair" with scenarios {
+  with_tool(() => {
+    write_day(["A,80.00,10,5,B", "B,80.00,10,5,"], [], [])
+    write_fixed([
+      "EK1,A388,79.75,2027-01-06 09:00,2027-01-06 10:00,A,,",
+      "QR2,B77W,64.80,2027-01-06 09:00,2027-01-06 10:00,B,,",
+    ])
+    write_file(
+      "day/incompatible.csv",
+      "aircraft,beside,note\nA388,A388,wingtips\nB77W,B77W,\"\nA388,B77W,\"\n",
+    )
+    expect run_command("plan day")
+      == refusal("incompatible.csv, line 3: note has a line break in it; look for a stray quote")
+  })
+}
+
+test "ditto marks don't swallow a delay" with scenarios {
+  with_tool(() => {
+    write_two_on_one_stand()
+    write_file("delays.csv", "flight,arrival_delay,departure_delay,note\nLH2,5,5,\"\nKL1,0,30,\"\n")
+    expect run_command("replan day plan.csv delays.csv")
+      == refusal("delays.csv, line 2: note has a line break in it; look for a stray quote")
+  })
+}

@@ -44,3 +44,40 @@ test "a file that could be read in two ways, or has no header, is refused" {
     ..,
   }
 }
+
+// What someone might type in a column that isn't read, and whether that's a whole cell.
+table Note     | typed: Str    | is_whole: Bool {
+  nothing      | ""            | true
+  word         | "x"           | true
+  comma        | "\"x, y\""    | true
+  quote        | "\"5\"\" x\"" | true
+  quoted_ditto | "\"\"\"\""    | true
+  ditto        | "\""          | false
+  opened       | "\"x"         | false
+  closed       | "x\""         | false
+  two_lines    | "\"x\ny\""    | false
+  only_a_break | "\"\r\n\""    | false
+  old_break    | "\"x\ry\""    | false
+}
+
+test "each line is read as its own row, or the file is refused at the first that can't be" (
+  heading: Note,
+  lines: List<(Note, Bool)>,
+) {
+  (ending, is_note_first) = (each("\n", "\r\n"), each(true, false))
+  var text = "", filled = List<(Int, Text)>()
+  var first_broken: Int? = none
+  for at, (note, has_value) in [(heading, true)] + lines {
+    value: Text = if at == 0 { "a" } else if has_value { "{at}" } else { "" }
+    text.add(if is_note_first { "{note.typed},{value}" } else { "{value},{note.typed}" })
+    text.add(ending)
+    if at > 0 and (has_value or note is not :nothing) { filled.push((at + 1, value)) }
+    if first_broken is none and not note.is_whole { first_broken = at + 1 }
+  }
+
+  if first_broken is some(broken) {
+    expect rows("f", text, ["a"]) fails Mistake { file: "f", line, .. } and line == broken
+  } else {
+    expect rows("f", text, ["a"]).map(row => (row.line, "{row.cell("a")}")) == filled
+  }
+}

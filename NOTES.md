@@ -29,6 +29,7 @@ The ticket for `fixed` doesn't say what happens when a fix can't be met. These a
 11. A fixed flight never goes without its stand just so that more flights are placed, fewer are moved,
     or more points are earned. It's never on another, unless it has arrived and keeps its saved one.
     Then the report says so.
+12. No row of an input file is lost inside another row's cell.
 
 ## Other rules
 - Tow buffers belong to stands, and count between incompatible neighbors as they do on one stand.
@@ -55,7 +56,9 @@ The ticket for `fixed` doesn't say what happens when a fix can't be met. These a
 - A new delay for a flight replaces its saved one, including any wait. It then waits again if it has to.
 - A stand or a kind that comes twice in one cell of restrictions.csv counts once. A row that comes twice
   is counted and named twice.
-- A reason is printed on one line, so like any other cell it can't have a line break or a tab in it.
+- A reason is printed on one line, so like any other cell that's read it can't have a tab in it.
+- A line break in a cell is an LF or a CR, since only those can end a row. It's refused even in a row
+  that's otherwise blank.
 - An aircraft that waits is only barred by the rows that meet its hold after the wait. It never waits
   for a row to end.
 - `fixed` may be missing, but can't be there twice, and a cell that names one stand twice is refused.

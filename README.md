@@ -46,6 +46,8 @@ They're CSV with a header. All but the delays are in one folder, as in example/.
   that's typed as B773 may be parked beside anything.
 - In stands.csv, incompatible.csv and restrictions.csv, a cell under a blank heading has to be blank
   too, so that no limit is lost there.
+- No cell may have a line break, even in a heading or a column that's ignored, since a stray `"` such as
+  a ditto mark would hide the rows after it. Properly quoted commas and quotes are fine.
 - Times look like `2027-01-06 08:30`, and have no zone. Use UTC if the clocks change that day.
 - `neighbors` and `preferred` are stands with spaces between them, and may be blank.
 - A flight holds its stand from `tow_on` before it arrives until `tow_off` after it departs.
@@ -195,9 +197,9 @@ placed before the search, are checked too.
 Only tested:
 - That the plans are good and the gaps are small. Hundreds of small days are compared with trying
   every plan.
-- Reading the options and the files: splitting them into rows and cells, making stands and flights of
-  those, with their fixes, giving each stand the restrictions that name it, and accepting every valid
-  list of delays.
+- Reading the options and the files: splitting them into rows and cells with no row lost, making stands
+  and flights of those, with their fixes, giving each stand the restrictions that name it, and accepting
+  every valid list of delays.
 - Writing the plan, its delays, the totals, the changes, the notices, the verdict and the reasons as text,
   including the order of an explanation's rows and "too close for towing".
   test/busy_day.py checks a busy day's plans and explanations against the input files, and

@@ -12,7 +12,7 @@ pub type Unheaded = ignored | refused
 
 // The header has to have all the `columns`, so that a misspelled one can't drop a limit. It may
 // have the `optional` ones. Other named columns are ignored, and so are rows whose cells are all
-// blank.
+// blank. Each row has to be on one line, so that a stray quote can't hide the rows after it.
 pub fn rows(
   file: Str,
   text: Str,
@@ -20,20 +20,9 @@ pub fn rows(
   unheaded: Unheaded = :ignored,
   optional: [Str] = [],
 ) -> List<Row> {
-  read_rows(file, text, columns, unheaded, optional) catch csv.ParseError(e) {
-    fail Mistake { file, line: e.line, message: "{e.kind.message()}" }
-  }
-}
-
-fn read_rows(
-  file: Str,
-  text: Str,
-  columns: [Str],
-  unheaded: Unheaded,
-  optional: [Str],
-) -> List<Row> {
   var reader = csv.reader(text, ',')
-  header: List<Text> = if next_row(edit reader) { reader.row.map(unicode.name_key) } else { [] }
+  has_header = next_row(edit reader, file, header: [])
+  header: List<Text> = if has_header { reader.row.map(unicode.name_key) } else { [] }
   wanted = columns + optional.filter(column => header.any(name => name == column))
   for column in wanted {
     count = header.count(name => name == column)
@@ -43,10 +32,10 @@ fn read_rows(
   }
 
   var found = List<Row>()
-  while next_row(edit reader) {
+  while next_row(edit reader, file, header) {
     var row = Row { file, line: reader.line, cells: Map() }
     if reader.row.size != header.size {
-      fail csv.ParseError { line: reader.line, kind: :wrong_cell_count }
+      fail row.mistake("{csv.ErrorKind.wrong_cell_count.message()}")
     }
 
     for at, column in header {
@@ -70,12 +59,27 @@ fn read_rows(
 }
 
 // Moves to the next row that isn't blank, and returns false if there's none.
-fn next_row(edit reader: csv.Reader) -> Bool {
-  while reader.next() {
+fn next_row(edit reader: csv.Reader, file: Str, header: [Text]) -> Bool {
+  loop {
+    // After a stray quote, the reader may only fail many lines below the start of the row.
+    has_row = reader.next() catch e {
+      message: Text = if e.line > reader.line { line_break("a cell") } else { "{e.kind.message()}" }
+      fail Mistake { file, line: reader.line, message }
+    }
+
+    if not has_row { return false }
+    if reader.row.find_where(cell => cell.has('\n') or cell.has('\r')) is some(at) {
+      fail Mistake { file, line: reader.line, message: line_break(column_name(header, at)) }
+    }
+
     if reader.row.any(cell => not cell.is_blank()) { return true }
   }
+}
 
-  false
+fn line_break(place: Str) -> Text { "{place} has a line break in it; look for a stray quote" }
+
+fn column_name(header: [Text], at: Size) -> Text {
+  if header.get(at) is some(name) and not name.is_blank() { name } else { "column {at + 1}" }
 }
 
 pub fn Row.mistake(self, message: Str) -> Mistake { Mistake { file: @file, line: @line, message } }

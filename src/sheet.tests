@@ -81,3 +81,15 @@ test "each line is read as its own row, or the file is refused at the first that
     expect rows("f", text, ["a"]).map(row => (row.line, "{row.cell("a")}")) == filled
   }
 }
+
+test "a line break is reported on the first line of its row, wherever the quote ends" {
+  (text, line, place) = each(
+    ("a,\"b\nc\"\n1,2\n", 1, "column 2"),
+    ("a,\n\n1,\"\n\"\n", 3, "column 2"),
+    ("a,b\n\"1\n\",2\n", 2, "a"),
+    ("a,b\n1,\"\n2,\n3,\"x, y\"\n", 2, "a cell"),
+  )
+  expect rows("f", text, ["a"]) fails Mistake { line: found, message, .. }
+    and found == line
+    and message == "{place} has a line break in it; look for a stray quote"
+}

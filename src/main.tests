@@ -912,3 +912,16 @@ test "ditto marks don't swallow a delay" with scenarios {
       == refusal("delays.csv, line 2: note has a line break in it; look for a stray quote")
   })
 }
+
+fn too_early(first_arrival: Str) -> CommandResult {
+  refusal("--now is more than 12 hours before the first arrival, at {first_arrival}")
+}
+
+test "a --now with last year's date doesn't move a parked aircraft" with scenarios {
+  with_tool(() => {
+    write_two_on_one_stand()
+    expect replan("KL1,0,30", "--now 2026-01-06T09:50 --out new.csv")
+      == too_early("2027-01-06 09:00")
+    expect read_file("new.csv") is none
+  })
+}

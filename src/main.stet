@@ -6,6 +6,7 @@ import ./airport { Airport, Flight }
 import ./clock { Minute }
 import ./delays
 import ./input
+import ./repair { is_near }
 import ./report
 import ./saved
 import ./sheet { Mistake }
@@ -144,6 +145,11 @@ fn main() -> u8 {
       } else {
         every stand in stand_of { stand is none }
       }
+  }
+
+  // A --now that's far from the delayed flights is never planned with.
+  claim before solve.solve(_, flights, _, now, _) {
+    if now is some(time) { is_near(time, flights) }
   }
 
   claim before saved.write(plan) {

@@ -9,6 +9,13 @@ import ./plan {
   is_in_way,
 }
 
+// Whether `now` is at most 12 hours before some arrival, and at most 12 hours after some departure.
+pub spec fn is_near(now: Minute, given: [Flight]) -> Bool {
+  given.size == 0
+    or (any flight in given { flight.arrives - now <= 12 * 60 }
+      and any flight in given { now - flight.departs <= 12 * 60 })
+}
+
 // Whether a flight that has arrived by `now` could park on its old stand in this minute. Any
 // aircraft that parked earlier and was in its way has to have departed by `now`, and be out of its
 // way by then. In the same minute, the one that's listed first is earlier.

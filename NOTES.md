@@ -62,4 +62,6 @@ The ticket for `fixed` doesn't say what happens when a fix can't be met. These a
 - An aircraft that waits is only barred by the rows that meet its hold after the wait. It never waits
   for a row to end.
 - `fixed` may be missing, but can't be there twice, and a cell that names one stand twice is refused.
+- `--now` is only compared with the first arrival and the last departure, so it may be in a long gap
+  between flights. Flights that have no stand count too.
 - The same files and options always give the same plan.

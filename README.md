@@ -24,6 +24,10 @@ The report has a summary, a table of the flights, and an explanation for each th
 | `--now TIME` | For `replan`: aircraft that have arrived by then keep their stands, as below. Without it, any may move, and none waits. |
 | `--effort N` | How long to search if no plan is proven best. It's 10 by default. |
 
+A `--now` is refused if it's more than 12 hours before the first arrival, or more than 12 hours after the
+last departure. Those times include saved and new delays, but no new waits. With no flights, any is
+accepted. **A smaller slip isn't caught,** and if `--now` is too early, a parked aircraft may be moved.
+
 The exit code is 0 if every flight is placed, 1 if some aren't, 2 for bad input, and 3 if the plan or
 the report couldn't be written. If the report's reader stops early, as `| head` may, it's 141.
 It's also 1 if an aircraft keeps a barred stand and departs after `--now`, since someone has to act.
@@ -183,6 +187,8 @@ Proved for every plan, first or repaired, of any size:
   src/solve.stet).
 - The stands, flights, limits and `--now` that were read are the ones that are planned with, and the plan
   that's found is the one that's handed over to be saved and reported (src/main.stet).
+- No plan is made with a `--now` that's more than 12 hours before the first arrival or after the last
+  departure, and the check for that refuses no other (src/main.stet, src/repair.stet).
 - The exit code is never 0 if the plan leaves a flight out, or has an aircraft on a barred stand that
   departs after `--now`. It can be 0 while a parked aircraft is off its fixed stand (src/main.stet).
 - Once a delay has been read and its flight found, it's only refused if the flight wouldn't depart

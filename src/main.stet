@@ -6,7 +6,7 @@ import ./airport { Airport, Flight }
 import ./clock { Minute }
 import ./delays
 import ./input
-import ./repair { is_near }
+import ./repair { FarNow, check_now, is_near, max_hours_away }
 import ./report
 import ./saved
 import ./sheet { Mistake }
@@ -76,6 +76,8 @@ fn read_job(command: Command, out: Path?) -> Job {
     }
   }
 
+  claim if succeeds and result.now is some(now) { is_near(now, result.flights) }
+
   match command {
     :plan(folder) => read_folder(folder.path(), out)
     :replan(folder, plan_file, delays_file, repair) => {
@@ -87,7 +89,12 @@ fn read_job(command: Command, out: Path?) -> Job {
       new_delays = delays.parse(delays_file.text(), read(delays_file.path(), out))
       delays.apply(edit job.flights, new_delays)
 
-      if repair.now is some(time) { job.now = clock.parse(time) else panic("a Time can be read") }
+      if repair.now is some(time) {
+        now = clock.parse(time) else panic("a Time can be read")
+        check_now(now, job.flights)
+        job.now = now
+      }
+
       job
     }
   }
@@ -127,6 +134,15 @@ fn read(path: Path, out: Path?) -> Text {
 
 fn read_if_there(path: Path, out: Path?) -> Text? {
   if io.exists(path) { read(path, out) } else { none }
+}
+
+fn far_now_text(far: FarNow) -> Text {
+  limit = match far {
+    :before_first(arrival) => "before the first arrival, at {clock.format(arrival)}"
+    :after_last(departure) => "after the last departure, at {clock.format(departure)}"
+  }
+
+  "--now is more than {max_hours_away} hours {limit}"
 }
 
 fn stop(exit: Exit, message: Str) -> u8 {
@@ -172,6 +188,7 @@ fn main() -> u8 {
       Mistake(m) => stop(:bad_input, "{m.file}, line {m.line}: {m.message}")
       io.Error(problem) => stop(:bad_input, problem.unquoted())
       OutIsAnInput(_) => stop(:bad_input, "--out would overwrite one of the inputs")
+      FarNow(far) => stop(:bad_input, far_now_text(far))
     }
   }
 

@@ -925,3 +925,26 @@ test "a --now with last year's date doesn't move a parked aircraft" with scenari
     expect read_file("new.csv") is none
   })
 }
+
+test "--now may be 12 hours from the flights, with their saved and new delays" with scenarios {
+  (saved_rows, delay_rows) = each(
+    (["KL1,A,,,-10,0", "LH2,A,,,0,20"], ""),
+    (["KL1,A,,,-90,0", "LH2,A,,,0,90"], "KL1,-10,0\nLH2,0,20"),
+  )
+  with_tool(() => {
+    write_two_on_one_stand()
+    write_saved(saved_rows)
+    expect replan(delay_rows, "--now 2027-01-05T20:49") == too_early("2027-01-06 08:50")
+    expect replan(delay_rows, "--now 2027-01-05T20:50").exit_code == 0
+    expect replan(delay_rows, "--now 2027-01-06T23:50").exit_code == 0
+    expect replan(delay_rows, "--now 2027-01-06T23:51")
+      == refusal("--now is more than 12 hours after the last departure, at 2027-01-06 11:50")
+  })
+}
+
+test "with no flights, any --now is accepted" with scenarios {
+  with_tool(() => {
+    write_day(two_alike_stands, [], [])
+    expect replan("", "--now {each("0000-01-01T00:00", "9999-12-31T23:59")}").exit_code == 0
+  })
+}

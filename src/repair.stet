@@ -16,6 +16,21 @@ pub spec fn is_near(now: Minute, given: [Flight]) -> Bool {
       and any flight in given { now - flight.departs <= 12 * 60 })
 }
 
+pub const max_hours_away = 12
+
+pub type FarNow = before_first(arrival: Minute) | after_last(departure: Minute)
+
+// A `now` with the wrong date would take parked aircraft for ones that haven't come, or the
+// reverse.
+pub fn check_now(now: Minute, given: [Flight]) {
+  claim succeeds == is_near(now, given)
+
+  first = given.map(flight => flight.arrives).min() else return
+  last = given.map(flight => flight.departs).max() else return
+  if now < first - max_hours_away * 60 { fail FarNow.before_first(first) }
+  if now > last + max_hours_away * 60 { fail FarNow.after_last(last) }
+}
+
 // Whether a flight that has arrived by `now` could park on its old stand in this minute. Any
 // aircraft that parked earlier and was in its way has to have departed by `now`, and be out of its
 // way by then. In the same minute, the one that's listed first is earlier.

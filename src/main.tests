@@ -948,3 +948,82 @@ test "with no flights, any --now is accepted" with scenarios {
     expect replan("", "--now {each("0000-01-01T00:00", "9999-12-31T23:59")}").exit_code == 0
   })
 }
+
+test "an aircraft that's still waiting gives way to a fixed flight" with scenarios {
+  with_tool(() => {
+    write_day(two_alike_stands, [], [])
+    write_fixed([
+      "KL1,A320,35.80,2027-01-06 09:00,2027-01-06 10:00,,,",
+      "LH2,A320,35.80,2027-01-06 10:15,2027-01-06 11:30,,,",
+      "MED3,A320,35.80,2027-01-06 11:00,2027-01-06 12:00,,,A",
+    ])
+    write_saved([
+      "KL1,A,2027-01-06 09:00,2027-01-06 10:00,0,0",
+      "LH2,A,2027-01-06 10:15,2027-01-06 11:30,0,0",
+      "MED3,,2027-01-06 11:00,2027-01-06 12:00,0,0",
+    ])
+    expect replan("KL1,0,18", "--now 2027-01-06T10:20") == CommandResult {
+      stdout: """
+        Placed 3 of 3 flights.
+        Preference points: 0 (0 on a first choice, 0 on another preferred stand).
+        Fixed flights on their stands: 1 of 1.
+        Changes: 1 moved to another stand, 0 lost a stand.
+        LH2 is taken to wait 18 min for A.
+        LH2 has arrived, but can't keep A.
+        This plan is proven best.
+
+        Flight  Aircraft  Arrives           Departs           Stand  Was     Delay (in/out)
+        KL1     A320      2027-01-06 09:00  2027-01-06 10:18  A              0/18 min
+        LH2     A320      2027-01-06 10:33  2027-01-06 11:30  B      A       18/0 min
+        MED3    A320      2027-01-06 11:00  2027-01-06 12:00  A      (none)
+
+        """,
+    }
+  })
+}
+
+test "one that's still waiting goes to its own fixed stand, but one that has parked stays"
+    with scenarios {
+  with_tool(() => {
+    write_day(two_alike_stands + ["C,80.00,10,5,"], [], [])
+    write_fixed([
+      "KL1,A320,35.80,2027-01-06 09:00,2027-01-06 10:00,,,",
+      "LH2,A320,35.80,2027-01-06 10:15,2027-01-06 11:30,,,C",
+      "AF4,A320,35.80,2027-01-06 09:05,2027-01-06 10:00,,,",
+      "SQ5,A320,35.80,2027-01-06 10:16,2027-01-06 11:30,,,",
+      "MED6,A320,35.80,2027-01-06 11:00,2027-01-06 12:00,,,B",
+    ])
+    write_saved([
+      "KL1,A,2027-01-06 09:00,2027-01-06 10:00,0,0",
+      "LH2,A,2027-01-06 10:15,2027-01-06 11:30,0,0",
+      "AF4,B,2027-01-06 09:05,2027-01-06 10:00,0,0",
+      "SQ5,B,2027-01-06 10:16,2027-01-06 11:30,0,0",
+      "MED6,,2027-01-06 11:00,2027-01-06 12:00,0,0",
+    ])
+    expect replan("KL1,0,18\nAF4,0,5", "--now 2027-01-06T10:20") == CommandResult {
+      exit_code: 1,
+      stdout: """
+        Placed 4 of 5 flights.
+        Preference points: 0 (0 on a first choice, 0 on another preferred stand).
+        Fixed flights on their stands: 1 of 2.
+        Changes: 1 moved to another stand, 0 lost a stand.
+        SQ5 is taken to wait 4 min for B.
+        LH2 is taken to wait 18 min for A.
+        LH2 has arrived, but can't keep A.
+        This plan is proven best.
+
+        Flight  Aircraft  Arrives           Departs           Stand   Was  Delay (in/out)
+        KL1     A320      2027-01-06 09:00  2027-01-06 10:18  A            0/18 min
+        AF4     A320      2027-01-06 09:05  2027-01-06 10:05  B            0/5 min
+        SQ5     A320      2027-01-06 10:20  2027-01-06 11:30  B            4/0 min
+        LH2     A320      2027-01-06 10:33  2027-01-06 11:30  C       A    18/0 min
+        MED6    A320      2027-01-06 11:00  2027-01-06 12:00  (none)
+
+        MED6 (A320, 35.80 m, 2027-01-06 11:00 to 12:00) can't be placed:
+          A, C: the flight is fixed to B
+          B: taken by SQ5 from 10:20 to 11:30
+
+        """,
+    }
+  })
+}

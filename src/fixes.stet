@@ -1,6 +1,7 @@
 // What a fixed flight is owed. `parked` has just the aircraft that a repair has to leave alone.
 part proofs/fixes
 
+import ./clock { Minute }
 import ./plan { Plan, builds_on, conflict, could_move, fits, is_barred, is_in_way }
 
 // Whether each fixed flight has a stand, unless its own is too small or barred, or a flight that
@@ -18,6 +19,31 @@ spec fn gives_way_to(plan: Plan, parked: Plan, f: Size) -> Bool {
   } else {
     true
   }
+}
+
+// Whether only an aircraft that has parked by `now` goes against a fix. No other is off its own
+// fixed stand, or is the reason that a fixed flight is left out, unless it's fixed too.
+pub spec fn only_parked_defy(plan: Plan, before: [Size?], now: Minute?) -> Bool {
+  every f, flight in plan.flights {
+    if flight.fixed is some(s) and plan.stand_of[f] != s {
+      if plan.stand_of[f] is not none {
+        has_parked(plan, before, now, f)
+      } else {
+        not fits(plan, f, s) or is_barred(plan, f, s) or any g, other in plan.flights {
+          is_in_way(plan, g, f, s)
+            and (has_parked(plan, before, now, g) or other.fixed == plan.stand_of[g])
+        }
+      }
+    }
+  }
+}
+
+// A flight's arrival in a plan is the end of its wait.
+spec fn has_parked(plan: Plan, before: [Size?], now: Minute?, f: Size) -> Bool {
+  f < min(plan.flights.size, before.size)
+    and now is some(time)
+    and plan.flights[f].arrives <= time
+    and plan.stand_of[f] == before[f]
 }
 
 // Whether `plan` is `part`, with perhaps some more fixed flights on their stands.

@@ -94,6 +94,9 @@ pub fn solve(
   // However soon the search stops, a fixed flight is never left out for one that could give way.
   claim gives_way(result.plan, repair.parked(airport, flights, before, now))
 
+  // An aircraft that's still waiting is never held to a stand against its own fix or another's.
+  claim fixes.only_parked_defy(result.plan, before, now)
+
   // The verdict is true of this plan, beside any other that leaves the parked aircraft alone, and
   // otherwise obeys the restrictions and gives way to the fixed flights.
   claim every rival: Plan {

@@ -1,14 +1,9 @@
 # Notes
 
 ## Open questions
-The ticket for `fixed` doesn't say what happens when a fix can't be met. These are our answers for now:
-- **Should a fixed flight that can't have its stand get another?** It doesn't. If the stand is too small or
-  barred, or a parked aircraft is in the way, rules 1, 7 and 10 win, and it's left out and explained.
-- **Which of the fixed flights that clash should have its stand?** As many as can, and between plans
-  that tie in that, the usual goals decide. The rest are left out. A clash isn't bad input, since a delay
-  can cause one.
-- **Should it be an alarm if an aircraft has parked on one stand, and is fixed to another?** It stays, by
-  rule 7, and the report names it. The exit code may still be 0, since it has a stand that's safe.
+- **Should the waits be worked out again once a waiting aircraft has given way to a fix?** They aren't,
+  as the ticket says. So a second aircraft that gave up waiting because of the first gets no wait, and
+  may be left out even if it's the one that's fixed to that stand.
 
 ## Rules that must always hold
 1. No aircraft gets a stand that's too small for its wings.
@@ -19,19 +14,25 @@ The ticket for `fixed` doesn't say what happens when a fix can't be met. These a
    A fix is a limit that rules out every other stand, here and in rule 6.
 5. A plan is only called "proven best" if there's no better one.
 6. A repair never forgets a delay, and never moves a flight from a stand that's still open to it.
-7. With `--now`, an aircraft that has parked is never moved, even by a restriction or a fix. One that
-   has arrived keeps its saved stand unless it can't wait for it, and then the report says so.
+7. An aircraft that has parked by `--now` is never moved, even by a restriction or a fix. One that's
+   still waiting then is never held to a stand against its own fix or another flight's. Any other that
+   has arrived keeps its saved stand unless it can't wait for it. If one loses it, the report says so.
 8. Waiting never breaks a limit on size, overlap or neighbors.
 9. A flight's times differ from its schedule only by its given delays and its reported waits.
-10. No flight holds a barred stand, even for a minute of a tow buffer, unless it has arrived by `--now`
-    and keeps its saved stand. Then the report says so, and the exit code isn't 0 if it departs after
-    `--now`.
+10. No flight holds a barred stand, even for a minute of a tow buffer, unless rule 7 holds it to its
+    saved stand. Then the report says so, and the exit code isn't 0 if it departs after `--now`.
 11. A fixed flight never goes without its stand just so that more flights are placed, fewer are moved,
-    or more points are earned. It's never on another, unless it has arrived and keeps its saved one.
+    or more points are earned. It's never on another, unless it has parked on its saved one by `--now`.
     Then the report says so.
 12. No row of an input file is lost inside another row's cell.
 
 ## Other rules
+- A fixed flight that can't have its stand doesn't get another. If the stand is too small or barred, or
+  a parked aircraft is in the way, rules 1, 7 and 10 win, and it's left out and explained.
+- Of fixed flights that clash, as many as can have their stands, and between plans that tie in that, the
+  usual goals decide. The rest are left out. A clash isn't bad input, since a delay can cause one.
+- It's no alarm if an aircraft has parked on one stand, and is fixed to another. The report names it,
+  but the exit code may still be 0, since it has a stand that's safe.
 - Tow buffers belong to stands, and count between incompatible neighbors as they do on one stand.
 - One hold may start in the minute in which another ends.
 - A flight stays on one stand for its whole visit. It's never towed to a second one.
@@ -53,6 +54,8 @@ The ticket for `fixed` doesn't say what happens when a fix can't be met. These a
 - An aircraft holds no stand while it waits. So another may park first and be in its way, and then it
   waits for that one too, or gives up if that one departs after `--now`.
 - One that gives up keeps the times that it was given, and isn't in the way of any that parks later.
+- A waiting aircraft is no longer held for any fixed flight that it would be in the way of, even one that
+  can't have its stand anyway, or has parked on another.
 - A new delay for a flight replaces its saved one, including any wait. It then waits again if it has to.
 - A stand or a kind that comes twice in one cell of restrictions.csv counts once. A row that comes twice
   is counted and named twice.

@@ -71,7 +71,7 @@ Each row of restrictions.csv closes some stands for a while, or reserves them fo
 - A row bars a flight from its stands if the flight's hold there, tow buffers included, shares a minute
   with it, and `only` doesn't list its traffic. No row lists blank traffic. Where rows overlap, each
   applies. Neighboring stands are unaffected.
-- No flight is given a barred stand, except that an aircraft that has arrived by `--now` keeps its
+- No flight is given a barred stand, except that an aircraft that has arrived by `--now` may keep its
   saved one, as below. A move or a loss that a row forces counts like any other.
 
 If the file is there, the summary has a line such as `Restrictions read: 2.` In an explanation, a barred
@@ -93,11 +93,10 @@ A flight that needs one particular stand names it in the `fixed` column, which i
 - Fixes are read from flights.csv on every run, and aren't saved with the plan. So you can add, change or
   blank one during the day.
 - **A fix doesn't override a limit.** The flight is left out and explained if its stand is too small or
-  barred, or if an aircraft that has arrived by `--now` and keeps its saved stand is in the way, even one
-  that's still waiting for it. Of fixed flights that are in each other's way, the search places as many
-  as it can, and the rest are left out.
-- An aircraft that has arrived by `--now` keeps its saved stand as below, even if it's fixed to another.
-  The report names it, but that doesn't change the exit code.
+  barred, or if an aircraft that has parked by `--now` is in the way. Of fixed flights that are in each
+  other's way, the search places as many as it can, and the rest are left out.
+- An aircraft that has parked by `--now` keeps its saved stand as below, even if it's fixed to another.
+  The report names it, but that doesn't change the exit code. One that's still waiting gives way.
 
 If any flight is fixed, the summary has a line such as `Fixed flights on their stands: 2 of 2.` A fixed
 flight's explanation gives only the fix for its other stands:
@@ -111,15 +110,25 @@ happened then, so **this rule is an assumption**, and you should check it agains
 - An aircraft that has arrived by `--now` waits for its saved stand, if every parked aircraft in its way
   has departed by `--now`. Tow buffers and incompatible neighbors count as usual.
 - It parks in the first minute in which it could arrive with none in its way, even if that's after
-  `--now`, and keeps the stand. Aircraft park in the order of those minutes, whether they waited or
-  not. In the same minute, the first in flights.csv is earlier.
+  `--now`. Aircraft park in the order of those minutes, whether they waited or not. In the same minute,
+  the first in flights.csv is earlier.
 - The wait is added to its arrival delay and its arrival time, and its departure is unchanged. Later
   repairs treat that like any saved delay. So in a later repair, an aircraft whose saved wait ends
   after `--now` hasn't parked, and may be moved.
 - It doesn't wait if the stand is too small, if an aircraft in its way departs after `--now`, or if it
   couldn't park before its own departure. Then it's moved or left out.
-- It waits for and keeps its saved stand even if that's barred, or it's fixed to another. One that can't
-  keep its stand, or had none, obeys every restriction, and its fix.
+- It waits for its saved stand even if that's barred, or it's fixed to another. One that can't wait, or
+  had no stand, obeys every restriction, and its fix.
+
+Once the waits are worked out, each aircraft that would park is *held* to its saved stand, even a barred
+one. One whose wait ends at or before `--now` has *parked*, and is always held. One whose wait ends later
+isn't held if:
+- it's fixed to another stand, or
+- there, it would be in the way of any other fixed flight on that flight's fixed stand, by overlap or as a
+  neighbor. That goes by both flights' times after their waits.
+
+It then keeps its wait, and is planned like a flight that hasn't arrived. So restrictions apply, a move or
+a loss counts as usual, and it may still end up on its saved stand.
 
 The report names each that waits, keeps a barred stand, keeps one against its fix or loses its stand,
 right after its "Changes" line:
@@ -128,6 +137,8 @@ right after its "Changes" line:
     SQ2 is taken to wait 7 min for B.
     SQ2 keeps B, though it's closed from 2027-01-06 10:00 (fuel spill).
     MED3 keeps C, though it's fixed to A.
+    LH2 is taken to wait 18 min for D.
+    LH2 has arrived, but can't keep D.
 
 ## What "best" means
 In this order, a plan:
@@ -137,7 +148,7 @@ In this order, a plan:
 4. has the most preference points: 2 for a flight's first preferred stand, and 1 for any other.
 
 That's among the plans that obey the restrictions, give way to the fixed flights and, with `--now`,
-leave the parked aircraft alone, including those that wait, are on barred stands or are fixed to others.
+leave the held aircraft alone, including those that wait, are on barred stands or are fixed to others.
 A verdict that doesn't mention fixed flights is about the plans that have as many on their stands.
 
 If the search can't rule out a better plan, the report says so, and how much better one could be.
@@ -155,13 +166,13 @@ Two limits apply to all the proofs:
   ignored because its name is misspelled. Check that the summary counts your fixes and restrictions.
 - They're about runs that give a plan. They don't show that the program finishes, or never panics.
 
-Here a *parked* aircraft is one that has arrived by `--now` and keeps its saved stand, even if it's still
-waiting for it. Tow buffers always count as part of a flight's time on a stand.
+Here *held* and *parked* are as in "Aircraft that have arrived". Tow buffers always count as part of a
+flight's time on a stand.
 
 Proved for every plan, first or repaired, of any size:
 - No aircraft has a stand that's too small for it. In no minute do two aircraft hold one stand, or
   incompatible ones hold neighboring stands (src/plan.stet).
-- In no minute does a flight hold a barred stand, unless it's parked (src/solve.stet, src/plan.stet).
+- In no minute does a flight hold a barred stand, unless it's held there (src/solve.stet, src/plan.stet).
 - A fixed flight is never on another stand, unless it's parked. At any effort, it's only left out if its
   stand is too small or barred, or if a parked aircraft or another fixed flight is in the way. Where fixes
   clash, the search may meet fewer than it could, but then the verdict says that another plan might meet
@@ -172,13 +183,14 @@ Proved for every plan, first or repaired, of any size:
 - If a plan is "proven best", no other is better, among the plans that the section above allows.
   Otherwise the verdict names a goal and a gap. None of those plans is better in the earlier goals, and
   none that ties in them is ahead by more than the gap (src/solve.stet, src/verdict.stet).
-- With `--now`, aircraft wait and park just as "Aircraft that have arrived" says, so no restriction or fix
-  moves a parked one. One that has arrived only loses its saved stand if that's too small, or if a parked
-  aircraft in its way departs after `--now` or isn't clear before its own departure (src/solve.stet,
-  src/repair.stet).
+- With `--now`, aircraft wait, park and are held just as "Aircraft that have arrived" says, so no
+  restriction or fix moves a parked one. One that has arrived only loses its saved stand if that's too
+  small, if it's still waiting and goes against a fix, or if another in its way departs after `--now` or
+  isn't clear before its own departure. That other has arrived too, and keeps its saved stand unless it
+  goes against a fix while still waiting (src/solve.stet, src/repair.stet).
 - A repair never takes a flight off a stand that it could go back to without moving another
   (src/solve.stet, src/repair.stet).
-- The report is given a notice of each wait and its length, each parked aircraft that's on a barred stand
+- The report is given a notice of each wait and its length, each held aircraft that's on a barred stand
   or is fixed to another, and each arrived aircraft that loses its saved stand. Every notice is true, and
   one about a barred stand has just the restrictions that bar the flight (src/solve.stet).
 - A repair starts from the stands in the saved plan. Each flight has its delay from the new list, or
@@ -195,9 +207,9 @@ Proved for every plan, first or repaired, of any size:
   after it arrives, or would be outside the years 0 to 9999 (src/airport.stet).
 
 Checked on every run: the search for good plans isn't proved, so each stand that it proposes is checked
-against the limits and the parked aircraft. If one fails, the program stops without a plan. The exception
+against the limits and the held aircraft. If one fails, the program stops without a plan. The exception
 is when the search has left out a fixed flight that could have its stand. That flight is then placed, and
-any proposal that fails is just dropped. The stands of parked aircraft, and of fixed flights that are
+any proposal that fails is just dropped. The stands of held aircraft, and of fixed flights that are
 placed before the search, are checked too.
 
 Only tested:

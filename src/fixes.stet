@@ -1,20 +1,20 @@
-// What a fixed flight is owed. `parked` has just the aircraft that a repair has to leave alone.
+// What a fixed flight is owed. `held` has just the aircraft that a repair has to leave alone.
 part proofs/fixes
 
 import ./clock { Minute }
 import ./plan { Plan, builds_on, conflict, could_move, fits, is_barred, is_in_way }
 
 // Whether each fixed flight has a stand, unless its own is too small or barred, or a flight that
-// needn't give way is in the way: a parked aircraft, or another fixed flight.
-pub spec fn gives_way(plan: Plan, parked: Plan) -> Bool {
-  every f in 0..plan.flights.size { gives_way_to(plan, parked, f) }
+// needn't give way is in the way: a held aircraft, or another fixed flight.
+pub spec fn gives_way(plan: Plan, held: Plan) -> Bool {
+  every f in 0..plan.flights.size { gives_way_to(plan, held, f) }
 }
 
-spec fn gives_way_to(plan: Plan, parked: Plan, f: Size) -> Bool {
+spec fn gives_way_to(plan: Plan, held: Plan, f: Size) -> Bool {
   if plan.flights.get(f)?.fixed is some(s) and fits(plan, f, s) and not is_barred(plan, f, s) {
     plan.stand_of[f] is not none or any g in 0..plan.flights.size {
       is_in_way(plan, g, f, s)
-        and (parked.stand_of.get(g) is some(some(_)) or plan.flights[g].fixed is not none)
+        and (held.stand_of.get(g) is some(some(_)) or plan.flights[g].fixed is not none)
     }
   } else {
     true

@@ -1027,3 +1027,60 @@ test "one that's still waiting goes to its own fixed stand, but one that has par
     }
   })
 }
+
+// KL1 leaves A late, so at 10:20 LH2 is waiting for it until 10:33. A and B are neighbors.
+fn replan_with_waiting(own_fix: Str, third_flight: Str) -> CommandResult {
+  write_day(["A,80,10,5,B", "B,65,10,5,", "C,36,10,5,"], ["A320,B77W"], [])
+  write_fixed([
+    "KL1,E190,28.72,2027-01-06 09:00,2027-01-06 10:00,,,",
+    "LH2,A320,35.80,2027-01-06 10:15,2027-01-06 11:30,,,{own_fix}",
+    third_flight,
+  ])
+  write_saved(["KL1,A,,,0,0", "LH2,A,,,0,0"])
+  replan("KL1,0,18", "--now 2027-01-06T10:20")
+}
+
+test "a waiting aircraft gives way to a fixed neighbor, by its times after the wait"
+    with scenarios {
+  with_tool(() => {
+    late = replan_with_waiting("", "GOV3,B77W,64.80,2027-01-06 09:30,2027-01-06 10:19,,,B")
+    expect late.exit_code == 0
+      and late.stdout.contains("for A.\nLH2 has arrived, but can't keep A.")
+    expect late.stdout.contains("2027-01-06 10:33  2027-01-06 11:30  C      A")
+
+    // It's still held to A, so even a closure doesn't move it.
+    write_restrictions(["A,2027-01-06 11:00,,,"])
+    clear = replan_with_waiting("", "GOV3,B77W,64.80,2027-01-06 09:30,2027-01-06 10:18,,,B")
+    expect clear.exit_code == 1 and clear.stdout.contains("for A.\nLH2 keeps A, though it's closed")
+  })
+}
+
+test "one that's no longer held may still get its saved stand, unless that's barred"
+    with scenarios {
+  with_tool(() => {
+    too_wide = "GOV3,B77W,79.75,2027-01-06 11:00,2027-01-06 12:00,,,B"
+    expect replan_with_waiting("", too_wide).stdout.contains(
+      "0 moved to another stand, 0 lost a stand.\nLH2 is taken to wait 18 min for A.\nThis"
+    )
+
+    write_restrictions(["A,2027-01-06 11:00,,,"])
+    expect replan_with_waiting("", too_wide).stdout.contains(
+      "1 moved to another stand, 0 lost a stand.\nLH2 is taken to wait 18 min for A.\nLH2 has"
+    )
+  })
+}
+
+test "one that's no longer held may be left out, and still keeps its wait" with scenarios {
+  with_tool(() => {
+    write_restrictions(["C,,,,"])
+    run = replan_with_waiting("C", "")
+    expect run.exit_code == 1
+      and run.stdout.lines()[4..8] == [
+        "Changes: 0 moved to another stand, 1 lost a stand.",
+        "LH2 is taken to wait 18 min for A.",
+        "LH2 has arrived, but can't keep A.",
+        "This plan is proven best.",
+      ]
+    expect run.stdout.contains("LH2 (A320, 35.80 m, 2027-01-06 10:33 to 11:30) can't be placed")
+  })
+}

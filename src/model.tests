@@ -178,6 +178,20 @@ pub fn Day.parked(self) -> (Day, List<Size?>) {
   (day, stand_of)
 }
 
+// The same as `parked`, but without the stand of any aircraft that's still waiting at now, if it's
+// fixed to another, or would be in the way of another flight on that one's fixed stand.
+pub fn Day.held(self) -> (Day, List<Size?>) {
+  (day, parked) = @parked()
+  fixed = day.flights.map(flight => flight.fixed)
+  stand_of = List<Size?>.filled_by(@flights.size, f => {
+    (s, now) = (try parked[f], try @now)
+    is_against_fix = (fixed[f] else s) != s or not day.has_room(fixed, f, s)
+    if day.flights[f].arrives > now and is_against_fix { none } else { s }
+  })
+
+  (day, stand_of)
+}
+
 pub fn Day.legal_plans(self) -> List<List<Size?>> {
   var plans: List<List<Size?>> = [List<Size?>.filled(@flights.size, none)]
   for f in 0..@flights.size {
@@ -194,10 +208,10 @@ pub fn Day.legal_plans(self) -> List<List<Size?>> {
   plans
 }
 
-// Tries every plan that leaves the parked flights alone.
+// Tries every plan that leaves the held flights alone.
 pub fn Day.best_plan(self) -> List<Size?> {
-  (day, parked) = @parked()
-  var stand_of = copy parked, best = copy parked
+  (day, held) = @held()
+  var stand_of = copy held, best = copy held
   day.try_plans(0, edit stand_of, edit best)
   best
 }

@@ -317,6 +317,15 @@ pub fn Plan.park(edit self, flight: Size, stand: Size) -> Bool {
   true
 }
 
+pub fn Plan.vacate(edit self, flight: Size) {
+  require flight < @flights.size
+
+  claim identical(@airport, old @airport) and identical(@flights, old @flights)
+  claim @stand_of == (old @stand_of).with_item_at(flight, none)
+
+  @stand_of[flight] = none
+}
+
 // Puts off the arrival of a flight that has no stand yet.
 pub fn Plan.wait_until(edit self, flight: Size, minute: Minute) {
   require flight < @flights.size, @stand_of[flight] is none

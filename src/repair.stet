@@ -4,9 +4,10 @@ part proofs/repair
 
 import ./airport { Airport, Flight, has_waited }
 import ./clock { Minute }
+import ./fixes { gives_way, only_parked_defy }
 import ./plan {
   Plan, are_barring, builds_on, conflict, could_move, fits, holds_barred, holds_other_than_fixed,
-  is_in_way,
+  is_fixed_elsewhere,
 }
 
 // Whether `now` is at most 12 hours before some arrival, and at most 12 hours after some departure.
@@ -87,9 +88,9 @@ spec fn is_first_chance(
   }
 }
 
-// Returns a plan that has just the aircraft that have arrived by `now` and can keep their old
-// stands, barred or not. Its flights' times include any wait.
-pub fn parked(airport: Airport, given: [Flight], before: [Size?], now: Minute?) -> Plan {
+// Returns a plan that has just the aircraft that have arrived by `now` and could keep their old
+// stands, whatever the restrictions and the fixes say. Its flights' times include any wait.
+pub fn after_waits(airport: Airport, given: [Flight], before: [Size?], now: Minute?) -> Plan {
   require before.size == given.size
 
   claim identical(result.airport, airport) and result.flights.size == given.size
@@ -154,11 +155,70 @@ fn turn_after(plan: Plan, turn: Turn, taken: Turn, now: Minute) -> Turn? {
   Turn { ..turn, minute }
 }
 
+// Whether flight f's wait for stand s ends after `now`, and there it would go against its own fix,
+// or be in the way of another fixed flight on that one's stand.
+spec fn must_yield(plan: Plan, now: Minute?, f: Size, s: Size) -> Bool {
+  flight = plan.flights.get(f) else return false
+  now is some(time)
+    and flight.arrives > time
+    and (is_fixed_elsewhere(plan, f, s) or any g, other in plan.flights {
+      g != f and other.fixed is some(t) and conflict(plan.airport, flight, s, other, t)
+    })
+}
+
+// Whether `held` is `waited`, without the stands of just the aircraft that have to yield.
+spec fn holds_the_rest(held: Plan, waited: Plan, now: Minute?) -> Bool {
+  identical(held.airport, waited.airport)
+    and held.flights == waited.flights
+    and every f, stand in waited.stand_of {
+      held.stand_of[f]
+        == if stand is some(s) and must_yield(waited, now, f, s) { none } else { stand }
+    }
+}
+
+// Returns a plan that has just the aircraft that are held to their old stands: those that have
+// parked by `now`, and those still waiting that go against no fix. Each flight keeps its wait.
+pub fn held(airport: Airport, given: [Flight], before: [Size?], now: Minute?) -> Plan {
+  claim holds_the_rest(result, after_waits(airport, given, before, now), now)
+
+  var plan = after_waits(airport, given, before, now)
+  if now is some(time) { release_for_fixes(edit plan, time) }
+  plan
+}
+
+fn release_for_fixes(edit plan: Plan, now: Minute) {
+  claim holds_the_rest(plan, old plan, now)
+
+  for f in 0..plan.flights.size {
+    invariant identical(plan.airport, old plan.airport)
+      and identical(plan.flights, old plan.flights)
+    invariant every g, stand in old plan.stand_of {
+      plan.stand_of[g]
+        == if g < f and stand is some(s) and must_yield(old plan, now, g, s) { none } else { stand }
+    }
+
+    stand = plan.stand_of[f] else continue
+    if plan.flights[f].arrives > now and goes_against_fix(plan, f, stand) { plan.vacate(f) }
+  }
+}
+
+fn goes_against_fix(plan: Plan, f: Size, stand: Size) -> Bool {
+  flight = plan.flights[f]
+  if not flight.accepts(stand) { return true }
+  for g, other in plan.flights {
+    own = other.fixed else continue
+    if g != f and plan.airport.are_in_conflict(flight, stand, other, own) { return true }
+  }
+
+  false
+}
+
 // What the planner is told about an aircraft that has arrived, and its old stand.
 pub type Notice =
   // It waits for the stand, some of the stand's restrictions bar it, or it's fixed to another.
   | keeps(stand: Size, wait: Int, barring: List<Size>)
-  | cant_keep(stand: Size)
+  // Only one that gave way to a fix has a wait.
+  | cant_keep(stand: Size, wait: Int)
 
 // Whether a flight's notice gives any change in its times, and any restriction that bars it from
 // its stand, and says if it has arrived and lost its stand, or keeps one against its fix.
@@ -173,9 +233,7 @@ pub spec fn tells_all(
   if f >= plan.flights.size or f >= given.size or f >= before.size { return false }
   has_arrived = now is some(time) and given[f].arrives <= time
   stays = plan.stand_of[f] == before[f]
-  is_ordinary = plan.flights[f] == given[f]
-    and not holds_barred(plan, f)
-    and not holds_other_than_fixed(plan, f)
+  obeys = not holds_barred(plan, f) and not holds_other_than_fixed(plan, f)
   match notice {
     some(:keeps(stand, wait, barring)) => has_arrived
       and before[f] == stand
@@ -183,30 +241,39 @@ pub spec fn tells_all(
       and (wait > 0 or (wait == 0 and (not barring.is_empty() or holds_other_than_fixed(plan, f))))
       and has_waited(plan.flights[f], given[f], wait)
       and are_barring(plan, barring, f, stand)
-    some(:cant_keep(stand)) => has_arrived and before[f] == stand and not stays and is_ordinary
-    none => (not has_arrived or before[f] is none or stays) and is_ordinary
+    some(:cant_keep(stand, wait)) => has_arrived
+      and before[f] == stand
+      and not stays
+      and obeys
+      and (wait == 0 or (wait > 0 and must_yield(plan, now, f, stand)))
+      and has_waited(plan.flights[f], given[f], wait)
+    none =>
+      (not has_arrived or before[f] is none or stays) and obeys and plan.flights[f] == given[f]
   }
 }
 
 pub fn notice(plan: Plan, given: [Flight], before: [Size?], now: Minute?, f: Size) -> Notice? {
   (stand, time) = (try before[f], try now)
   if given[f].arrives > time { return none }
-  if plan.stand_of[f] != stand { return :cant_keep(stand) }
   wait = plan.flights[f].arrives - given[f].arrives
+  if plan.stand_of[f] != stand { return :cant_keep(stand, wait) }
   barring = plan.barring(f, stand)
   if wait == 0 and barring.is_empty() and given[f].accepts(stand) { return none }
   :keeps(stand, wait, barring)
 }
 
-// An aircraft that has arrived is only off its old stand if waiting couldn't have got it there.
+// An aircraft that has arrived is only off its old stand if it has to yield to a fix, or if waiting
+// couldn't have got it there.
 pub spec fn spares_arrived(plan: Plan, given: [Flight], before: [Size?], now: Minute) -> Bool {
   every f in 0..given.size {
     if given[f].arrives <= now and before.get(f) is some(some(s)) and fits(plan, f, s) {
-      plan.stand_of[f] == s or any g in 0..given.size {
+      plan.stand_of[f] == s or must_yield(plan, now, f, s) or any g in 0..given.size {
         given[g].arrives <= now
-          and is_in_way(plan, g, f, s)
+          and g != f
+          and g < plan.flights.size
           and before.get(g) is some(some(t))
-          and plan.stand_of[g] == t
+          and conflict(plan.airport, plan.flights[f], s, plan.flights[g], t)
+          and (plan.stand_of[g] == t or must_yield(plan, now, g, t))
           and (given[g].departs > now
             or given[g].departs + plan.airport.stands[t].tow_off + plan.airport.stands[s].tow_on
               >= given[f].departs)

@@ -11,14 +11,14 @@ fn stay(arrives: Int, departs: Int) -> Flight {
 
 test "the parked aircraft are those that playing the old plan would park" (seed: u16, now: u8) {
   day = model.Day { ..model.random_day(2 * Int(seed) + 1, 4, 16), now: Int(now) % 30 }
-  plan = parked(day.airport, day.flights, day.before, Int(now) % 30)
+  plan = after_waits(day.airport, day.flights, day.before, Int(now) % 30)
   (waited, stand_of) = day.parked()
   expect plan.stand_of == stand_of and plan.flights == waited.flights
 }
 
 // The minute in which each flight parks, if all were planned on one stand.
 fn parking_times(flights: [Flight], now: Minute?) -> List<Int?> {
-  plan = parked(three_stands(), flights, List<Size?>.filled(flights.size, 0), now)
+  plan = after_waits(three_stands(), flights, List<Size?>.filled(flights.size, 0), now)
   List<Int?>.filled_by(flights.size, f => if plan.stand_of[f] == 0 {
     plan.flights[f].arrives
   } else {
@@ -35,7 +35,7 @@ test "one that couldn't park doesn't keep out the next, and a tie goes to the fi
   // The second would have been beside the third.
   var row = Airport { ..three_stands(), incompatible: Set.of([("A320", "A320")]) }
   row.stands[1].neighbors = [0, 2]
-  expect parked(row, [stay(0, 30), stay(10, 30), stay(20, 30)], [0, 1, 2], 20).stand_of
+  expect after_waits(row, [stay(0, 30), stay(10, 30), stay(20, 30)], [0, 1, 2], 20).stand_of
     == [0, none, 2]
 }
 
@@ -70,4 +70,14 @@ test "`now` is compared with the first arrival and the last departure, in any or
   expect check_now(279, flights) fails :before_first(1000)
   expect check_now(10_221, flights) fails :after_last(9500)
   check_now(each(280, 4000, 10_220), flights)
+}
+
+test "the held aircraft are those that have parked, or that wait and go against no fix" {
+  for seed in 0..300 {
+    now = seed % 20
+    day = model.Day { ..model.fixed_day(2 * seed + 1, 4, 16), now }
+    plan = held(day.airport, day.flights, day.before, now)
+    (waited, stand_of) = day.held()
+    expect plan.stand_of == stand_of and plan.flights == waited.flights
+  }
 }

@@ -75,11 +75,7 @@ fn notice_text(plan: Plan, flight: Size, notice: Notice) -> Text {
     :keeps(stand, wait, barring) => {
       kept = plan.airport.stands[stand]
       rows = barring.map(r => restriction_text(kept.restrictions[r], plan.flights[flight]))
-      var text = ""
-      if wait > 0 {
-        text.add("{name} is taken to wait {wait} min for {kept.name}.\n")
-      }
-
+      var text = wait_text(name, wait, kept.name)
       if not rows.is_empty() {
         text.add("{name} keeps {kept.name}, though it's {rows.join("; ")}.\n")
       }
@@ -90,8 +86,15 @@ fn notice_text(plan: Plan, flight: Size, notice: Notice) -> Text {
 
       text
     }
-    :cant_keep(stand) => "{name} has arrived, but can't keep {stand_name(plan, stand)}.\n"
+    :cant_keep(stand, wait) => {
+      lost = stand_name(plan, stand)
+      "{wait_text(name, wait, lost)}{name} has arrived, but can't keep {lost}.\n"
+    }
   }
+}
+
+fn wait_text(flight: Str, wait: Int, stand: Str) -> Text {
+  if wait > 0 { "{flight} is taken to wait {wait} min for {stand}.\n" } else { "" }
 }
 
 fn verdict_text(verdict: Verdict, is_repair: Bool) -> Text {

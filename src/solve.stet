@@ -50,7 +50,8 @@ pub fn needs_action(plan: Plan, now: Minute?) -> Bool {
 }
 
 // `before` has each flight's stand in the plan that's being repaired. A first plan has none.
-// Flights that have arrived by `now` keep their stands, if need be by waiting for them.
+// Flights that have arrived by `now` keep their stands, if need be by waiting for them, unless
+// they're still waiting then and a fix says otherwise.
 pub fn solve(
   airport: Airport,
   flights: [Flight],
@@ -60,7 +61,7 @@ pub fn solve(
 ) -> Solution {
   claim is_full(result.plan)
   claim identical(result.plan.airport, airport) and result.plan.flights.size == flights.size
-  claim builds_on(result.plan, repair.parked(airport, flights, before, now))
+  claim builds_on(result.plan, repair.held(airport, flights, before, now))
   claim has_no_needless_move(result.plan, before)
   claim if now is some(minute) { repair.spares_arrived(result.plan, flights, before, minute) }
 
@@ -92,22 +93,29 @@ pub fn solve(
   }
 
   // However soon the search stops, a fixed flight is never left out for one that could give way.
-  claim gives_way(result.plan, repair.parked(airport, flights, before, now))
+  claim gives_way(result.plan, repair.held(airport, flights, before, now))
+
+  // An aircraft that has parked by `now` is never moved.
+  claim every f, stand in repair.after_waits(airport, flights, before, now).stand_of {
+    if stand is not none and now is some(time) and result.plan.flights[f].arrives <= time {
+      result.plan.stand_of[f] == stand
+    }
+  }
 
   // An aircraft that's still waiting is never held to a stand against its own fix or another's.
   claim fixes.only_parked_defy(result.plan, before, now)
 
-  // The verdict is true of this plan, beside any other that leaves the parked aircraft alone, and
+  // The verdict is true of this plan, beside any other that leaves the held aircraft alone, and
   // otherwise obeys the restrictions and gives way to the fixed flights.
   claim every rival: Plan {
-    if builds_on(rival, repair.parked(airport, flights, before, now))
-        and gives_way(rival, repair.parked(airport, flights, before, now)) {
+    if builds_on(rival, repair.held(airport, flights, before, now))
+        and gives_way(rival, repair.held(airport, flights, before, now)) {
       is_true(result.verdict, score_of(result.plan, before), score_of(rival, before))
     }
   }
 
-  var plan = repair.parked(airport, flights, before, now)
-  spec parked = plan
+  var plan = repair.held(airport, flights, before, now)
+  spec held = plan
   fixes.place_uncontested(edit plan)
   var problem = Problem.new(airport, plan.flights, before)
   if now is not none
@@ -125,8 +133,10 @@ pub fn solve(
   spec adopted = plan
   repair.undo_needless_moves(edit plan, before)
   plan.fill()
-  proof fixes.still_gives_way(plan, adopted, settled, parked)
-  proof repair.parking_spares_arrived(plan, parked, flights, before, now)
+  proof fixes.still_gives_way(plan, adopted, settled, held)
+  spec waited = repair.after_waits(airport, flights, before, now)
+  proof repair.parking_spares_arrived(plan, held, waited, flights, before, now)
+  proof repair.waiting_ones_yield(plan, held, waited, before, now)
 
   notices = List<Notice?>.filled_by(flights.size, f => repair.notice(plan, flights, before, now, f))
   Solution { plan, verdict: judge(verdict.score(plan, before), ceilings), notices }

@@ -144,22 +144,22 @@ test "a fixed flight that the search missed still gets its stand, and only those
   expect plan.stand_of == [none, 0, 0, none, 0]
 }
 
-test "even with no search, a fixed flight only yields to a limit, a parked aircraft or a fix" (
+test "even with no search, a fixed flight only yields to a limit, a held aircraft or a fix" (
   seed: u16,
   minute: u8,
 ) {
   now = Int(minute) % 30
   day = model.Day { ..model.fixed_day(seed, 5, 20), now }
-  (waited, parked) = day.parked()
+  (waited, held) = day.held()
   stand_of = solve(day.airport, day.flights, day.before, now, 0).plan.stand_of
   unyielding = List<Size?>.filled_by(20, f => {
-    if day.flights[f].fixed is none { parked[f] } else { stand_of[f] }
+    if day.flights[f].fixed is none { held[f] } else { stand_of[f] }
   })
 
   for f, flight in day.flights {
     own = flight.fixed else continue
-    if parked[f] is not none {
-      expect stand_of[f] == parked[f]
+    if held[f] is not none {
+      expect stand_of[f] == held[f]
     } else if stand_of[f] != own {
       expect stand_of[f] is none and not waited.allows(unyielding, f, own)
     }
@@ -176,4 +176,21 @@ test "a dive keeps one of two fixed flights that clash, however many others coul
   problem = Problem.new(airport, flights, List<Size?>.filled(flights.size, none))
   expect dive.dive(problem, 200).score[..2] == [0, 60]
   expect dive_with_fixes(problem, 200, first_board(problem)).score[..2] == [1, 31]
+}
+
+test "on days when a waiting aircraft yields to a fix, it keeps its wait and the plan is the best" {
+  var tried = 0
+  for seed in 0..1500 {
+    day = model.Day { ..model.fixed_day(2 * seed + 1, 3, 7), now: 3 + seed % 10 }
+    (waited, stand_of) = day.held()
+    if stand_of == day.parked().1 { continue }
+
+    tried += 1
+    solution = solve(day.airport, day.flights, day.before, day.now, 1)
+    expect solution.plan.flights == waited.flights
+    expect day.score(solution.plan.stand_of) == day.best_score()
+      and solution.verdict == :proven_best
+  }
+
+  expect tried >= 30
 }

@@ -25,6 +25,8 @@ class Job:
                         if now is not None and row["times"][0] <= now and before[flight]]
         self.parked, self.waits = {}, {}
         self.park(now)
+        self.parked = {flight: stand for flight, stand in self.parked.items()
+                       if day.flights[flight]["times"][0] <= now or not self.goes_against_fix(flight, stand)}
         self.in_order = sorted(day.flights, key=lambda flight: day.flights[flight]["times"][0])
 
     def park(self, now):
@@ -44,11 +46,16 @@ class Job:
             self.parked[flight], self.waits[flight] = stand, at - arrives
             holder.update({(stand, held): flight for held in day.minutes(flight, stand)})
 
-    def notices(self):
+    def goes_against_fix(self, flight, stand):
+        fixes = [(other, row["fixed"]) for other, row in self.day.flights.items()
+                 if row.get("fixed") and other != flight]
+        return self.day.fixed_elsewhere(flight, stand) or any(self.clash(flight, stand, *fix) for fix in fixes)
+
+    def notices(self, plan):
         for flight in self.in_order:
             if self.waits.get(flight):
                 yield f"{flight} is taken to wait {self.waits[flight]} min for {self.before[flight]}."
-            elif flight in self.arrived and flight not in self.parked:
+            if flight in self.arrived and plan[flight] != self.before[flight]:
                 yield f"{flight} has arrived, but can't keep {self.before[flight]}."
             if flight in self.parked and (barring := self.day.barring(flight, self.parked[flight])):
                 yield f"{flight} keeps {self.parked[flight]}, though it's {barring}."
@@ -114,7 +121,7 @@ def check_job(job, arguments, out):
         plan, summary = run_and_check(job.day, [*arguments, "--effort", effort], out, job.parked)
         were_proven.add(check_verdict(summary, job.score(plan), best))
         assert job.parked.items() <= plan.items()
-        assert re.findall(r"^F\d+ .*", summary, re.MULTILINE) == list(job.notices()), summary
+        assert re.findall(r"^F\d+ .*", summary, re.MULTILINE) == list(job.notices(plan)), summary
         for flight, stand in job.before.items():
             if stand and plan[flight] != stand:
                 others = [(other, at) for other, at in plan.items() if at and other != flight]
@@ -146,9 +153,9 @@ if has_fixes:
     set_fixes("day", share=0.2, seed=2)
 repair = ["replan", "day", "second.csv", "later.csv", "--now", clock(now)]
 job = Job(Day(latest.values()), second, now)
-check_job(job, repair, "third.csv")
+third = check_job(job, repair, "third.csv")
 assert any(job.waits.values()), "some aircraft have to wait"
-kept = [notice for notice in job.notices() if " keeps " in notice]
+kept = [notice for notice in job.notices(third) if " keeps " in notice]
 assert any(" fixed to " not in notice for notice in kept) == is_restricted
 assert any(" fixed to " in notice for notice in kept) == has_fixes
 assert were_proven == {True, False}, "both kinds of verdict have to be tried"

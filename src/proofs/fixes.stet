@@ -13,21 +13,21 @@ spec fn is_uncontested(plan: Plan, f: Size, s: Size) -> Bool {
   }
 }
 
-proof fn uncontested_are_met(rival: Plan, parked: Plan) {
-  require builds_on(rival, parked), gives_way(rival, parked)
+proof fn uncontested_are_met(rival: Plan, held: Plan) {
+  require builds_on(rival, held), gives_way(rival, held)
 
-  claim every f, flight in parked.flights {
-    if flight.fixed is some(s) and is_uncontested(parked, f, s) { rival.stand_of[f] == s }
+  claim every f, flight in held.flights {
+    if flight.fixed is some(s) and is_uncontested(held, f, s) { rival.stand_of[f] == s }
   }
 }
 
-// Moving the flights that are neither parked nor fixed can't wrong a fixed one.
-pub proof fn still_gives_way(plan: Plan, was: Plan, settled: Plan, parked: Plan) {
-  require builds_on(was, settled), only_adds_fixed(settled, parked), gives_way(was, settled)
-  require builds_on(plan, parked)
+// Moving the flights that are neither held nor fixed can't wrong a fixed one.
+pub proof fn still_gives_way(plan: Plan, was: Plan, settled: Plan, held: Plan) {
+  require builds_on(was, settled), only_adds_fixed(settled, held), gives_way(was, settled)
+  require builds_on(plan, held)
   require every f, stand in was.stand_of {
     if stand is not none and was.flights[f].fixed is not none { plan.stand_of[f] is not none }
   }
 
-  claim gives_way(plan, parked)
+  claim gives_way(plan, held)
 }

@@ -77,18 +77,38 @@ proof fn stays_on_course(
 // An aircraft that never parked couldn't do so even in the last minute of its stay.
 pub proof fn parking_spares_arrived(
   plan: Plan,
-  parked: Plan,
+  held: Plan,
+  waited: Plan,
   given: [Flight],
   before: [Size?],
   now: Minute?,
 ) {
-  require builds_on(plan, parked), parked.flights.size == given.size
-  require every f in 0..given.size { is_settled(parked, given, before, now, f) }
+  require builds_on(plan, held),
+    holds_the_rest(held, waited, now),
+    waited.flights.size == given.size
+  require every f in 0..given.size { is_settled(waited, given, before, now, f) }
 
   claim if now is some(time) { spares_arrived(plan, given, before, time) }
 
   prove every f in 0..given.size {
-    parked.stand_of[f] is not none
-      or not could_park(parked, given, before, now, f, given[f].departs - 1)
+    waited.stand_of[f] is not none
+      or not could_park(waited, given, before, now, f, given[f].departs - 1)
   }
+}
+
+// A held aircraft that goes against a fix can't still be waiting, or it would have had to yield.
+pub proof fn waiting_ones_yield(
+  plan: Plan,
+  held: Plan,
+  waited: Plan,
+  before: [Size?],
+  now: Minute?,
+) {
+  require builds_on(plan, held), gives_way(plan, held), holds_the_rest(held, waited, now)
+  require before.size == waited.flights.size
+  require every f, stand in waited.stand_of {
+    stand is none or (now is not none and stand == before[f])
+  }
+
+  claim only_parked_defy(plan, before, now)
 }

@@ -85,6 +85,25 @@ pub fn fixed_day(seed: Int, stand_count: Size, flight_count: Size) -> Day {
   day
 }
 
+// The stands are all alike, and each could be kept busy with no gap. The flights are in no order,
+// and a few have preferences.
+pub fn packed_day(seed: Int, stand_count: Size, flights_per_stand: Size) -> Day {
+  var rng = random.new(seed), flights = List<Flight>()
+  for _ in 0..stand_count {
+    var arrives = rng.below(4)
+    for _ in 0..flights_per_stand {
+      departs = arrives + 3 + rng.below(12)
+      preferred: List<Size> = if rng.chance(0.1) { some_stands(edit rng, stand_count) } else { [] }
+      flights.push(Flight { name: "F", aircraft: "X", wingspan: 36, arrives, departs, preferred })
+      arrives = departs + 1
+    }
+  }
+
+  rng.shuffle(edit flights)
+  stands = List.filled(stand_count, Stand { name: "S", max_wingspan: 36, tow_on: 1 })
+  Day { airport: Airport { stands }, flights, before: List<Size?>.filled(flights.size, none) }
+}
+
 fn some_stands(edit rng: random.Rng, stand_count: Size) -> List<Size> {
   count = rng.below(min(stand_count, 2) + 1)
   rng.sample(List<Size>.filled_by(stand_count, s => s), count)
@@ -146,6 +165,22 @@ pub fn Day.score(self, stand_of: [Size?]) -> List<Int> {
   }
 
   [fixed, placed, retained, unmoved, points]
+}
+
+// Takes the flights in order of arrival, ties in the file's order, and gives each the first stand
+// that's open to it, if there is one.
+pub fn Day.by_hand(self) -> List<Size?> {
+  var stand_of = List<Size?>.filled(@flights.size, none)
+  for minute in 0..=(@flights.map(flight => flight.arrives).max() else 0) {
+    for f, flight in @flights {
+      if flight.arrives != minute { continue }
+      for s in 0..@airport.stands.size {
+        if stand_of[f] is none and @allows(stand_of, f, s) { stand_of[f] = s }
+      }
+    }
+  }
+
+  stand_of
 }
 
 pub fn Day.best_score(self) -> List<Int> { @score(@best_plan()) }

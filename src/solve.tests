@@ -194,3 +194,20 @@ test "on days when a waiting aircraft yields to a fix, it keeps its wait and the
 
   expect tried >= 30
 }
+
+fn expect_as_good_as_by_hand(day: model.Day, effort: Effort) {
+  stand_of = solve(day.airport, day.flights, day.before, none, effort).plan.stand_of
+  expect day.score(stand_of) >= day.score(day.by_hand())
+}
+
+test "even with no search, a first plan with no fixes is as good as the one by hand" (seed: u16) {
+  (stands, flights) = each((2, 6), (5, 20))
+  expect_as_good_as_by_hand(model.random_day(2 * Int(seed), stands, flights), 0)
+  expect_as_good_as_by_hand(model.restricted_day(2 * Int(seed), stands, flights), 0)
+  expect_as_good_as_by_hand(model.packed_day(seed, stands, 5), 0)
+}
+
+test "a search on alike stands ends with a plan that's as good as the one by hand" {
+  set_time_limit(120s)
+  expect_as_good_as_by_hand(model.packed_day(each(0..2), 20, 10), 1)
+}

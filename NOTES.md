@@ -25,6 +25,7 @@
     or more points are earned. It's never on another, unless it has parked on its saved one by `--now`.
     Then the report says so.
 12. No row of an input file is lost inside another row's cell.
+13. With no flight fixed, `plan` is never worse than the plan by hand, at any effort.
 
 ## Other rules
 - A fixed flight that can't have its stand doesn't get another. If the stand is too small or barred, or
@@ -67,4 +68,6 @@
 - `fixed` may be missing, but can't be there twice, and a cell that names one stand twice is refused.
 - `--now` is only compared with the first arrival and the last departure, so it may be in a long gap
   between flights. Flights that have no stand count too.
+- A repair, or a day with any fixed flight, isn't compared with the plan by hand, and may place fewer.
+  A repair of a plan that gave no flight a stand counts as a first plan.
 - The same files and options always give the same plan.

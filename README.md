@@ -151,6 +151,10 @@ That's among the plans that obey the restrictions, give way to the fixed flights
 leave the held aircraft alone, including those that wait, are on barred stands or are fixed to others.
 A verdict that doesn't mention fixed flights is about the plans that have as many on their stands.
 
+When no flight is fixed, `plan` is never worse by these goals than the *plan by hand*, at any effort. That
+takes the flights in order of arrival, ties in file order, gives each the first stand in stands.csv that's
+open to it, and leaves out any that has none. If it beats the search, expect few preference points.
+
 If the search can't rule out a better plan, the report says so, and how much better one could be.
 Days of 50 flights were proven best in under a second in our trials. Larger ones often aren't: 620
 flights on 80 stands took 8 s, and 1,400 on 160 took 22 s, and each came within 0.5% of the ceiling on
@@ -215,6 +219,8 @@ placed before the search, are checked too.
 Only tested:
 - That the plans are good and the gaps are small. Hundreds of small days are compared with trying
   every plan.
+- That `plan` is never worse than the plan by hand, on random days that are mixed, restricted or tightly
+  packed.
 - Reading the options and the files: splitting them into rows and cells with no row lost, making stands
   and flights of those, with their fixes, giving each stand the restrictions that name it, and accepting
   every valid list of delays.

@@ -39,7 +39,7 @@ pub data Choice { flight: Size, stand: Size, hold: Hold, kind: Size, points: Poi
 
 pub type Problem {
   pub readonly choices: List<Choice>,
-  pub readonly choices_of: List<List<Size>>,  // for each flight
+  pub readonly choices_of: List<List<Size>>,  // for each flight, in the stands' order
   pub readonly neighbors: List<List<Size>>,   // for each stand
   // For each pair of kinds. Kind 0 is for all the aircraft that may be beside any other.
   pub readonly incompatible: List<List<Bool>>,

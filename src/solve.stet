@@ -118,15 +118,23 @@ pub fn solve(
   spec held = plan
   fixes.place_uncontested(edit plan)
   var problem = Problem.new(airport, plan.flights, before)
+  has_fixes = flights.any(flight => flight.fixed is not none)
   if now is not none
-      or airport.stands.any(stand => not stand.restrictions.is_empty())
-      or flights.any(flight => flight.fixed is not none) {
+      or has_fixes
+      or airport.stands.any(stand => not stand.restrictions.is_empty()) {
     narrow_choices(edit problem, plan)
   }
 
   budget = effort * (steps_per_effort + steps_per_effort_and_choice * problem.choices.size)
-  (board, ceilings) = search(problem, budget)
+  (found, ceilings) = search(problem, budget)
   proof ceilings_cover_plans(problem, plan, before, ceilings)
+
+  is_first_plan = before.all(stand => stand is none)
+  board = if is_first_plan and not has_fixes {
+    at_least_by_hand(problem, flights, found)
+  } else {
+    found
+  }
 
   spec settled = plan
   adopt(edit plan, problem, board)
@@ -267,5 +275,24 @@ fn first_board(problem: Problem) -> Board {
   ids.reverse()
   var board = Board.new(problem)
   board.take_free(problem, ids)
+  board
+}
+
+// On alike stands, or with little effort, the search may fall short of the plan by hand. It doesn't
+// start from that plan, which takes no notice of preferences.
+fn at_least_by_hand(problem: Problem, flights: [Flight], take found: Board) -> Board {
+  var board = by_hand(problem, flights)
+  if board.score <= found.score { return found }
+  board.take_better(problem)
+  board
+}
+
+// Each flight in order of arrival, ties in the file's order, takes the first stand that's open.
+fn by_hand(problem: Problem, flights: [Flight]) -> Board {
+  var board = Board.new(problem)
+  for f in List.filled_by(flights.size, f => f).sorted_by(f => flights[f].arrives) {
+    board.take_free(problem, problem.choices_of[f])
+  }
+
   board
 }

@@ -211,3 +211,13 @@ test "a search on alike stands ends with a plan that's as good as the one by han
   set_time_limit(120s)
   expect_as_good_as_by_hand(model.packed_day(each(0..2), 20, 10), 1)
 }
+
+test "the plan by hand takes the flights by arrival, and gives each the first open stand" (
+  seed: u16,
+) {
+  day = model.restricted_day(2 * Int(seed), 5, 20)
+  var problem = Problem.new(day.airport, day.flights, day.before)
+  narrow_choices(edit problem, Plan.new(day.airport, day.flights))
+  chosen = by_hand(problem, day.flights).chosen
+  expect chosen.map(id => id.map(made => problem.choices[made].stand)) == day.by_hand()
+}

@@ -1152,3 +1152,45 @@ test "a day that fits on alike stands by hand is placed whole, even with no sear
     }
   })
 }
+
+test "times may have :00 seconds, and are printed and saved without them" with scenarios {
+  with_tool(() => {
+    write_two_on_one_stand()
+    write_fixed([
+      "KL1,A320,35.80,2027-01-06 09:00:00,2027-01-06 10:00:00,A B,,",
+      "LH2,A320,35.80,2027-01-06 10:20:00,2027-01-06 11:30:00,A,,",
+    ])
+    write_restrictions(["A,2027-01-06 11:00:00,2027-01-06 12:00:00,,works"])
+    expect replan("KL1,-10,0", "--now 2027-01-05T20:50:00 --out new.csv") == CommandResult {
+      stdout: """
+        Placed 2 of 2 flights.
+        Preference points: 2 (1 on a first choice, 0 on another preferred stand).
+        Restrictions read: 1.
+        Changes: 1 moved to another stand, 0 lost a stand.
+        This plan is proven best.
+
+        Flight  Aircraft  Arrives           Departs           Stand  Was  Delay (in/out)
+        KL1     A320      2027-01-06 08:50  2027-01-06 10:00  A           -10/0 min
+        LH2     A320      2027-01-06 10:20  2027-01-06 11:30  B      A
+
+        """,
+    }
+
+    new_plan = read_file("new.csv") else panic("the plan was saved")
+    expect new_plan.ends_with("\nLH2,B,2027-01-06 10:20,2027-01-06 11:30,0,0\n")
+  })
+}
+
+test "other seconds are refused" with scenarios {
+  with_tool(() => {
+    write_two_on_one_stand()
+    expect replan("", "--now 2027-01-06T09:00:30").stderr.contains("should be a time such as")
+    write_fixed([
+      "KL1,A320,35.80,2027-01-06 09:00:00,2027-01-06 10:00,A B,,",
+      "LH2,A320,35.80,2027-01-06 10:20:30,2027-01-06 11:30,A,,",
+    ])
+    expect run_command("plan day") == refusal(
+      "flights.csv, line 3: arrives should be a time such as 2027-01-06 08:30, but it's 2027-01-06 10:20:30"
+    )
+  })
+}

@@ -30,3 +30,14 @@ expect parse("1969-12-31 23:59") == -1
 expect parse(each("", "08:30", "2027-02-29 08:30", "2027-01-06 24:00", "2027-01-06 08:30Z")) is none
 
 test "a time reads back the same" (minute: Minute) { expect parse(format(minute)) == minute }
+
+test "a time with seconds is that minute if they're :00, and is otherwise refused" (
+  minute: Minute,
+) {
+  text = format(minute).replace(" ", each(" ", "T"))
+  expect parse("{text}:00") == minute
+  for second in 1..100 { expect parse("{text}:{second.zero_pad(2)}") is none }
+  for ending in [":", ":0", ":000", ":00:00", ":00.0", ":00Z", ".00", " 00"] {
+    expect parse("{text}{ending}") is none
+  }
+}

@@ -52,7 +52,8 @@ They're CSV with a header. All but the delays are in one folder, as in example/.
   too, so that no limit is lost there.
 - No cell may have a line break, even in a heading or a column that's ignored, since a stray `"` such as
   a ditto mark would hide the rows after it. Properly quoted commas and quotes are fine.
-- Times look like `2027-01-06 08:30`, and have no zone. Use UTC if the clocks change that day.
+- Times look like `2027-01-06 08:30`, and have no zone. Use UTC if the clocks change that day. They may
+  have `:00` seconds, as may `--now`, but no others, and are always printed and saved without them.
 - `neighbors` and `preferred` are stands with spaces between them, and may be blank.
 - A flight holds its stand from `tow_on` before it arrives until `tow_off` after it departs.
 - A delay counts from the time in flights.csv, and is negative if the flight is early. A saved plan

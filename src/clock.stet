@@ -11,11 +11,13 @@ pub type Minute = Int where first_minute <= it <= last_minute
 // A length of time. Nothing lasts longer than the calendar does.
 pub type Minutes = Int where 0 <= it <= 3_652_425 * minutes_per_day
 
-// Reads a time such as "2027-01-06 08:30", which may have a T in place of the space.
+// Reads a time such as "2027-01-06 08:30", which may have a T in place of the space, and :00
+// seconds.
 pub fn parse(text: Str) -> Minute? {
-  if text.size != 16 or text[10] is not ' ' | 'T' { return none }
+  has_zero_seconds = text.size == 19 and text.ends_with(":00")
+  if not (text.size == 16 or has_zero_seconds) or text[10] is not ' ' | 'T' { return none }
   date = try time.Date.parse(text.bytes[..10])
-  of_day = try time.TimeOfDay.parse(text.bytes[11..])
+  of_day = try time.TimeOfDay.parse(text.bytes[11..16])
   Minute.of(date.day_number() * minutes_per_day + of_day.hour * 60 + of_day.minute)
 }
 

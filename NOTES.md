@@ -3,7 +3,9 @@
 ## Open questions
 - **Should the waits be worked out again once a waiting aircraft has given way to a fix?** They aren't,
   as the ticket says. So a second aircraft that gave up waiting because of the first gets no wait, and
-  may be left out even if it's the one that's fixed to that stand.
+  may be left out even if it's the one that's fixed to that stand. Say that LH2 (10:15) and MED3 (10:16,
+  fixed to A) are both saved on A, and neither could have it until 10:33. At 10:20, LH2 ends up on A, and
+  MED3 is left out, because at 10:16 the aircraft before them is still in its way.
 
 ## Rules that must always hold
 1. No aircraft gets a stand that's too small for its wings.

@@ -160,8 +160,8 @@ If the search can't rule out a better plan, the report says so, and how much bet
 Days of 50 flights were proven best in under a second in our trials. Larger ones often aren't: 620
 flights on 80 stands took 8 s, and 1,400 on 160 took 22 s, and each came within 0.5% of the ceiling on
 flights placed. A week of 8,400 flights took about 2.5 minutes, and came within 2%. The search does
-worse when the stands are all alike: 900 flights on 80 such stands took about 35 s, and it placed 791
-where 797 fit. If any fixes clash, even on a small day, the search may use all its effort, and the gap
+worse when the stands are all alike: 610 flights on 60 such stands took about 20 s, and it placed 554
+where 556 fit. If any fixes clash, even on a small day, the search may use all its effort, and the gap
 that's printed can be far wider than the real one.
 
 ## What's proved, and what's only tested

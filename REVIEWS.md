@@ -1,4 +1,7 @@
 # Reviews
+Each describes the program as it was then. Since them, the owner has settled the first review's gaps 1, 3
+and 4, and in the second review, the wrong `--now` in 3, the ditto marks in 4, and 7. README.md and NOTES.md
+have today's rules. The other findings stand.
 
 ## 2027-01-07, after fixed flights (bc1e195)
 **No bug was found.** There are some gaps for the owner to decide, below.

@@ -131,6 +131,10 @@ isn't held if:
 It then keeps its wait, and is planned like a flight that hasn't arrived. So restrictions apply, a move or
 a loss counts as usual, and it may still end up on its saved stand.
 
+**The waits aren't worked out again once an aircraft has given way.** So a fixed flight that has arrived,
+and gave up waiting because of that aircraft, gets no wait and may be left out. The way round this is to
+enter the fixed flight's wait as an arrival delay.
+
 The report names each that waits, keeps a barred stand, keeps one against its fix or loses its stand,
 right after its "Changes" line:
 
@@ -155,6 +159,7 @@ A verdict that doesn't mention fixed flights is about the plans that have as man
 When no flight is fixed, `plan` is never worse by these goals than the *plan by hand*, at any effort. That
 takes the flights in order of arrival, ties in file order, gives each the first stand in stands.csv that's
 open to it, and leaves out any that has none. If it beats the search, expect few preference points.
+A repair, or a day with any fixed flight, isn't compared with it, and may place fewer.
 
 If the search can't rule out a better plan, the report says so, and how much better one could be.
 Days of 50 flights were proven best in under a second in our trials. Larger ones often aren't: 620

@@ -1,5 +1,45 @@
-// These tests run the real main on a simulated machine.
+// These tests, and those in commands/, run the real main on a simulated machine. Each describes its
+// files in a Day, and passes that to `with_day`.
 import server/scenarios { CommandResult, check_all_or_nothing, read_file, run_command, write_file }
+
+pub const stands_header = "stand,max_wingspan,tow_on,tow_off,neighbors"
+pub const pairs_header = "aircraft,beside"
+pub const flights_header = "flight,aircraft,wingspan,arrives,departs,preferred"
+pub const restrictions_header = "stand,from,until,only,reason"
+pub const saved_header = "flight,stand,arrival_delay,departure_delay"  // all that a repair reads
+pub const whole_saved_header = "flight,stand,arrives,departs,arrival_delay,departure_delay"
+
+// The whole text of each file. One that's none isn't there.
+pub data Day {
+  stands: Text,
+  incompatible: Text = pairs_header,
+  flights: Text,
+  restrictions: Text? = none,
+  saved: Text? = none,
+}
+
+// Runs a test's commands on a machine that has the saved plan in plan.csv, and the other files in
+// the folder "day".
+pub fn with_day(day: Day, scene: fn()) {
+  var files: List<(Str, [u8])> = [
+    ("day/stands.csv", day.stands),
+    ("day/incompatible.csv", day.incompatible),
+    ("day/flights.csv", day.flights),
+  ]
+  if day.restrictions is some(text) { files.push(("day/restrictions.csv", text)) }
+  if day.saved is some(text) { files.push(("plan.csv", text)) }
+  scenarios.run(main, autostart: false, files: files, scene)
+}
+
+// Repairs plan.csv after these rows of delays.
+pub fn replan(delays: Str, options: Str = "") -> CommandResult {
+  write_file("delays.csv", "flight,arrival_delay,departure_delay\n{delays}")
+  run_command("replan day plan.csv delays.csv {options}".trim())
+}
+
+pub fn refusal(message: Str) -> CommandResult {
+  CommandResult { exit_code: 2, stderr: "stands: {message}\n" }
+}
 
 const stands = """
   stand,max_wingspan,tow_on,tow_off,neighbors
@@ -23,10 +63,6 @@ fn with_tool(scene: fn()) {
     ("day/flights.csv", flights),
   ]
   scenarios.run(main, autostart: false, files: files, scene)
-}
-
-fn refusal(message: Str) -> CommandResult {
-  CommandResult { exit_code: 2, stderr: "stands: {message}\n" }
 }
 
 test "a plan that places every flight" with scenarios {
@@ -108,11 +144,6 @@ test "whatever fails, the saved plan is the old one or the new one" with scenari
     write_file("plan.csv", "an old plan")
     check_all_or_nothing("plan day --out plan.csv")
   })
-}
-
-fn replan(delays: Str, options: Str = "") -> CommandResult {
-  write_file("delays.csv", "flight,arrival_delay,departure_delay\n{delays}")
-  run_command("replan day plan.csv delays.csv {options}".trim())
 }
 
 test "a delay moves only the flights that have to move" with scenarios {

@@ -9,8 +9,9 @@ import ./input
 import ./repair { FarNow, check_now, is_near, max_hours_away }
 import ./report
 import ./saved
+import ./search { Effort }
 import ./sheet { Mistake }
-import ./solve { Effort }
+import ./solve
 
 // Assigns arriving aircraft to parking stands.
 // FOLDER has stands.csv, incompatible.csv and flights.csv, and may have restrictions.csv.

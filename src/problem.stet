@@ -45,7 +45,7 @@ pub type Problem {
   pub readonly incompatible: List<List<Bool>>,
   // Pairs of sets of kinds, such that none in the first can be beside any in the second.
   pub readonly rivalries: List<(List<Bool>, List<Bool>)>,
-  weights: Weights,
+  pub readonly is_first_plan: Bool,  // No flight had a stand before.
 }
   claim every id, choice in @choices {
     choice.flight < @choices_of.size
@@ -195,7 +195,7 @@ pub fn Problem.new(airport: Airport, flights: [Flight], before: [Size?]) -> Prob
     neighbors: mutual_neighbors(airport),
     rivalries: rivalries(incompatible),
     incompatible,
-    weights: if before.any(stand => stand is not none) { repair_weights } else { planning_weights },
+    is_first_plan: before.all(stand => stand is none),
   }
 }
 
@@ -372,8 +372,9 @@ fn rivalries(incompatible: [List<Bool>]) -> List<(List<Bool>, List<Bool>)> {
 
 // Scales the weights so that a point in this goal weighs 1.
 pub fn Problem.weights_for(self, goal: Goal) -> Weights {
-  var scaled = copy @weights
-  for edit weight in scaled { weight /= @weights[Int(goal)] }
+  weights = if @is_first_plan { planning_weights } else { repair_weights }
+  var scaled = copy weights
+  for edit weight in scaled { weight /= weights[Int(goal)] }
   scaled
 }
 

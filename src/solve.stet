@@ -1,28 +1,16 @@
-// Searches for the best plan. The search only proposes stands, and a Plan checks each of them.
+// The path from a request to a checked Plan. The search only proposes stands, and a Plan checks
+// each of them.
 part proofs/solve
 
 import ./airport { Airport, Flight }
-import ./anneal
 import ./board { Board }
-import ./branch
 import ./clock { Minute }
-import ./dive
 import ./fixes { gives_way }
 import ./plan { Plan, builds_on, holds_barred, is_full }
-import ./problem {
-  Choice, Goal, Problem, Score, goal_count, is_at_most, offers, offers_all, ties_before,
-}
+import ./problem { Choice, Problem, Score, goal_count, is_at_most, offers, offers_all }
 import ./repair { Notice, has_no_needless_move }
+import ./search { Effort, is_unbeaten }
 import ./verdict { Verdict, is_true, judge, score_of }
-
-// Effort counts steps and not time, so the same input always gives the same plan.
-pub type Effort = Int where 0 <= it <= 1_000_000
-const steps_per_effort = 5_000_000
-const steps_per_effort_and_choice = 30
-
-// Most days are easy, so the search starts with a small budget, and multiplies it by this.
-const growth = 8
-const least_budget = 2000
 
 pub data Solution {
   plan: Plan,
@@ -125,16 +113,8 @@ pub fn solve(
     narrow_choices(edit problem, plan)
   }
 
-  budget = effort * (steps_per_effort + steps_per_effort_and_choice * problem.choices.size)
-  (found, ceilings) = search(problem, budget)
+  (board, ceilings) = search.propose(problem, flights, effort)
   proof ceilings_cover_plans(problem, plan, before, ceilings)
-
-  is_first_plan = before.all(stand => stand is none)
-  board = if is_first_plan and not has_fixes {
-    at_least_by_hand(problem, flights, found)
-  } else {
-    found
-  }
 
   spec settled = plan
   adopt(edit plan, problem, board)
@@ -200,99 +180,4 @@ fn narrow_choices(edit problem: Problem, settled: Plan) {
     // The board is quick, but it isn't proved, so only the plan can rule a choice out.
     board.is_free(problem, choice) or settled.obstacles(choice.flight, choice.stand).is_empty()
   }))
-}
-
-// Returns the best plan that it finds, and a score that no plan beats.
-fn search(problem: Problem, most_budget: Int) -> (Board, Score) {
-  claim is_unbeaten(result.1, problem)
-
-  var best = first_board(problem), ceilings = problem.ceilings()
-  for budget in growing_budgets(most_budget) {
-    if judge(best.score, ceilings) is :proven_best { break }
-    rounds = budget / (3 * problem.choices.size)
-    if rounds >= dive.min_rounds {
-      dived = dive_with_fixes(problem, rounds, best)
-      if dived.score > best.score { best = dived }
-    }
-
-    for g, goal in Goal.all {
-      anneal.improve(problem, edit best, goal, ceilings[g], budget / 2)
-
-      // A ceiling only means something once the earlier goals are proven.
-      if judge(best.score, ceilings) is :unproven(first, _) and first == goal {
-        ceilings = lowered(ceilings, problem, edit best, goal, budget)
-      }
-    }
-  }
-
-  best.take_better(problem)
-  (best, ceilings)
-}
-
-// Among fixed flights that clash, a dive may drop some to place many others. That plan is no use,
-// so it then dives again around the ones that `best` has.
-fn dive_with_fixes(problem: Problem, rounds: Int, best: Board) -> Board {
-  goal = Int(Goal.fixed)
-  dived = dive.dive(problem, rounds)
-  if dived.score[goal] >= best.score[goal] { return dived }
-
-  met = best.chosen.filter_map(id => id).filter(id => problem.choices[id].points[goal] > 0)
-  dive.dive(problem, rounds, met)
-}
-
-// Lowers one goal's ceiling by branch and bound. The later goals have their first ceilings, which
-// hold whatever a plan gets in this one.
-fn lowered(ceilings: Score, problem: Problem, edit best: Board, goal: Goal, budget: Int) -> Score {
-  proved require is_unbeaten(ceilings, problem) and ties_before(best.score, ceilings, Int(goal))
-
-  claim is_unbeaten(result, problem)
-
-  var lower = problem.ceilings()
-  for earlier in 0..Int(goal) { lower[earlier] = ceilings[earlier] }
-  lower[Int(goal)] = min(ceilings[Int(goal)], branch.search(problem, edit best, goal, budget))
-  lower
-}
-
-fn growing_budgets(most: Int) -> List<Int> {
-  var budgets = List<Int>(), budget = most
-  while budget >= least_budget {
-    budgets.insert(0, budget)
-    budget /= growth
-  }
-
-  budgets
-}
-
-// Makes the most valuable choices first. Among equals, it starts with the flights that fit the
-// fewest stands, and then with those that leave soonest.
-fn first_board(problem: Problem) -> Board {
-  var ids = List<Size>.filled_by(problem.choices.size, id => id)
-  ids.sort_by(id => {
-    choice = problem.choices[id]
-    (choice.points, -problem.choices_of[choice.flight].size, -choice.hold.until, -id)
-  })
-
-  ids.reverse()
-  var board = Board.new(problem)
-  board.take_free(problem, ids)
-  board
-}
-
-// On alike stands, or with little effort, the search may fall short of the plan by hand. It doesn't
-// start from that plan, which takes no notice of preferences.
-fn at_least_by_hand(problem: Problem, flights: [Flight], take found: Board) -> Board {
-  var board = by_hand(problem, flights)
-  if board.score <= found.score { return found }
-  board.take_better(problem)
-  board
-}
-
-// Each flight in order of arrival, ties in the file's order, takes the first stand that's open.
-fn by_hand(problem: Problem, flights: [Flight]) -> Board {
-  var board = Board.new(problem)
-  for f in List.filled_by(flights.size, f => f).sorted_by(f => flights[f].arrives) {
-    board.take_free(problem, problem.choices_of[f])
-  }
-
-  board
 }

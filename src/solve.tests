@@ -1,25 +1,18 @@
 import ./airport { Stand }
 import ./model
 
+// What the search is given for a day, if no flight is placed before it starts.
+pub fn narrowed_problem(day: model.Day) -> Problem {
+  var problem = Problem.new(day.airport, day.flights, day.before)
+  narrow_choices(edit problem, Plan.new(day.airport, day.flights))
+  problem
+}
+
 test "a small day gets the best plan, which is proven best" {
   day = model.random_day(each(0..25), each(0, 1, 2, 4), each(0, 1, 6))
   solution = solve(day.airport, day.flights, day.before, none, 1)
   expect day.score(solution.plan.stand_of) == day.best_score()
   expect solution.verdict == :proven_best
-}
-
-test "a verdict is true however soon the search stops" {
-  day = model.random_day(each(0..60), 3, 8)
-  best = day.best_score()
-  for budget in [0, 2000, 6000] {
-    (board, ceilings) = search(Problem.new(day.airport, day.flights, day.before), budget)
-    if judge(board.score, ceilings) is :unproven(goal, gap) {
-      g = Int(goal)
-      expect board.score[..g] == best[..g] and gap > 0 and best[g] <= board.score[g] + gap
-    } else {
-      expect board.score == best
-    }
-  }
 }
 
 test "even with no search, a flight isn't moved from a stand that's still open to it" {
@@ -166,18 +159,6 @@ test "even with no search, a fixed flight only yields to a limit, a held aircraf
   }
 }
 
-test "a dive keeps one of two fixed flights that clash, however many others could use the stand" {
-  airport = Airport { stands: ["A", "B"].map(name => Stand { name, max_wingspan: 36 }) }
-  long = Flight { name: "F", aircraft: "A320", wingspan: 36, arrives: 0, departs: 999, fixed: 0 }
-  flights = [long, long] + List.filled_by(60, f => {
-    Flight { ..long, arrives: 10 * f, departs: 10 * f + 20, fixed: none }
-  })
-
-  problem = Problem.new(airport, flights, List<Size?>.filled(flights.size, none))
-  expect dive.dive(problem, 200).score[..2] == [0, 60]
-  expect dive_with_fixes(problem, 200, first_board(problem)).score[..2] == [1, 31]
-}
-
 test "on days when a waiting aircraft yields to a fix, it keeps its wait and the plan is the best" {
   var tried = 0
   for seed in 0..1500 {
@@ -210,14 +191,4 @@ test "even with no search, a first plan with no fixes is as good as the one by h
 test "a search on alike stands ends with a plan that's as good as the one by hand" {
   set_time_limit(120s)
   expect_as_good_as_by_hand(model.packed_day(each(0..2), 20, 10), 1)
-}
-
-test "the plan by hand takes the flights by arrival, and gives each the first open stand" (
-  seed: u16,
-) {
-  day = model.restricted_day(2 * Int(seed), 5, 20)
-  var problem = Problem.new(day.airport, day.flights, day.before)
-  narrow_choices(edit problem, Plan.new(day.airport, day.flights))
-  chosen = by_hand(problem, day.flights).chosen
-  expect chosen.map(id => id.map(made => problem.choices[made].stand)) == day.by_hand()
 }

@@ -1,14 +1,6 @@
 // Why the search's ceilings hold for real plans: each of those is a list of its choices.
 part of solve
 
-spec fn is_unbeaten(ceilings: Score, problem: Problem) -> Bool {
-  opaque
-
-  every picks: List<Size> {
-    if problem.allows(picks) { is_at_most(problem.score(picks), ceilings) }
-  }
-}
-
 spec fn is_part_of(problem: Problem, whole: Problem) -> Bool {
   problem.neighbors == whole.neighbors
     and problem.incompatible == whole.incompatible

@@ -47,17 +47,31 @@ pub fn solve(
   now: Minute?,
   effort: Effort,
 ) -> Solution {
-  claim is_full(result.plan)
+  spec waited = repair.after_waits(airport, flights, before, now)
+  spec held = repair.held(airport, flights, before, now)
+
+  // The plan is for this day, and leaves no flight out or moved while a stand is open to it.
   claim identical(result.plan.airport, airport) and result.plan.flights.size == flights.size
-  claim builds_on(result.plan, repair.held(airport, flights, before, now))
+  claim is_full(result.plan)
   claim has_no_needless_move(result.plan, before)
+
+  // The held aircraft keep their stands, and the others obey the restrictions and their fixes.
+  claim builds_on(result.plan, held)
+
+  // An aircraft that has parked by `now` is never moved.
+  claim every f, stand in waited.stand_of {
+    if stand is not none and now is some(time) and result.plan.flights[f].arrives <= time {
+      result.plan.stand_of[f] == stand
+    }
+  }
+
+  // Any other that has arrived only loses its stand to a fix, or if it couldn't wait for it.
   claim if now is some(minute) { repair.spares_arrived(result.plan, flights, before, minute) }
 
-  // A flight's times only change by the wait in its notice, and no arrived aircraft moves
-  // unannounced.
-  claim result.notices.size == flights.size and every f, notice in result.notices {
-    repair.tells_all(notice, result.plan, flights, before, now, f)
-  }
+  // However soon the search stops, a fixed flight is never left out for one that could give way,
+  // and an aircraft that's still waiting is never held to a stand against a fix.
+  claim gives_way(result.plan, held)
+  claim fixes.only_parked_defy(result.plan, before, now)
 
   // Only an aircraft that has arrived, and keeps its saved stand, may hold a barred one.
   claim every f in 0..flights.size {
@@ -70,49 +84,24 @@ pub fn solve(
     }
   }
 
-  // The same goes for a fixed flight on any stand but its own.
-  claim every f, flight in flights {
-    if flight.fixed is some(own) and result.plan.stand_of[f] is some(stand) and stand != own {
-      now is some(time)
-        and flight.arrives <= time
-        and before[f] == stand
-        and result.notices[f] is some(:keeps(_, _, _))
-    }
+  // A flight's times only change by the wait in its notice, and no arrived aircraft moves, or keeps
+  // a stand against a restriction or its fix, unannounced.
+  claim result.notices.size == flights.size and every f, notice in result.notices {
+    repair.tells_all(notice, result.plan, flights, before, now, f)
   }
-
-  // However soon the search stops, a fixed flight is never left out for one that could give way.
-  claim gives_way(result.plan, repair.held(airport, flights, before, now))
-
-  // An aircraft that has parked by `now` is never moved.
-  claim every f, stand in repair.after_waits(airport, flights, before, now).stand_of {
-    if stand is not none and now is some(time) and result.plan.flights[f].arrives <= time {
-      result.plan.stand_of[f] == stand
-    }
-  }
-
-  // An aircraft that's still waiting is never held to a stand against its own fix or another's.
-  claim fixes.only_parked_defy(result.plan, before, now)
 
   // The verdict is true of this plan, beside any other that leaves the held aircraft alone, and
   // otherwise obeys the restrictions and gives way to the fixed flights.
   claim every rival: Plan {
-    if builds_on(rival, repair.held(airport, flights, before, now))
-        and gives_way(rival, repair.held(airport, flights, before, now)) {
+    if builds_on(rival, held) and gives_way(rival, held) {
       is_true(result.verdict, score_of(result.plan, before), score_of(rival, before))
     }
   }
 
   var plan = repair.held(airport, flights, before, now)
-  spec held = plan
   fixes.place_uncontested(edit plan)
   var problem = Problem.new(airport, plan.flights, before)
-  has_fixes = flights.any(flight => flight.fixed is not none)
-  if now is not none
-      or has_fixes
-      or airport.stands.any(stand => not stand.restrictions.is_empty()) {
-    narrow_choices(edit problem, plan)
-  }
-
+  narrow_choices(edit problem, plan)
   (board, ceilings) = search.propose(problem, flights, effort)
   proof ceilings_cover_plans(problem, plan, before, ceilings)
 
@@ -122,7 +111,6 @@ pub fn solve(
   repair.undo_needless_moves(edit plan, before)
   plan.fill()
   proof fixes.still_gives_way(plan, adopted, settled, held)
-  spec waited = repair.after_waits(airport, flights, before, now)
   proof repair.parking_spares_arrived(plan, held, waited, flights, before, now)
   proof repair.waiting_ones_yield(plan, held, waited, before, now)
 
@@ -167,6 +155,9 @@ fn narrow_choices(edit problem: Problem, settled: Plan) {
 
   claim is_part_of(problem, old problem) and offers_every_plan(problem, settled)
 
+  // This only saves time, since narrowing copies every choice even if it drops none.
+  if not may_rule_out_choices(settled) { return }
+
   var board = Board.new(problem)
   for id, choice in problem.choices {
     if settled.stand_of[choice.flight] == choice.stand { board.set(problem, choice.flight, id) }
@@ -180,4 +171,10 @@ fn narrow_choices(edit problem: Problem, settled: Plan) {
     // The board is quick, but it isn't proved, so only the plan can rule a choice out.
     board.is_free(problem, choice) or settled.obstacles(choice.flight, choice.stand).is_empty()
   }))
+}
+
+fn may_rule_out_choices(settled: Plan) -> Bool {
+  settled.stand_of.any(stand => stand is not none)
+    or settled.flights.any(flight => flight.fixed is not none)
+    or settled.airport.stands.any(stand => not stand.restrictions.is_empty())
 }

@@ -6,7 +6,7 @@ import ./airport { Airport, Flight }
 import ./clock { Minute }
 import ./delays
 import ./input
-import ./repair { FarNow, check_now, is_near, max_hours_away }
+import ./now_limit { FarNow, check_now, is_near, max_hours_away }
 import ./report
 import ./saved
 import ./search { Effort }

@@ -5,32 +5,7 @@ part proofs/repair
 import ./airport { Airport, Flight, has_waited }
 import ./clock { Minute }
 import ./fixes { gives_way, only_parked_defy }
-import ./plan {
-  Plan, are_barring, builds_on, conflict, could_move, fits, holds_barred, holds_other_than_fixed,
-  is_fixed_elsewhere,
-}
-
-// Whether `now` is at most 12 hours before some arrival, and at most 12 hours after some departure.
-pub spec fn is_near(now: Minute, given: [Flight]) -> Bool {
-  given.size == 0
-    or (any flight in given { flight.arrives - now <= 12 * 60 }
-      and any flight in given { now - flight.departs <= 12 * 60 })
-}
-
-pub const max_hours_away = 12
-
-pub type FarNow = before_first(arrival: Minute) | after_last(departure: Minute)
-
-// A `now` with the wrong date would take parked aircraft for ones that haven't come, or the
-// reverse.
-pub fn check_now(now: Minute, given: [Flight]) {
-  claim succeeds == is_near(now, given)
-
-  first = given.map(flight => flight.arrives).min() else return
-  last = given.map(flight => flight.departs).max() else return
-  if now < first - max_hours_away * 60 { fail FarNow.before_first(first) }
-  if now > last + max_hours_away * 60 { fail FarNow.after_last(last) }
-}
+import ./plan { Plan, builds_on, conflict, fits, is_fixed_elsewhere }
 
 // Whether a flight that has arrived by `now` could park on its old stand in this minute. Any
 // aircraft that parked earlier and was in its way has to have departed by `now`, and be out of its
@@ -157,7 +132,7 @@ fn turn_after(plan: Plan, turn: Turn, taken: Turn, now: Minute) -> Turn? {
 
 // Whether flight f's wait for stand s ends after `now`, and there it would go against its own fix,
 // or be in the way of another fixed flight on that one's stand.
-spec fn must_yield(plan: Plan, now: Minute?, f: Size, s: Size) -> Bool {
+pub spec fn must_yield(plan: Plan, now: Minute?, f: Size, s: Size) -> Bool {
   flight = plan.flights.get(f) else return false
   now is some(time)
     and flight.arrives > time
@@ -213,55 +188,6 @@ fn goes_against_fix(plan: Plan, f: Size, stand: Size) -> Bool {
   false
 }
 
-// What the planner is told about an aircraft that has arrived, and its old stand.
-pub type Notice =
-  // It waits for the stand, some of the stand's restrictions bar it, or it's fixed to another.
-  | keeps(stand: Size, wait: Int, barring: List<Size>)
-  // Only one that gave way to a fix has a wait.
-  | cant_keep(stand: Size, wait: Int)
-
-// Whether a flight's notice gives any change in its times, and any restriction that bars it from
-// its stand, and says if it has arrived and lost its stand, or keeps one against its fix.
-pub spec fn tells_all(
-  notice: Notice?,
-  plan: Plan,
-  given: [Flight],
-  before: [Size?],
-  now: Minute?,
-  f: Size,
-) -> Bool {
-  if f >= plan.flights.size or f >= given.size or f >= before.size { return false }
-  has_arrived = now is some(time) and given[f].arrives <= time
-  stays = plan.stand_of[f] == before[f]
-  obeys = not holds_barred(plan, f) and not holds_other_than_fixed(plan, f)
-  match notice {
-    some(:keeps(stand, wait, barring)) => has_arrived
-      and before[f] == stand
-      and stays
-      and (wait > 0 or (wait == 0 and (not barring.is_empty() or holds_other_than_fixed(plan, f))))
-      and has_waited(plan.flights[f], given[f], wait)
-      and are_barring(plan, barring, f, stand)
-    some(:cant_keep(stand, wait)) => has_arrived
-      and before[f] == stand
-      and not stays
-      and obeys
-      and (wait == 0 or (wait > 0 and must_yield(plan, now, f, stand)))
-      and has_waited(plan.flights[f], given[f], wait)
-    none =>
-      (not has_arrived or before[f] is none or stays) and obeys and plan.flights[f] == given[f]
-  }
-}
-
-pub fn notice(plan: Plan, given: [Flight], before: [Size?], now: Minute?, f: Size) -> Notice? {
-  (stand, time) = (try before[f], try now)
-  if given[f].arrives > time { return none }
-  wait = plan.flights[f].arrives - given[f].arrives
-  if plan.stand_of[f] != stand { return :cant_keep(stand, wait) }
-  barring = plan.barring(f, stand)
-  if wait == 0 and barring.is_empty() and given[f].accepts(stand) { return none }
-  :keeps(stand, wait, barring)
-}
-
 // An aircraft that has arrived is only off its old stand if it has to yield to a fix, or if waiting
 // couldn't have got it there.
 pub spec fn spares_arrived(plan: Plan, given: [Flight], before: [Size?], now: Minute) -> Bool {
@@ -279,41 +205,5 @@ pub spec fn spares_arrived(plan: Plan, given: [Flight], before: [Size?], now: Mi
               >= given[f].departs)
       }
     }
-  }
-}
-
-// No flight has been moved from a stand, or has lost one, that's still open to it.
-pub spec fn has_no_needless_move(plan: Plan, before: [Size?]) -> Bool {
-  every f in 0..plan.flights.size { not could_go_back(plan, before, f) }
-}
-
-spec fn could_go_back(plan: Plan, before: [Size?], f: Size) -> Bool {
-  before.get(f) is some(some(s)) and could_move(plan, f, s) and plan.stand_of[f] != s
-}
-
-// Puts flights back on their old stands. Each that goes back may open the way for another.
-pub fn undo_needless_moves(edit plan: Plan, before: [Size?]) {
-  require before.size == plan.flights.size
-
-  claim has_no_needless_move(plan, before)
-  claim identical(plan.airport, old plan.airport) and identical(plan.flights, old plan.flights)
-  claim every f in 0..before.size {
-    plan.stand_of[f] == (old plan.stand_of)[f]
-      or (plan.stand_of[f] == before[f]
-        and before[f] is not none
-        and not holds_barred(plan, f)
-        and not holds_other_than_fixed(plan, f))
-  }
-
-  loop {
-    var has_moved = false
-    for f, old_stand in before {
-      invariant has_moved or every g in 0..f { not could_go_back(plan, before, g) }
-
-      stand = old_stand else continue
-      if plan.stand_of[f] != stand and plan.move(f, stand) { has_moved = true }
-    }
-
-    if not has_moved { return }
   }
 }

@@ -1,13 +1,5 @@
-import ./airport { Stand }
 import ./model
-
-fn three_stands() -> Airport {
-  Airport { stands: ["A", "B", "C"].map(name => Stand { name, max_wingspan: 36 }) }
-}
-
-fn stay(arrives: Int, departs: Int) -> Flight {
-  Flight { name: "F", aircraft: "A320", wingspan: 36, arrives, departs }
-}
+import ./samples { stay, three_stands }
 
 test "the parked aircraft are those that playing the old plan would park" (seed: u16, now: u8) {
   day = model.Day { ..model.random_day(2 * Int(seed) + 1, 4, 16), now: Int(now) % 30 }
@@ -56,20 +48,6 @@ test "aircraft park in the order in which they can, and not that in which they a
 test "a wait may last for the whole calendar" {
   (first, last) = (clock.first_minute, clock.last_minute)
   expect parking_times([stay(first, last - 1), stay(first, last)], last) == [first, last - 1]
-}
-
-test "a flight goes back once another has gone back from its stand" {
-  var plan = Plan.new(three_stands(), [stay(0, 10), stay(0, 10), stay(0, 10)])
-  expect plan.place(0, 2) and plan.place(1, 0)
-  undo_needless_moves(edit plan, [0, 1, 1])
-  expect plan.stand_of == [0, 1, none]
-}
-
-test "`now` is compared with the first arrival and the last departure, in any order" {
-  flights = [stay(9000, 9060), stay(8000, 9500), stay(1000, 1060), stay(8500, 8560)]
-  expect check_now(279, flights) fails :before_first(1000)
-  expect check_now(10_221, flights) fails :after_last(9500)
-  check_now(each(280, 4000, 10_220), flights)
 }
 
 test "the held aircraft are those that have parked, or that wait and go against no fix" {

@@ -3,9 +3,9 @@ import unicode
 import ./airport { Delay }
 import ./clock
 import ./explanation { restriction_text }
+import ./notices { Notice }
 import ./plan { Plan, is_full }
 import ./problem { Goal, preference_points }
-import ./repair { Notice }
 import ./solve { Solution }
 import ./verdict { Verdict }
 

@@ -6,9 +6,11 @@ import ./airport { Airport, Flight }
 import ./board { Board }
 import ./clock { Minute }
 import ./fixes { gives_way }
+import ./moves { has_no_needless_move }
+import ./notices { Notice, notice_for, tells_all }
 import ./plan { Plan, builds_on, holds_barred, is_full }
 import ./problem { Choice, Problem, Score, goal_count, is_at_most, offers, offers_all }
-import ./repair { Notice, has_no_needless_move }
+import ./repair
 import ./search { Effort, is_unbeaten }
 import ./verdict { Verdict, is_true, judge, score_of }
 
@@ -87,7 +89,7 @@ pub fn solve(
   // A flight's times only change by the wait in its notice, and no arrived aircraft moves, or keeps
   // a stand against a restriction or its fix, unannounced.
   claim result.notices.size == flights.size and every f, notice in result.notices {
-    repair.tells_all(notice, result.plan, flights, before, now, f)
+    tells_all(notice, result.plan, flights, before, now, f)
   }
 
   // The verdict is true of this plan, beside any other that leaves the held aircraft alone, and
@@ -108,13 +110,13 @@ pub fn solve(
   spec settled = plan
   adopt(edit plan, problem, board)
   spec adopted = plan
-  repair.undo_needless_moves(edit plan, before)
+  moves.undo_needless_moves(edit plan, before)
   plan.fill()
   proof fixes.still_gives_way(plan, adopted, settled, held)
   proof repair.parking_spares_arrived(plan, held, waited, flights, before, now)
   proof repair.waiting_ones_yield(plan, held, waited, before, now)
 
-  notices = List<Notice?>.filled_by(flights.size, f => repair.notice(plan, flights, before, now, f))
+  notices = List<Notice?>.filled_by(flights.size, f => notice_for(plan, flights, before, now, f))
   Solution { plan, verdict: judge(verdict.score(plan, before), ceilings), notices }
 }
 

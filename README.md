@@ -197,9 +197,9 @@ Proved for every plan, first or repaired, of any size:
   restriction or fix moves a parked one. One that has arrived only loses its saved stand if that's too
   small, if it's still waiting and goes against a fix, or if another in its way departs after `--now` or
   isn't clear before its own departure. That other has arrived too, and keeps its saved stand unless it
-  goes against a fix while still waiting (src/solve.stet, src/repair.stet).
+  goes against a fix while still waiting (src/solve.stet, src/waits.stet, src/fixes.stet).
 - A repair never takes a flight off a stand that it could go back to without moving another
-  (src/solve.stet, src/repair.stet).
+  (src/solve.stet, src/moves.stet).
 - The report is given a notice of each wait and its length, each held aircraft that's on a barred stand
   or is fixed to another, and each arrived aircraft that loses its saved stand. Every notice is true, and
   one about a barred stand has just the restrictions that bar the flight (src/solve.stet).
@@ -210,7 +210,7 @@ Proved for every plan, first or repaired, of any size:
 - The stands, flights, limits and `--now` that were read are the ones that are planned with, and the plan
   that's found is the one that's handed over to be saved and reported (src/main.stet).
 - No plan is made with a `--now` that's more than 12 hours before the first arrival or after the last
-  departure, and the check for that refuses no other (src/main.stet, src/repair.stet).
+  departure, and the check for that refuses no other (src/main.stet, src/now_limit.stet).
 - The exit code is never 0 if the plan leaves a flight out, or has an aircraft on a barred stand that
   departs after `--now`. It can be 0 while a parked aircraft is off its fixed stand (src/main.stet).
 - Once a delay has been read and its flight found, it's only refused if the flight wouldn't depart

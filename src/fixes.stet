@@ -1,8 +1,11 @@
-// What a fixed flight is owed. `held` has just the aircraft that a repair has to leave alone.
+// What a fixed flight is owed, and who gives way to it. `waited` has the aircraft that have arrived
+// on the stands that they'd wait for, and `held` has just those that a repair has to leave alone.
 part proofs/fixes
 
 import ./clock { Minute }
-import ./plan { Plan, builds_on, conflict, could_move, fits, is_barred, is_in_way }
+import ./plan {
+  Plan, builds_on, conflict, could_move, fits, is_barred, is_fixed_elsewhere, is_in_way,
+}
 
 // Whether each fixed flight has a stand, unless its own is too small or barred, or a flight that
 // needn't give way is in the way: a held aircraft, or another fixed flight.
@@ -44,6 +47,55 @@ spec fn has_parked(plan: Plan, before: [Size?], now: Minute?, f: Size) -> Bool {
     and now is some(time)
     and plan.flights[f].arrives <= time
     and plan.stand_of[f] == before[f]
+}
+
+// Whether flight f's wait for stand s ends after `now`, and there it would go against its own fix,
+// or be in the way of another fixed flight on that one's stand.
+pub spec fn must_yield(plan: Plan, now: Minute?, f: Size, s: Size) -> Bool {
+  flight = plan.flights.get(f) else return false
+  now is some(time)
+    and flight.arrives > time
+    and (is_fixed_elsewhere(plan, f, s) or any g, other in plan.flights {
+      g != f and other.fixed is some(t) and conflict(plan.airport, flight, s, other, t)
+    })
+}
+
+// Whether `held` is `waited`, without the stands of just the aircraft that have to yield.
+pub spec fn holds_the_rest(held: Plan, waited: Plan, now: Minute?) -> Bool {
+  identical(held.airport, waited.airport)
+    and held.flights == waited.flights
+    and every f, stand in waited.stand_of {
+      held.stand_of[f]
+        == if stand is some(s) and must_yield(waited, now, f, s) { none } else { stand }
+    }
+}
+
+// Takes its stand from each aircraft that has to yield. The waits aren't worked out again.
+pub fn release_waiting(edit plan: Plan, now: Minute) {
+  claim holds_the_rest(plan, old plan, now)
+
+  for f in 0..plan.flights.size {
+    invariant identical(plan.airport, old plan.airport)
+      and identical(plan.flights, old plan.flights)
+    invariant every g, stand in old plan.stand_of {
+      plan.stand_of[g]
+        == if g < f and stand is some(s) and must_yield(old plan, now, g, s) { none } else { stand }
+    }
+
+    stand = plan.stand_of[f] else continue
+    if plan.flights[f].arrives > now and goes_against_fix(plan, f, stand) { plan.vacate(f) }
+  }
+}
+
+fn goes_against_fix(plan: Plan, f: Size, stand: Size) -> Bool {
+  flight = plan.flights[f]
+  if not flight.accepts(stand) { return true }
+  for g, other in plan.flights {
+    own = other.fixed else continue
+    if g != f and plan.airport.are_in_conflict(flight, stand, other, own) { return true }
+  }
+
+  false
 }
 
 // Whether `plan` is `part`, with perhaps some more fixed flights on their stands.

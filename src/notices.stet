@@ -2,8 +2,8 @@
 // stand, and `given` has the flights with their delays, but without this repair's waits.
 import ./airport { Flight, has_waited }
 import ./clock { Minute }
+import ./fixes { must_yield }
 import ./plan { Plan, are_barring, holds_barred, holds_other_than_fixed }
-import ./repair { must_yield }
 
 // What the planner is told about an aircraft that has arrived, and its old stand.
 pub type Notice =

@@ -10,9 +10,9 @@ import ./moves { has_no_needless_move }
 import ./notices { Notice, notice_for, tells_all }
 import ./plan { Plan, builds_on, holds_barred, is_full }
 import ./problem { Choice, Problem, Score, goal_count, is_at_most, offers, offers_all }
-import ./repair
 import ./search { Effort, is_unbeaten }
 import ./verdict { Verdict, is_true, judge, score_of }
+import ./waits
 
 pub data Solution {
   plan: Plan,
@@ -49,8 +49,8 @@ pub fn solve(
   now: Minute?,
   effort: Effort,
 ) -> Solution {
-  spec waited = repair.after_waits(airport, flights, before, now)
-  spec held = repair.held(airport, flights, before, now)
+  spec waited = waits.after_waits(airport, flights, before, now)
+  spec held = waits.held(airport, flights, before, now)
 
   // The plan is for this day, and leaves no flight out or moved while a stand is open to it.
   claim identical(result.plan.airport, airport) and result.plan.flights.size == flights.size
@@ -68,7 +68,7 @@ pub fn solve(
   }
 
   // Any other that has arrived only loses its stand to a fix, or if it couldn't wait for it.
-  claim if now is some(minute) { repair.spares_arrived(result.plan, flights, before, minute) }
+  claim if now is some(minute) { waits.spares_arrived(result.plan, flights, before, minute) }
 
   // However soon the search stops, a fixed flight is never left out for one that could give way,
   // and an aircraft that's still waiting is never held to a stand against a fix.
@@ -100,7 +100,7 @@ pub fn solve(
     }
   }
 
-  var plan = repair.held(airport, flights, before, now)
+  var plan = waits.held(airport, flights, before, now)
   fixes.place_uncontested(edit plan)
   var problem = Problem.new(airport, plan.flights, before)
   narrow_choices(edit problem, plan)
@@ -113,8 +113,8 @@ pub fn solve(
   moves.undo_needless_moves(edit plan, before)
   plan.fill()
   proof fixes.still_gives_way(plan, adopted, settled, held)
-  proof repair.parking_spares_arrived(plan, held, waited, flights, before, now)
-  proof repair.waiting_ones_yield(plan, held, waited, before, now)
+  proof waits.parking_spares_arrived(plan, held, waited, flights, before, now)
+  proof fixes.waiting_ones_yield(plan, held, waited, before, now)
 
   notices = List<Notice?>.filled_by(flights.size, f => notice_for(plan, flights, before, now, f))
   Solution { plan, verdict: judge(verdict.score(plan, before), ceilings), notices }

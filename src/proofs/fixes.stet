@@ -1,4 +1,5 @@
-// Why an uncontested fix is met in every plan that gives way, and a fix that's met stays so.
+// Why an uncontested fix is met in every plan that gives way, a fix that's met stays so, and no
+// waiting aircraft goes against one.
 part of fixes
 
 spec fn is_open_fix(plan: Plan, f: Size, s: Size) -> Bool {
@@ -30,4 +31,21 @@ pub proof fn still_gives_way(plan: Plan, was: Plan, settled: Plan, held: Plan) {
   }
 
   claim gives_way(plan, held)
+}
+
+// A held aircraft that goes against a fix can't still be waiting, or it would have had to yield.
+pub proof fn waiting_ones_yield(
+  plan: Plan,
+  held: Plan,
+  waited: Plan,
+  before: [Size?],
+  now: Minute?,
+) {
+  require builds_on(plan, held), gives_way(plan, held), holds_the_rest(held, waited, now)
+  require before.size == waited.flights.size
+  require every f, stand in waited.stand_of {
+    stand is none or (now is not none and stand == before[f])
+  }
+
+  claim only_parked_defy(plan, before, now)
 }

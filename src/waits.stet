@@ -1,11 +1,12 @@
-// What a repair has to leave alone. `before` has each flight's stand in the plan that's being
-// repaired, and `given` has the flights with their delays, but without this repair's waits.
-part proofs/repair
+// How the aircraft that have arrived wait for their saved stands, and which are then held there.
+// `before` has each flight's saved stand, and `given` has the flights with their delays, but
+// without this repair's waits.
+part proofs/waits
 
 import ./airport { Airport, Flight, has_waited }
 import ./clock { Minute }
-import ./fixes { gives_way, only_parked_defy }
-import ./plan { Plan, builds_on, conflict, fits, is_fixed_elsewhere }
+import ./fixes { holds_the_rest, must_yield }
+import ./plan { Plan, builds_on, conflict, fits }
 
 // Whether a flight that has arrived by `now` could park on its old stand in this minute. Any
 // aircraft that parked earlier and was in its way has to have departed by `now`, and be out of its
@@ -61,6 +62,36 @@ spec fn is_first_chance(
   could_park(parked, given, before, now, f, minute) and every sooner: Minute {
     if sooner < minute { not could_park(parked, given, before, now, f, sooner) }
   }
+}
+
+// An aircraft that has arrived is only off its old stand if it has to yield to a fix, or if waiting
+// couldn't have got it there.
+pub spec fn spares_arrived(plan: Plan, given: [Flight], before: [Size?], now: Minute) -> Bool {
+  every f in 0..given.size {
+    if given[f].arrives <= now and before.get(f) is some(some(s)) and fits(plan, f, s) {
+      plan.stand_of[f] == s or must_yield(plan, now, f, s) or any g in 0..given.size {
+        given[g].arrives <= now
+          and g != f
+          and g < plan.flights.size
+          and before.get(g) is some(some(t))
+          and conflict(plan.airport, plan.flights[f], s, plan.flights[g], t)
+          and (plan.stand_of[g] == t or must_yield(plan, now, g, t))
+          and (given[g].departs > now
+            or given[g].departs + plan.airport.stands[t].tow_off + plan.airport.stands[s].tow_on
+              >= given[f].departs)
+      }
+    }
+  }
+}
+
+// Returns a plan that has just the aircraft that are held to their old stands: those that have
+// parked by `now`, and those still waiting that go against no fix. Each flight keeps its wait.
+pub fn held(airport: Airport, given: [Flight], before: [Size?], now: Minute?) -> Plan {
+  claim holds_the_rest(result, after_waits(airport, given, before, now), now)
+
+  var plan = after_waits(airport, given, before, now)
+  if now is some(time) { fixes.release_waiting(edit plan, time) }
+  plan
 }
 
 // Returns a plan that has just the aircraft that have arrived by `now` and could keep their old
@@ -128,82 +159,4 @@ fn turn_after(plan: Plan, turn: Turn, taken: Turn, now: Minute) -> Turn? {
   minute = max(turn.minute, held.until + wanted.tow_on)
   if other.departs > now or minute >= flight.departs { return none }
   Turn { ..turn, minute }
-}
-
-// Whether flight f's wait for stand s ends after `now`, and there it would go against its own fix,
-// or be in the way of another fixed flight on that one's stand.
-pub spec fn must_yield(plan: Plan, now: Minute?, f: Size, s: Size) -> Bool {
-  flight = plan.flights.get(f) else return false
-  now is some(time)
-    and flight.arrives > time
-    and (is_fixed_elsewhere(plan, f, s) or any g, other in plan.flights {
-      g != f and other.fixed is some(t) and conflict(plan.airport, flight, s, other, t)
-    })
-}
-
-// Whether `held` is `waited`, without the stands of just the aircraft that have to yield.
-spec fn holds_the_rest(held: Plan, waited: Plan, now: Minute?) -> Bool {
-  identical(held.airport, waited.airport)
-    and held.flights == waited.flights
-    and every f, stand in waited.stand_of {
-      held.stand_of[f]
-        == if stand is some(s) and must_yield(waited, now, f, s) { none } else { stand }
-    }
-}
-
-// Returns a plan that has just the aircraft that are held to their old stands: those that have
-// parked by `now`, and those still waiting that go against no fix. Each flight keeps its wait.
-pub fn held(airport: Airport, given: [Flight], before: [Size?], now: Minute?) -> Plan {
-  claim holds_the_rest(result, after_waits(airport, given, before, now), now)
-
-  var plan = after_waits(airport, given, before, now)
-  if now is some(time) { release_for_fixes(edit plan, time) }
-  plan
-}
-
-fn release_for_fixes(edit plan: Plan, now: Minute) {
-  claim holds_the_rest(plan, old plan, now)
-
-  for f in 0..plan.flights.size {
-    invariant identical(plan.airport, old plan.airport)
-      and identical(plan.flights, old plan.flights)
-    invariant every g, stand in old plan.stand_of {
-      plan.stand_of[g]
-        == if g < f and stand is some(s) and must_yield(old plan, now, g, s) { none } else { stand }
-    }
-
-    stand = plan.stand_of[f] else continue
-    if plan.flights[f].arrives > now and goes_against_fix(plan, f, stand) { plan.vacate(f) }
-  }
-}
-
-fn goes_against_fix(plan: Plan, f: Size, stand: Size) -> Bool {
-  flight = plan.flights[f]
-  if not flight.accepts(stand) { return true }
-  for g, other in plan.flights {
-    own = other.fixed else continue
-    if g != f and plan.airport.are_in_conflict(flight, stand, other, own) { return true }
-  }
-
-  false
-}
-
-// An aircraft that has arrived is only off its old stand if it has to yield to a fix, or if waiting
-// couldn't have got it there.
-pub spec fn spares_arrived(plan: Plan, given: [Flight], before: [Size?], now: Minute) -> Bool {
-  every f in 0..given.size {
-    if given[f].arrives <= now and before.get(f) is some(some(s)) and fits(plan, f, s) {
-      plan.stand_of[f] == s or must_yield(plan, now, f, s) or any g in 0..given.size {
-        given[g].arrives <= now
-          and g != f
-          and g < plan.flights.size
-          and before.get(g) is some(some(t))
-          and conflict(plan.airport, plan.flights[f], s, plan.flights[g], t)
-          and (plan.stand_of[g] == t or must_yield(plan, now, g, t))
-          and (given[g].departs > now
-            or given[g].departs + plan.airport.stands[t].tow_off + plan.airport.stands[s].tow_on
-              >= given[f].departs)
-      }
-    }
-  }
 }

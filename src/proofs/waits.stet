@@ -1,6 +1,6 @@
 // Why taking the earliest turn each time follows the rule: a flight that parks can only put off
 // the turns that come after its own.
-part of repair
+part of waits
 
 // Whether a flight is settled, or else has its first chance as its turn, after all that have
 // parked.
@@ -94,21 +94,4 @@ pub proof fn parking_spares_arrived(
     waited.stand_of[f] is not none
       or not could_park(waited, given, before, now, f, given[f].departs - 1)
   }
-}
-
-// A held aircraft that goes against a fix can't still be waiting, or it would have had to yield.
-pub proof fn waiting_ones_yield(
-  plan: Plan,
-  held: Plan,
-  waited: Plan,
-  before: [Size?],
-  now: Minute?,
-) {
-  require builds_on(plan, held), gives_way(plan, held), holds_the_rest(held, waited, now)
-  require before.size == waited.flights.size
-  require every f, stand in waited.stand_of {
-    stand is none or (now is not none and stand == before[f])
-  }
-
-  claim only_parked_defy(plan, before, now)
 }

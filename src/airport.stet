@@ -70,11 +70,11 @@ pub fn Flight.with_delay(self, delay: Delay) -> Flight {
   Flight { ..self, arrives, departs, delay }
 }
 
-// Whether `waited` is that flight, with these minutes added to its arrival and its arrival delay.
-pub spec fn has_waited(waited: Flight, flight: Flight, minutes: Int) -> Bool {
-  is_same_flight(waited, flight)
-    and waited.arrives == flight.arrives + minutes
-    and waited.departs == flight.departs
+// Whether `later` is that flight, with these minutes added to its arrival and its arrival delay.
+pub spec fn has_waited(later: Flight, flight: Flight, minutes: Int) -> Bool {
+  is_same_flight(later, flight)
+    and later.arrives == flight.arrives + minutes
+    and later.departs == flight.departs
 }
 
 pub fn Flight.waiting_until(self, minute: Minute) -> Flight {

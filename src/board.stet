@@ -77,8 +77,8 @@ pub fn Board.take_better(edit self, problem: Problem) {
   loop {
     before = @score
     for id, choice in problem.choices {
-      is_better = if @chosen[choice.flight] is some(held) {
-        choice.points > problem.choices[held].points
+      is_better = if @chosen[choice.flight] is some(current) {
+        choice.points > problem.choices[current].points
       } else {
         true
       }

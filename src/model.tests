@@ -188,7 +188,7 @@ pub fn Day.best_score(self) -> List<Int> { @score(@best_plan()) }
 // Plays the old plan minute by minute: each flight that has arrived by now takes its stand as soon
 // as it can, and gives up once an aircraft that departs after now is in its way. Returns the day
 // with those waits in its times, and the stands that were taken, barred or not.
-pub fn Day.parked(self) -> (Day, List<Size?>) {
+pub fn Day.after_waits(self) -> (Day, List<Size?>) {
   var day = copy self, stand_of = List<Size?>.filled(@flights.size, none)
   now = @now else return (day, stand_of)
   var still_there = copy stand_of
@@ -213,13 +213,13 @@ pub fn Day.parked(self) -> (Day, List<Size?>) {
   (day, stand_of)
 }
 
-// The same as `parked`, but without the stand of any aircraft that's still waiting at now, if it's
-// fixed to another, or would be in the way of another flight on that one's fixed stand.
+// The same as `after_waits`, but without the stand of any aircraft that's still waiting at now, if
+// it's fixed to another, or would be in the way of another flight on that one's fixed stand.
 pub fn Day.held(self) -> (Day, List<Size?>) {
-  (day, parked) = @parked()
+  (day, waited) = @after_waits()
   fixed = day.flights.map(flight => flight.fixed)
   stand_of = List<Size?>.filled_by(@flights.size, f => {
-    (s, now) = (try parked[f], try @now)
+    (s, now) = (try waited[f], try @now)
     is_against_fix = (fixed[f] else s) != s or not day.has_room(fixed, f, s)
     if day.flights[f].arrives > now and is_against_fix { none } else { s }
   })

@@ -10,7 +10,7 @@ spec fn could_go_back(plan: Plan, before: [Size?], f: Size) -> Bool {
   before.get(f) is some(some(s)) and could_move(plan, f, s) and plan.stand_of[f] != s
 }
 
-// Puts flights back on their old stands. Each that goes back may open the way for another.
+// Puts flights back on their saved stands. Each that goes back may open the way for another.
 pub fn undo_needless_moves(edit plan: Plan, before: [Size?]) {
   require before.size == plan.flights.size
 
@@ -26,10 +26,10 @@ pub fn undo_needless_moves(edit plan: Plan, before: [Size?]) {
 
   loop {
     var has_moved = false
-    for f, old_stand in before {
+    for f, saved_stand in before {
       invariant has_moved or every g in 0..f { not could_go_back(plan, before, g) }
 
-      stand = old_stand else continue
+      stand = saved_stand else continue
       if plan.stand_of[f] != stand and plan.move(f, stand) { has_moved = true }
     }
 

@@ -5,7 +5,7 @@ import ./clock { Minute }
 import ./fixes { must_yield }
 import ./plan { Plan, are_barring, holds_barred, holds_other_than_fixed }
 
-// What the planner is told about an aircraft that has arrived, and its old stand.
+// What the planner is told about an aircraft that has arrived, and its saved stand.
 pub type Notice =
   // It waits for the stand, some of the stand's restrictions bar it, or it's fixed to another.
   | keeps(stand: Size, wait: Int, barring: List<Size>)

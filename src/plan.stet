@@ -49,8 +49,8 @@ pub spec fn conflict(airport: Airport, a: Flight, s: Size, b: Flight, t: Size) -
   share_stand(airport, a, s, b, t) or are_bad_neighbors(airport, a, s, b, t)
 }
 
-// What the ground crew relies on, minute by minute: while an aircraft is parked or under tow, no
-// other is on its stand, and none that's incompatible is on the next one.
+// What the ground crew relies on, minute by minute: while an aircraft is on a stand or under tow,
+// no other is on that stand, and none that's incompatible is on the next one.
 pub proof fn no_minute_is_unsafe(plan: Plan, f: Size, g: Size, minute: Int) {
   require f < plan.flights.size, g < plan.flights.size, f != g
 
@@ -106,8 +106,8 @@ pub spec fn holds_barred(plan: Plan, f: Size) -> Bool {
   plan.stand_of.get(f) is some(some(s)) and is_barred(plan, f, s)
 }
 
-// What a planner relies on, minute by minute: an aircraft that isn't barred is only parked or under
-// tow during a restriction if that lists its traffic.
+// What a planner relies on, minute by minute: an aircraft that isn't barred only holds a stand
+// during a restriction if that lists its traffic.
 pub proof fn no_minute_is_barred(plan: Plan, f: Size, restriction: Restriction, minute: Int) {
   require f < plan.flights.size, not holds_barred(plan, f)
 
@@ -297,12 +297,14 @@ pub fn Plan.place(edit self, flight: Size, stand: Size) -> Bool {
     @stand_of[f] == if result and f == flight { some(stand) } else { (old @stand_of)[f] }
   }
 
-  @flights[flight].accepts(stand) and @barring(flight, stand).is_empty() and @park(flight, stand)
+  @flights[flight].accepts(stand)
+    and @barring(flight, stand).is_empty()
+    and @place_if_room(flight, stand)
 }
 
-// Like `place`, but for an aircraft that has arrived, which keeps its saved stand even if that's
-// barred, or it's fixed to another.
-pub fn Plan.park(edit self, flight: Size, stand: Size) -> Bool {
+// Like `place`, but whatever the restrictions and the fixes say, as an aircraft that has arrived
+// waits for its saved stand.
+pub fn Plan.place_if_room(edit self, flight: Size, stand: Size) -> Bool {
   require flight < @flights.size, stand < @airport.stands.size, @stand_of[flight] is none
 
   claim result == has_room(old self, flight, stand)
@@ -351,9 +353,9 @@ pub fn Plan.move(edit self, flight: Size, stand: Size) -> Bool {
   claim @stand_of
     == if result { (old @stand_of).with_item_at(flight, stand) } else { old @stand_of }
 
-  held = @stand_of[flight].take()
+  former = @stand_of[flight].take()
   if @place(flight, stand) { return true }
-  @stand_of[flight] = held
+  @stand_of[flight] = former
   false
 }
 

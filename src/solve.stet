@@ -102,18 +102,20 @@ pub fn solve(
 
   var plan = waits.held(airport, flights, before, now)
   fixes.place_uncontested(edit plan)
+
+  // The search can't move the flights that are placed so far: the held and the uncontested ones.
+  spec pinned = plan
   var problem = Problem.new(airport, plan.flights, before)
   narrow_choices(edit problem, plan)
   (board, ceilings) = search.propose(problem, flights, effort)
   proof ceilings_cover_plans(problem, plan, before, ceilings)
 
-  spec settled = plan
   adopt(edit plan, problem, board)
   spec adopted = plan
   moves.undo_needless_moves(edit plan, before)
   plan.fill()
-  proof fixes.still_gives_way(plan, adopted, settled, held)
-  proof waits.parking_spares_arrived(plan, held, waited, flights, before, now)
+  proof fixes.still_gives_way(plan, adopted, pinned, held)
+  proof waits.waiting_spares_arrived(plan, held, waited, flights, before, now)
   proof fixes.waiting_ones_yield(plan, held, waited, before, now)
 
   notices = List<Notice?>.filled_by(flights.size, f => notice_for(plan, flights, before, now, f))
@@ -152,31 +154,31 @@ fn place_all(edit plan: Plan, choices: [Choice]) -> Bool {
 // A flight that's already placed keeps just that choice, and nothing that could displace it is
 // left. The other flights also lose the stands that they're barred from, or that their fixes rule
 // out.
-fn narrow_choices(edit problem: Problem, settled: Plan) {
-  proved require offers_all(problem.choices, settled.airport, settled.flights)
+fn narrow_choices(edit problem: Problem, pinned: Plan) {
+  proved require offers_all(problem.choices, pinned.airport, pinned.flights)
 
-  claim is_part_of(problem, old problem) and offers_every_plan(problem, settled)
+  claim is_part_of(problem, old problem) and offers_every_plan(problem, pinned)
 
   // This only saves time, since narrowing copies every choice even if it drops none.
-  if not may_rule_out_choices(settled) { return }
+  if not may_rule_out_choices(pinned) { return }
 
   var board = Board.new(problem)
   for id, choice in problem.choices {
-    if settled.stand_of[choice.flight] == choice.stand { board.set(problem, choice.flight, id) }
+    if pinned.stand_of[choice.flight] == choice.stand { board.set(problem, choice.flight, id) }
   }
 
   problem.keep_only(problem.choices.map(choice => {
-    if settled.stand_of[choice.flight] is some(stand) { return stand == choice.stand }
-    if not settled.flights[choice.flight].accepts(choice.stand) { return false }
-    if not settled.barring(choice.flight, choice.stand).is_empty() { return false }
+    if pinned.stand_of[choice.flight] is some(stand) { return stand == choice.stand }
+    if not pinned.flights[choice.flight].accepts(choice.stand) { return false }
+    if not pinned.barring(choice.flight, choice.stand).is_empty() { return false }
 
     // The board is quick, but it isn't proved, so only the plan can rule a choice out.
-    board.is_free(problem, choice) or settled.obstacles(choice.flight, choice.stand).is_empty()
+    board.is_free(problem, choice) or pinned.obstacles(choice.flight, choice.stand).is_empty()
   }))
 }
 
-fn may_rule_out_choices(settled: Plan) -> Bool {
-  settled.stand_of.any(stand => stand is not none)
-    or settled.flights.any(flight => flight.fixed is not none)
-    or settled.airport.stands.any(stand => not stand.restrictions.is_empty())
+fn may_rule_out_choices(pinned: Plan) -> Bool {
+  pinned.stand_of.any(stand => stand is not none)
+    or pinned.flights.any(flight => flight.fixed is not none)
+    or pinned.airport.stands.any(stand => not stand.restrictions.is_empty())
 }

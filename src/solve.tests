@@ -23,14 +23,14 @@ test "even with no search, a flight isn't moved from a stand that's still open t
   }
 }
 
-test "parked flights stay, and the others get the best plan around them" {
+test "held flights stay, and the others get the best plan around them" {
   now = each(0, 6, 100)
   day = model.Day { ..model.random_day(2 * each(0..30) + 1, 3, 7), now }
   effort = each(0, 1)
   solution = solve(day.airport, day.flights, day.before, now, effort)
-  (waited, parked) = day.parked()
-  expect solution.plan.flights == waited.flights
-  for f, stand in parked {
+  (with_waits, waited) = day.after_waits()
+  expect solution.plan.flights == with_waits.flights
+  for f, stand in waited {
     if stand is not none { expect solution.plan.stand_of[f] == stand }
   }
 
@@ -86,19 +86,20 @@ test "even with no search, a restricted day's plan is legal, and its reasons are
   }
 }
 
-test "restrictions change nothing for a parked aircraft, and each that's barred has a notice" (
+test "restrictions change nothing for a held aircraft, and each that's barred has a notice" (
   seed: u16,
   minute: u8,
 ) {
   now = Int(minute) % 30
   day = model.restricted_day(2 * Int(seed) + 1, 4, 16)
-  (waited, parked) = model.Day { ..model.random_day(2 * Int(seed) + 1, 4, 16), now }.parked()
+  (with_waits, waited) =
+    model.Day { ..model.random_day(2 * Int(seed) + 1, 4, 16), now }.after_waits()
   Solution { plan, notices, .. } = solve(day.airport, day.flights, day.before, now, 0)
   planned = model.Day { ..day, flights: plan.flights }
   for f, stand in plan.stand_of {
-    expect plan.flights[f].arrives == waited.flights[f].arrives
+    expect plan.flights[f].arrives == with_waits.flights[f].arrives
     named: List<Size> = if notices[f] is some(:keeps(_, _, barring)) { barring } else { [] }
-    if parked[f] is some(s) {
+    if waited[f] is some(s) {
       expect stand == s and named == planned.barring(f, s)
     } else {
       expect named.is_empty()
@@ -107,7 +108,7 @@ test "restrictions change nothing for a parked aircraft, and each that's barred 
   }
 }
 
-test "around the parked flights, the others get the best plan that obeys the restrictions" {
+test "around the held flights, the others get the best plan that obeys the restrictions" {
   now = each(0, 6, 100)
   day = model.Day { ..model.restricted_day(2 * each(0..30) + 1, 3, 7), now }
   solution = solve(day.airport, day.flights, day.before, now, 1)
@@ -143,7 +144,7 @@ test "even with no search, a fixed flight only yields to a limit, a held aircraf
 ) {
   now = Int(minute) % 30
   day = model.Day { ..model.fixed_day(seed, 5, 20), now }
-  (waited, held) = day.held()
+  (with_waits, held) = day.held()
   stand_of = solve(day.airport, day.flights, day.before, now, 0).plan.stand_of
   unyielding = List<Size?>.filled_by(20, f => {
     if day.flights[f].fixed is none { held[f] } else { stand_of[f] }
@@ -154,7 +155,7 @@ test "even with no search, a fixed flight only yields to a limit, a held aircraf
     if held[f] is not none {
       expect stand_of[f] == held[f]
     } else if stand_of[f] != own {
-      expect stand_of[f] is none and not waited.allows(unyielding, f, own)
+      expect stand_of[f] is none and not with_waits.allows(unyielding, f, own)
     }
   }
 }
@@ -163,12 +164,12 @@ test "on days when a waiting aircraft yields to a fix, it keeps its wait and the
   var tried = 0
   for seed in 0..1500 {
     day = model.Day { ..model.fixed_day(2 * seed + 1, 3, 7), now: 3 + seed % 10 }
-    (waited, stand_of) = day.held()
-    if stand_of == day.parked().1 { continue }
+    (with_waits, stand_of) = day.held()
+    if stand_of == day.after_waits().1 { continue }
 
     tried += 1
     solution = solve(day.airport, day.flights, day.before, day.now, 1)
-    expect solution.plan.flights == waited.flights
+    expect solution.plan.flights == with_waits.flights
     expect day.score(solution.plan.stand_of) == day.best_score()
       and solution.verdict == :proven_best
   }

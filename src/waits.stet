@@ -8,11 +8,11 @@ import ./clock { Minute }
 import ./fixes { holds_the_rest, must_yield }
 import ./plan { Plan, builds_on, conflict, fits }
 
-// Whether a flight that has arrived by `now` could park on its old stand in this minute. Any
-// aircraft that parked earlier and was in its way has to have departed by `now`, and be out of its
+// Whether a flight that has arrived by `now` could park on its saved stand in this minute. Any
+// aircraft that parks earlier and is in its way has to have departed by `now`, and be out of its
 // way by then. In the same minute, the one that's listed first is earlier.
 spec fn could_park(
-  parked: Plan,
+  waited: Plan,
   given: [Flight],
   before: [Size?],
   now: Minute?,
@@ -24,48 +24,54 @@ spec fn could_park(
     and given[f].arrives <= time
     and given[f].arrives <= minute < given[f].departs
     and before.get(f) is some(some(s))
-    and fits(parked, f, s)
-    and every g, other in parked.flights {
-      if parked.stand_of[g] is some(t)
+    and fits(waited, f, s)
+    and every g, other in waited.flights {
+      if waited.stand_of[g] is some(t)
           and (other.arrives, g) < (minute, f)
-          and conflict(parked.airport, given[f], s, other, t) {
+          and conflict(waited.airport, given[f], s, other, t) {
         other.departs <= time
-          and other.departs + parked.airport.stands[t].tow_off
-            <= minute - parked.airport.stands[s].tow_on
+          and other.departs + waited.airport.stands[t].tow_off
+            <= minute - waited.airport.stands[s].tow_on
       }
     }
 }
 
-// Whether a flight is on its old stand from the first minute in which it could park. If there's no
-// such minute, it has to have no stand, and the times that it was given.
-spec fn is_settled(parked: Plan, given: [Flight], before: [Size?], now: Minute?, f: Size) -> Bool {
-  if f >= parked.flights.size or f >= given.size { return false }
-  flight = parked.flights[f]
-  if parked.stand_of[f] is none {
+// Whether a flight is on its saved stand from the first minute in which it could park. If there's
+// no such minute, it has to have no stand, and the times that it was given.
+spec fn obeys_wait_rule(
+  waited: Plan,
+  given: [Flight],
+  before: [Size?],
+  now: Minute?,
+  f: Size,
+) -> Bool {
+  if f >= waited.flights.size or f >= given.size { return false }
+  flight = waited.flights[f]
+  if waited.stand_of[f] is none {
     flight == given[f]
-      and every minute: Minute { not could_park(parked, given, before, now, f, minute) }
+      and every minute: Minute { not could_park(waited, given, before, now, f, minute) }
   } else {
-    is_first_chance(parked, given, before, now, f, flight.arrives)
-      and parked.stand_of[f] == before[f]
+    is_first_chance(waited, given, before, now, f, flight.arrives)
+      and waited.stand_of[f] == before[f]
       and has_waited(flight, given[f], flight.arrives - given[f].arrives)
   }
 }
 
 spec fn is_first_chance(
-  parked: Plan,
+  waited: Plan,
   given: [Flight],
   before: [Size?],
   now: Minute?,
   f: Size,
   minute: Minute,
 ) -> Bool {
-  could_park(parked, given, before, now, f, minute) and every sooner: Minute {
-    if sooner < minute { not could_park(parked, given, before, now, f, sooner) }
+  could_park(waited, given, before, now, f, minute) and every sooner: Minute {
+    if sooner < minute { not could_park(waited, given, before, now, f, sooner) }
   }
 }
 
-// An aircraft that has arrived is only off its old stand if it has to yield to a fix, or if waiting
-// couldn't have got it there.
+// An aircraft that has arrived is only off its saved stand if it has to yield to a fix, or if
+// waiting couldn't have got it there.
 pub spec fn spares_arrived(plan: Plan, given: [Flight], before: [Size?], now: Minute) -> Bool {
   every f in 0..given.size {
     if given[f].arrives <= now and before.get(f) is some(some(s)) and fits(plan, f, s) {
@@ -84,7 +90,7 @@ pub spec fn spares_arrived(plan: Plan, given: [Flight], before: [Size?], now: Mi
   }
 }
 
-// Returns a plan that has just the aircraft that are held to their old stands: those that have
+// Returns a plan that has just the aircraft that are held to their saved stands: those that have
 // parked by `now`, and those still waiting that go against no fix. Each flight keeps its wait.
 pub fn held(airport: Airport, given: [Flight], before: [Size?], now: Minute?) -> Plan {
   claim holds_the_rest(result, after_waits(airport, given, before, now), now)
@@ -95,17 +101,18 @@ pub fn held(airport: Airport, given: [Flight], before: [Size?], now: Minute?) ->
 }
 
 // Returns a plan that has just the aircraft that have arrived by `now` and could keep their old
-// stands, whatever the restrictions and the fixes say. Its flights' times include any wait.
+// stands, whatever the restrictions and the fixes say. Some have parked by then, and some are still
+// waiting. Its flights' times include any wait. Elsewhere, this plan is called `waited`.
 pub fn after_waits(airport: Airport, given: [Flight], before: [Size?], now: Minute?) -> Plan {
   require before.size == given.size
 
   claim identical(result.airport, airport) and result.flights.size == given.size
-  claim every f in 0..given.size { is_settled(result, given, before, now, f) }
+  claim every f in 0..given.size { obeys_wait_rule(result, given, before, now, f) }
 
   var plan = Plan.new(airport, given)
   time = now else return plan
 
-  // A flight has no turn once it has parked, or if it can't wait.
+  // A flight has no turn once it has taken one, or if it can't wait.
   var turns = List<Turn?>.filled_by(given.size, f => first_turn(plan, f, try before[f], time))
   while earliest(turns) is some(next) {
     invariant identical(plan.airport, airport)
@@ -115,7 +122,7 @@ pub fn after_waits(airport: Airport, given: [Flight], before: [Size?], now: Minu
 
     spec was = plan
     plan.wait_until(next.flight, next.minute)
-    if not plan.park(next.flight, next.stand) { panic("a wait broke a limit") }
+    if not plan.place_if_room(next.flight, next.stand) { panic("a wait broke a limit") }
     spec old_turns = turns
     turns = turns.map(turn => turn_after(plan, try turn, next, time))
     prove every f in 0..given.size { is_on_course(plan, given, before, now, f, turns[f]) } by {
@@ -126,7 +133,7 @@ pub fn after_waits(airport: Airport, given: [Flight], before: [Size?], now: Minu
   plan
 }
 
-// The first minute in which a flight could have its old stand, given those that have parked so far.
+// The first minute in which a flight could have its saved stand, given the turns taken so far.
 data Turn { flight: Size, stand: Size, minute: Minute }
 
 fn first_turn(plan: Plan, flight: Size, stand: Size, now: Minute) -> Turn? {
@@ -155,8 +162,8 @@ fn turn_after(plan: Plan, turn: Turn, taken: Turn, now: Minute) -> Turn? {
   if not plan.airport.are_in_conflict(flight, turn.stand, other, taken.stand) { return turn }
 
   wanted = plan.airport.stands[turn.stand]
-  held = plan.airport.stands[taken.stand].hold(other)
-  minute = max(turn.minute, held.until + wanted.tow_on)
+  hold = plan.airport.stands[taken.stand].hold(other)
+  minute = max(turn.minute, hold.until + wanted.tow_on)
   if other.departs > now or minute >= flight.departs { return none }
   Turn { ..turn, minute }
 }

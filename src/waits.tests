@@ -1,11 +1,14 @@
 import ./model
 import ./samples { stay, three_stands }
 
-test "the parked aircraft are those that playing the old plan would park" (seed: u16, now: u8) {
+test "the waits and the stands are those that playing the saved plan would give" (
+  seed: u16,
+  now: u8,
+) {
   day = model.Day { ..model.random_day(2 * Int(seed) + 1, 4, 16), now: Int(now) % 30 }
   plan = after_waits(day.airport, day.flights, day.before, Int(now) % 30)
-  (waited, stand_of) = day.parked()
-  expect plan.stand_of == stand_of and plan.flights == waited.flights
+  (with_waits, stand_of) = day.after_waits()
+  expect plan.stand_of == stand_of and plan.flights == with_waits.flights
 }
 
 // The minute in which each flight parks, if all were planned on one stand.
@@ -55,7 +58,7 @@ test "the held aircraft are those that have parked, or that wait and go against 
     now = seed % 20
     day = model.Day { ..model.fixed_day(2 * seed + 1, 4, 16), now }
     plan = held(day.airport, day.flights, day.before, now)
-    (waited, stand_of) = day.held()
-    expect plan.stand_of == stand_of and plan.flights == waited.flights
+    (with_waits, stand_of) = day.held()
+    expect plan.stand_of == stand_of and plan.flights == with_waits.flights
   }
 }

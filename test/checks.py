@@ -58,10 +58,10 @@ class Day:
         """The rows that bar the flight from the stand, in the report's words."""
         found = []
         for row in self.restrictions[stand]:
-            kinds, held = row["only"].upper().split(), self.minutes(flight, stand)
-            start = minute(row["from"]) if row["from"] else held.start
-            end = minute(row["until"]) if row["until"] else held.stop
-            shared = {at for at in held if start <= at < end}
+            kinds, hold = row["only"].upper().split(), self.minutes(flight, stand)
+            start = minute(row["from"]) if row["from"] else hold.start
+            end = minute(row["until"]) if row["until"] else hold.stop
+            shared = {at for at in hold if start <= at < end}
             if not shared or self.flights[flight]["traffic"].upper() in kinds:
                 continue
             text = "only for " + " or ".join(kinds) if kinds else "closed"
@@ -86,7 +86,7 @@ class Day:
         return frozenset(self.flights[f]["aircraft"] for f in flights) in self.incompatible
 
 
-def run_and_check(day, arguments, out, parked=()):
+def run_and_check(day, arguments, out, held=()):
     command = [os.environ["PROGRAM"], *arguments, "--out", out]
     run = subprocess.run(command, capture_output=True, text=True)
     assert run.returncode == 1, run.stderr
@@ -103,22 +103,22 @@ def run_and_check(day, arguments, out, parked=()):
     for flight, stand in plan.items():
         if stand:
             assert day.fits(flight, stand) and not day.in_the_way(holder, flight, stand), flight
-            assert flight in parked or not day.barring(flight, stand), flight
-            assert flight in parked or not day.fixed_elsewhere(flight, stand), flight
+            assert flight in held or not day.barring(flight, stand), flight
+            assert flight in held or not day.fixed_elsewhere(flight, stand), flight
             holder.update({(stand, at): flight for at in day.minutes(flight, stand)})
 
     explained = [check_explanation(day, holder, text) for text in explanations]
     assert sorted(explained) == sorted(flight for flight in plan if not plan[flight])
     assert f"Placed {len(plan) - len(explained):,} of" in summary
-    check_fixes(day, holder, plan, summary, parked)
+    check_fixes(day, holder, plan, summary, held)
     return plan, summary
 
 
-def check_fixes(day, holder, plan, summary, parked):
+def check_fixes(day, holder, plan, summary, held):
     fixed = {flight: row["fixed"] for flight, row in day.flights.items() if row.get("fixed")}
     for flight, stand in fixed.items():
         if not plan[flight] and day.fits(flight, stand) and not day.barring(flight, stand):
-            assert any(other in fixed or other in parked for other in day.in_the_way(holder, flight, stand)), flight
+            assert any(other in fixed or other in held for other in day.in_the_way(holder, flight, stand)), flight
     met = sum(plan[flight] == stand for flight, stand in fixed.items())
     expected = [f"{met:,} of {len(fixed):,}."] if fixed else []
     assert re.findall(r"Fixed flights on their stands: (.*)", summary) == expected, summary

@@ -23,19 +23,19 @@ class Job:
         self.day, self.before = day, before
         self.arrived = [flight for flight, row in day.flights.items()
                         if now is not None and row["times"][0] <= now and before[flight]]
-        self.parked, self.waits = {}, {}
-        self.park(now)
-        self.parked = {flight: stand for flight, stand in self.parked.items()
-                       if day.flights[flight]["times"][0] <= now or not self.goes_against_fix(flight, stand)}
+        self.waits = self.add_waits(now)
+        self.held = {flight: before[flight] for flight in self.waits
+                     if self.has_parked(flight, now) or not self.goes_against_fix(flight, before[flight])}
         self.in_order = sorted(day.flights, key=lambda flight: day.flights[flight]["times"][0])
 
-    def park(self, now):
-        """Tries each arrived aircraft in each minute of its stay, and adds its wait to the day."""
-        day, holder = self.day, {}
+    def add_waits(self, now):
+        """Tries each arrived aircraft in each minute of its stay, and adds its wait to the day.
+        Returns the wait, which may be 0, of each that gets its saved stand."""
+        day, holder, waits = self.day, {}, {}
         tries = [(at, flight) for flight in self.arrived for at in range(*day.flights[flight]["times"])]
         for at, flight in sorted(tries, key=lambda pair: pair[0]):
             stand, times = self.before[flight], day.flights[flight]["times"]
-            if flight in self.parked or not day.fits(flight, stand):
+            if flight in waits or not day.fits(flight, stand):
                 continue
             if any(day.flights[other]["times"][1] > now for other in day.in_the_way(holder, flight, stand)):
                 continue
@@ -43,8 +43,12 @@ class Job:
             if day.in_the_way(holder, flight, stand):
                 times[0] = arrives
                 continue
-            self.parked[flight], self.waits[flight] = stand, at - arrives
-            holder.update({(stand, held): flight for held in day.minutes(flight, stand)})
+            waits[flight] = at - arrives
+            holder.update({(stand, minute): flight for minute in day.minutes(flight, stand)})
+        return waits
+
+    def has_parked(self, flight, now):
+        return self.day.flights[flight]["times"][0] <= now
 
     def goes_against_fix(self, flight, stand):
         fixes = [(other, row["fixed"]) for other, row in self.day.flights.items()
@@ -57,10 +61,10 @@ class Job:
                 yield f"{flight} is taken to wait {self.waits[flight]} min for {self.before[flight]}."
             if flight in self.arrived and plan[flight] != self.before[flight]:
                 yield f"{flight} has arrived, but can't keep {self.before[flight]}."
-            if flight in self.parked and (barring := self.day.barring(flight, self.parked[flight])):
-                yield f"{flight} keeps {self.parked[flight]}, though it's {barring}."
-            if flight in self.parked and (own := self.day.fixed_elsewhere(flight, self.parked[flight])):
-                yield f"{flight} keeps {self.parked[flight]}, though it's fixed to {own}."
+            if flight in self.held and (barring := self.day.barring(flight, self.held[flight])):
+                yield f"{flight} keeps {self.held[flight]}, though it's {barring}."
+            if flight in self.held and (own := self.day.fixed_elsewhere(flight, self.held[flight])):
+                yield f"{flight} keeps {self.held[flight]}, though it's fixed to {own}."
 
     @functools.cache
     def clash(self, flight, stand, other, others_stand):
@@ -70,7 +74,7 @@ class Job:
     @functools.cache
     def may_use(self, flight, stand):
         is_ruled_out = self.day.barring(flight, stand) or self.day.fixed_elsewhere(flight, stand)
-        return self.day.fits(flight, stand) and (not is_ruled_out or self.parked.get(flight) == stand)
+        return self.day.fits(flight, stand) and (not is_ruled_out or self.held.get(flight) == stand)
 
     def is_open(self, flight, stand, placed):
         return self.may_use(flight, stand) and not any(self.clash(flight, stand, *p) for p in placed)
@@ -91,9 +95,9 @@ class Job:
             scores = collections.defaultdict(list)
             for placed, score in best.items():
                 there = tuple(p for p in placed if self.day.flights[p[0]]["times"][1] > gone_by)
-                if flight not in self.parked:
+                if flight not in self.held:
                     scores[there].append(score)
-                for stand in [self.parked[flight]] if flight in self.parked else self.day.stands:
+                for stand in [self.held[flight]] if flight in self.held else self.day.stands:
                     if self.is_open(flight, stand, there):
                         scores[(*there, (flight, stand))].append(add(score, self.points(flight, stand)))
             best = {placed: max(found) for placed, found in scores.items()}
@@ -118,9 +122,9 @@ def check_verdict(summary, score, best):
 def check_job(job, arguments, out):
     best = job.best_score()
     for effort in ["0", "10"]:
-        plan, summary = run_and_check(job.day, [*arguments, "--effort", effort], out, job.parked)
+        plan, summary = run_and_check(job.day, [*arguments, "--effort", effort], out, job.held)
         were_proven.add(check_verdict(summary, job.score(plan), best))
-        assert job.parked.items() <= plan.items()
+        assert job.held.items() <= plan.items()
         assert re.findall(r"^F\d+ .*", summary, re.MULTILINE) == list(job.notices(plan)), summary
         for flight, stand in job.before.items():
             if stand and plan[flight] != stand:

@@ -23,8 +23,8 @@ proof fn uncontested_are_met(rival: Plan, held: Plan) {
 }
 
 // Moving the flights that are neither held nor fixed can't wrong a fixed one.
-pub proof fn still_gives_way(plan: Plan, was: Plan, settled: Plan, held: Plan) {
-  require builds_on(was, settled), only_adds_fixed(settled, held), gives_way(was, settled)
+pub proof fn still_gives_way(plan: Plan, was: Plan, pinned: Plan, held: Plan) {
+  require builds_on(was, pinned), only_adds_fixed(pinned, held), gives_way(was, pinned)
   require builds_on(plan, held)
   require every f, stand in was.stand_of {
     if stand is not none and was.flights[f].fixed is not none { plan.stand_of[f] is not none }

@@ -13,9 +13,9 @@ spec fn offers_plan(problem: Problem, plan: Plan) -> Bool {
   }
 }
 
-spec fn offers_every_plan(problem: Problem, parked: Plan) -> Bool {
+spec fn offers_every_plan(problem: Problem, pinned: Plan) -> Bool {
   every rival: Plan {
-    if builds_on(rival, parked) { offers_plan(problem, rival) }
+    if builds_on(rival, pinned) { offers_plan(problem, rival) }
   }
 }
 
@@ -64,12 +64,12 @@ proof fn picks_have_the_points(
   }
 }
 
-proof fn ceilings_cover_plans(problem: Problem, parked: Plan, before: [Size?], ceilings: Score) {
-  require problem.describes(parked.airport, parked.flights, before)
-  require offers_every_plan(problem, parked), is_unbeaten(ceilings, problem)
+proof fn ceilings_cover_plans(problem: Problem, pinned: Plan, before: [Size?], ceilings: Score) {
+  require problem.describes(pinned.airport, pinned.flights, before)
+  require offers_every_plan(problem, pinned), is_unbeaten(ceilings, problem)
 
   claim every rival: Plan {
-    if builds_on(rival, parked) { is_at_most(score_of(rival, before), ceilings) }
+    if builds_on(rival, pinned) { is_at_most(score_of(rival, before), ceilings) }
   } by {
     picks = picks_of(problem, rival, rival.flights.size)
     prove problem.allows(picks)

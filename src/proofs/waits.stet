@@ -2,8 +2,8 @@
 // the turns that come after its own.
 part of waits
 
-// Whether a flight is settled, or else has its first chance as its turn, after all that have
-// parked.
+// Whether a flight obeys the rule already, or else has its first chance as its turn, after all the
+// turns that have been taken.
 spec fn is_on_course(
   plan: Plan,
   given: [Flight],
@@ -12,7 +12,7 @@ spec fn is_on_course(
   f: Size,
   waiting: Turn?,
 ) -> Bool {
-  turn = waiting else return is_settled(plan, given, before, now, f)
+  turn = waiting else return obeys_wait_rule(plan, given, before, now, f)
   is_first_chance(plan, given, before, now, f, turn.minute)
     and turn.flight == f
     and before[f] == turn.stand
@@ -23,7 +23,7 @@ spec fn is_on_course(
     }
 }
 
-// Whether all that has changed is that one flight has parked, in its turn.
+// Whether all that has changed is that one flight has taken its turn.
 spec fn has_taken(was: Plan, plan: Plan, taken: Turn) -> Bool {
   identical(plan.airport, was.airport)
     and plan.flights.size == was.flights.size
@@ -74,8 +74,8 @@ proof fn stays_on_course(
   }
 }
 
-// An aircraft that never parked couldn't do so even in the last minute of its stay.
-pub proof fn parking_spares_arrived(
+// An aircraft that gave up waiting couldn't park even in the last minute of its stay.
+pub proof fn waiting_spares_arrived(
   plan: Plan,
   held: Plan,
   waited: Plan,
@@ -86,7 +86,7 @@ pub proof fn parking_spares_arrived(
   require builds_on(plan, held),
     holds_the_rest(held, waited, now),
     waited.flights.size == given.size
-  require every f in 0..given.size { is_settled(waited, given, before, now, f) }
+  require every f in 0..given.size { obeys_wait_rule(waited, given, before, now, f) }
 
   claim if now is some(time) { spares_arrived(plan, given, before, time) }
 

@@ -323,7 +323,10 @@ fn Use.add(edit self, share: F64, priced_limits: Int) {
 fn Market.adjust_rewards(edit self, floors: Score, temperature: F64) {
   claim @prices.size == old @prices.size
 
-  if @goal is :fixed | :placed { return }
+  // The step is measured in the reward for placing a flight, so that has to be an earlier goal.
+  // Otherwise there's at most the reward for a fix to adjust, and that keeps its first value.
+  if not Goal.placed.comes_before(@goal) { return }
+
   var earlier = copy @rewards, shortfall = 0.0
   earlier[Int(@goal)] = 0
   for g, floor in floors { shortfall += earlier[g] * F64(floor) }

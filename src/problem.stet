@@ -14,6 +14,8 @@ pub type Goal =
 
 pub const goal_count = 5
 
+pub fn Goal.comes_before(self, other: Goal) -> Bool { Int(self) < Int(other) }
+
 // The points for each goal. A greater score is a better plan.
 pub type Score = [Int; goal_count]
 

@@ -107,17 +107,23 @@ fn verdict_text(verdict: Verdict, is_repair: Bool) -> Text {
     :preferred => "have up to {gap.with_noun("more preference point", "more preference points")}"
   }
 
-  // The gap only holds among the plans that tie in the earlier goals. That goes without saying for
-  // the fixes.
-  doubt = if goal is :fixed | :placed {
-    "Another might {gain}"
+  doubt = if proven_before(goal, is_repair) is some(proven) {
+    "None beats it on {proven}, but one that ties there might {gain}"
   } else {
-    goals: [Str; 3] = ["flights placed", "stands lost", "moves"]
-    settled = goals[..if is_repair { Int(goal) - Int(Goal.placed) } else { 1 }].join(", then ")
-    "None beats it on {settled}, but one that ties there might {gain}"
+    "Another might {gain}"
   }
 
   "This plan is NOT proven best. {doubt}.\nA higher --effort searches for longer."
+}
+
+// A gap only holds among the plans that tie in the earlier goals, so a verdict names those. That
+// goes without saying for the fixes, and only a repair can lose stands or move flights.
+table proven_before(goal: Goal, is_repair: Bool) -> Str? {
+  :fixed or :placed      | _     => none
+  :retained              | _     => "flights placed"
+  :unmoved or :preferred | false => "flights placed"
+  :unmoved               | true  => "flights placed, then stands lost"
+  :preferred             | true  => "flights placed, then stands lost, then moves"
 }
 
 // A rule whose aircraft is misspelled protects nothing, so say which ones matched no flight.

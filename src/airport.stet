@@ -5,12 +5,12 @@ import ./clock { Minute, Minutes, first_minute, last_minute }
 pub type Meters = Decimal(2)
 pub type Wingspan = Meters where it > 0
 
-// A type of aircraft. A limit would miss its aircraft if a list of types could pass for one, or if
-// two names could look the same and differ, as they can outside ASCII.
-pub type Aircraft = Text where it.bytes.all(c => c is 'A'..='Z' | 'a'..='z' | '0'..='9' | '-')
+// A name that limits are matched by. A limit would miss its flights if a list of codes could pass
+// for one, or if two could look the same and differ, as they can outside ASCII.
+pub type Code = Text where it.bytes.all(c => c is 'A'..='Z' | 'a'..='z' | '0'..='9' | '-')
 
-// A kind of traffic, such as INT or CARGO. It's spelled like a type of aircraft.
-pub type Traffic = Aircraft
+pub type Aircraft = Code  // a type of aircraft, such as A320
+pub type Traffic = Code   // a kind of traffic, such as INT or CARGO
 
 // Closes a stand for a while, or reserves it for certain traffic.
 pub data Restriction {

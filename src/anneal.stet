@@ -89,7 +89,7 @@ fn Annealer.pick(edit self, problem: Problem, flight: Size) -> Size? {
     var value = @weights[id] + noise * @rng.float()
     if value <= best_value or @board.chosen[flight] == id { continue }
     choice = problem.choices[id]
-    if choice.kind != 0 { @work += problem.neighbors[choice.stand].size }
+    if choice.group != 0 { @work += problem.neighbors[choice.stand].size }
     @board.each_blocker(problem, choice, blocker => {
       value -= if @placed_in_move[blocker] == @move {
         F64.infinity()

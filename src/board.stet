@@ -2,7 +2,7 @@
 import ./airport { Hold }
 import ./problem { Choice, Problem, Score, goal_count }
 
-data Stay { hold: Hold, flight: Size, kind: Size }
+data Stay { hold: Hold, flight: Size, group: Size }
 
 pub type Board {
   pub readonly chosen: List<Size?>,  // the choice that each flight has
@@ -20,10 +20,10 @@ pub fn Board.new(problem: Problem) -> Board {
 // Calls `visit` with each other flight that would have to leave for this choice to be made.
 pub inline fn Board.each_blocker(self, problem: Problem, choice: Choice, visit: fn(Size)) {
   @each_stay(choice.stand, choice, stay => visit(stay.flight))
-  if choice.kind == 0 { return }
+  if choice.group == 0 { return }
   for neighbor in problem.neighbors[choice.stand] {
     @each_stay(neighbor, choice, stay => {
-      if problem.incompatible[choice.kind][stay.kind] { visit(stay.flight) }
+      if problem.incompatible[choice.group][stay.group] { visit(stay.flight) }
     })
   }
 }
@@ -57,7 +57,7 @@ pub fn Board.set(edit self, problem: Problem, flight: Size, chosen: Size?) {
   if chosen is some(id) {
     choice = problem.choices[id]
     at = @first_ending_after(choice.stand, choice.hold.from)
-    @stays[choice.stand].insert(at, Stay { hold: choice.hold, flight, kind: choice.kind })
+    @stays[choice.stand].insert(at, Stay { hold: choice.hold, flight, group: choice.group })
     for goal, points in choice.points { @score[goal] += points }
   }
 }

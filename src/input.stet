@@ -1,10 +1,10 @@
 // Reads the files that describe an airport and its flights.
-import ./airport { Aircraft, Airport, Flight, Meters, Restriction, Stand, Traffic, Wingspan }
+import ./airport { Aircraft, Airport, Code, Flight, Meters, Restriction, Stand, Traffic, Wingspan }
 import ./clock { Minute, Minutes }
 import ./sheet { Row }
 
 // The positions of the stands or the flights, by name.
-pub type Names { kind: Text, positions: Map<Text, Size> = Map() }
+pub type Names { noun: Text, positions: Map<Text, Size> = Map() }
 
 pub spec fn has_unique_names(flights: [Flight]) -> Bool {
   every f in 0..flights.size {
@@ -15,7 +15,7 @@ pub spec fn has_unique_names(flights: [Flight]) -> Bool {
 pub fn Names.of_stands(stands: [Stand]) -> Names {
   claim every name, s in result.positions { s < stands.size and stands[s].name == name }
 
-  var names = Names { kind: "stand" }
+  var names = Names { noun: "stand" }
   for position, stand in stands { names.positions[stand.name] = position }
   names
 }
@@ -23,20 +23,20 @@ pub fn Names.of_stands(stands: [Stand]) -> Names {
 fn Names.of_flights(flights: [Flight]) -> Names {
   claim every name, f in result.positions { f < flights.size and flights[f].name == name }
 
-  var names = Names { kind: "flight" }
+  var names = Names { noun: "flight" }
   for position, flight in flights { names.positions[flight.name] = position }
   names
 }
 
 fn Names.add(edit self, row: Row) -> Text {
-  name = row.required(@kind)
-  if @positions.has(name) { fail row.mistake("{@kind} {name} is listed twice") }
+  name = row.required(@noun)
+  if @positions.has(name) { fail row.mistake("{@noun} {name} is listed twice") }
   @positions[name] = @positions.size
   name
 }
 
 pub fn Names.find(self, row: Row, name: Str) -> Size {
-  @positions.get(name) else fail row.mistake("there's no {@kind} called {name}")
+  @positions.get(name) else fail row.mistake("there's no {@noun} called {name}")
 }
 
 // Returns the flight that each row is about, and refuses a second row about the same one.
@@ -48,7 +48,7 @@ pub fn find_flights(flights: [Flight], rows: [Row]) -> List<Size> {
   }
 
   names = Names.of_flights(flights)
-  var seen = Names { kind: "flight" }, found = List<Size>()
+  var seen = Names { noun: "flight" }, found = List<Size>()
   for row in rows { found.push(names.find(row, seen.add(row))) }
   found
 }
@@ -94,7 +94,7 @@ fn read_restriction(row: Row) -> Restriction {
     fail row.mistake("until has to be after from")
   }
 
-  kinds = row.cell("only").words().map(word => spelled(row, "only", word))
+  kinds = row.cell("only").words().map(word => read_code(row, "only", word))
   Restriction { from, until, only: Set.of(kinds).keys(), reason: row.cell("reason") }
 }
 
@@ -103,7 +103,7 @@ fn read_stands(text: Str) -> List<Stand> {
   rows = sheet.rows("stands.csv", text, columns, unheaded: :refused)
 
   // A stand may list a neighbor that's further down, so the names come first.
-  var names = Names { kind: "stand" }
+  var names = Names { noun: "stand" }
   for row in rows {
     if names.add(row).has(' ') { fail row.mistake("a stand's name can't have a space in it") }
   }
@@ -132,7 +132,7 @@ pub fn read_flights(text: Str, stands: [Stand]) -> List<Flight> {
   if needs_traffic { columns.push("traffic") }
 
   stand_names = Names.of_stands(stands)
-  var names = Names { kind: "flight" }, flights = List<Flight>()
+  var names = Names { noun: "flight" }, flights = List<Flight>()
   for row in sheet.rows("flights.csv", text, columns, optional: ["fixed"]) {
     invariant every flight in flights { names.positions.has(flight.name) }
 
@@ -164,23 +164,23 @@ fn fixed_stand(row: Row, stand_names: Names) -> Size? {
 }
 
 fn aircraft(row: Row, column: Str, advice: Str = "") -> Aircraft {
-  spelled(row, column, row.required(column), advice)
+  read_code(row, column, row.required(column), advice)
 }
 
 fn traffic(row: Row) -> Traffic? {
   kind = row.cell("traffic")
-  if kind.is_empty() { none } else { spelled(row, "traffic", kind) }
+  if kind.is_empty() { none } else { read_code(row, "traffic", kind) }
 }
 
 // Reads a type of aircraft or a kind of traffic. Case is ignored, so that a rule about the A380
 // can't miss an a380. If a character is refused, the message ends with `advice`.
-fn spelled(row: Row, column: Str, name: Str, advice: Str = "") -> Aircraft {
+fn read_code(row: Row, column: Str, name: Str, advice: Str = "") -> Code {
   if name.chars.first_where(c => Int(c) >= 128) is some(stray) {
     code = Int(stray).hex(4).upper_ascii()
     fail row.mistake("{column} should be in plain ASCII, but it has U+{code}{advice}")
   }
 
-  Aircraft.of(name.upper_ascii()) else fail row.mistake(
+  Code.of(name.upper_ascii()) else fail row.mistake(
     "{column} should have only letters, digits and hyphens, but it's {name}{advice}"
   )
 }

@@ -349,7 +349,7 @@ fn Market.add_broken_limits(edit self, problem: Problem, allowance: Int) {
 
   likely = @lanes.map(lane => {
     ids = lane.filter(slot => @shares[slot.id] > 0.01).map(slot => slot.id)
-    ids.filter(id => problem.choices[id].kind != 0)
+    ids.filter(id => problem.choices[id].group != 0)
   })
 
   last_work = @work + allowance
@@ -370,7 +370,7 @@ fn Market.add_limits_at_start(edit self, problem: Problem, choice: Choice, likel
 
   (stand, minute) = (choice.stand, choice.hold.from)
   for rivalry, (here, there) in problem.rivalries {
-    if not here[choice.kind] { continue }
+    if not here[choice.group] { continue }
     used_here = @used_at(problem, likely[stand], here, minute)
     for neighbor in problem.neighbors[stand] {
       @work += 1 + likely[neighbor].size / cheap_steps
@@ -382,14 +382,14 @@ fn Market.add_limits_at_start(edit self, problem: Problem, choice: Choice, likel
   }
 }
 
-fn is_among(choice: Choice, kinds: [Bool], minute: Int) -> Bool {
-  kinds[choice.kind] and choice.hold.from <= minute < choice.hold.until
+fn is_among(choice: Choice, groups: [Bool], minute: Int) -> Bool {
+  groups[choice.group] and choice.hold.from <= minute < choice.hold.until
 }
 
-fn Market.used_at(self, problem: Problem, ids: [Size], kinds: [Bool], minute: Int) -> F64 {
+fn Market.used_at(self, problem: Problem, ids: [Size], groups: [Bool], minute: Int) -> F64 {
   var used = 0.0
   for id in ids {
-    if is_among(problem.choices[id], kinds, minute) { used += @shares[id] }
+    if is_among(problem.choices[id], groups, minute) { used += @shares[id] }
   }
 
   used
@@ -414,19 +414,19 @@ fn Market.add_limit(
   @prices.push(0.0)
 }
 
-// The choices that put one of these kinds on a stand in that minute.
-fn Market.present(self, problem: Problem, stand: Size, kinds: [Bool], minute: Int) -> List<Size> {
+// The choices that put one of these groups on a stand in that minute.
+fn Market.present(self, problem: Problem, stand: Size, groups: [Bool], minute: Int) -> List<Size> {
   proved require are_by_end(problem, @by_end)
 
   claim has_no_repeat(result)
   claim every id in result {
     problem.choices.get(id) is some(choice)
       and choice.stand == stand
-      and kinds.get(choice.kind) == true
+      and groups.get(choice.group) == true
       and choice.hold.from <= minute < choice.hold.until
   }
 
-  @by_end[stand].filter(id => is_among(problem.choices[id], kinds, minute))
+  @by_end[stand].filter(id => is_among(problem.choices[id], groups, minute))
 }
 
 fn join_limit(edit limits_of: [List<u32>], _problem: Problem, members: [Size], limit: u32) {

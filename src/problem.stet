@@ -37,15 +37,17 @@ pub type Weights = [F64; goal_count]
 const planning_weights: Weights = [300, 30, 1, 1, 1]
 const repair_weights: Weights = [1500, 150, 50, 8, 1]
 
-pub data Choice { flight: Size, stand: Size, hold: Hold, kind: Size, points: Points }
+// Each type of aircraft that incompatible.csv lists has a group of its own, counted from 1. Group 0
+// has all the others, which may be beside anything.
+pub data Choice { flight: Size, stand: Size, hold: Hold, group: Size, points: Points }
 
 pub type Problem {
   pub readonly choices: List<Choice>,
   pub readonly choices_of: List<List<Size>>,  // for each flight, in the stands' order
   pub readonly neighbors: List<List<Size>>,   // for each stand
-  // For each pair of kinds. Kind 0 is for all the aircraft that may be beside any other.
+  // For each pair of groups.
   pub readonly incompatible: List<List<Bool>>,
-  // Pairs of sets of kinds, such that none in the first can be beside any in the second.
+  // Pairs of sets of groups, such that none in the first can be beside any in the second.
   pub readonly rivalries: List<(List<Bool>, List<Bool>)>,
   pub readonly is_first_plan: Bool,  // No flight had a stand before.
 }
@@ -79,7 +81,7 @@ pub spec fn Problem.clash(self, a: Int, b: Int) -> Bool {
   one.flight == other.flight
     or (max(one.hold.from, other.hold.from) < min(one.hold.until, other.hold.until)
       and (one.stand == other.stand
-        or (is_beside and are_rivals(@incompatible, one.kind, other.kind))))
+        or (is_beside and are_rivals(@incompatible, one.group, other.group))))
 }
 
 // Whether making choice `a` rules out choice `b`.
@@ -90,7 +92,7 @@ pub fn Problem.excludes(self, a: Size, b: Size) -> Bool {
   if one.flight == other.flight { return true }
   if not one.hold.overlaps(other.hold) { return false }
   one.stand == other.stand
-    or (@incompatible[one.kind][other.kind] and @neighbors[one.stand].has(other.stand))
+    or (@incompatible[one.group][other.group] and @neighbors[one.stand].has(other.stand))
 }
 
 // To the search's proofs, a plan is a list of the choices that it makes, which are its picks.
@@ -185,10 +187,10 @@ pub fn Problem.new(airport: Airport, flights: [Flight], before: [Size?]) -> Prob
   claim result.describes(airport, flights, before)
   claim offers_all(result.choices, airport, flights)
 
-  kinds = restricted_aircraft(airport, flights)
-  choices = fitting_choices(airport, flights, before, kinds)
-  incompatible = List.filled_by(kinds.size + 1, a => List.filled_by(kinds.size + 1, b => {
-    a > 0 and b > 0 and airport.are_incompatible(kinds[a - 1], kinds[b - 1])
+  listed = listed_types(airport, flights)
+  choices = fitting_choices(airport, flights, before, listed)
+  incompatible = List.filled_by(listed.size + 1, a => List.filled_by(listed.size + 1, b => {
+    a > 0 and b > 0 and airport.are_incompatible(listed[a - 1], listed[b - 1])
   }))
 
   Problem {
@@ -205,13 +207,13 @@ fn fitting_choices(
   airport: Airport,
   flights: [Flight],
   before: [Size?],
-  kinds: [Aircraft],
+  listed: [Aircraft],
 ) -> List<Choice> {
   claim every choice in result {
     choice.flight < flights.size
       and choice.stand < airport.stands.size
       and choice.hold == airport.stands[choice.stand].hold(flights[choice.flight])
-      and (choice.kind == 0 or kinds.get(choice.kind - 1) == flights[choice.flight].aircraft)
+      and (choice.group == 0 or listed.get(choice.group - 1) == flights[choice.flight].aircraft)
       and has_true_points(choice, flights, before)
   }
 
@@ -219,11 +221,11 @@ fn fitting_choices(
 
   var choices = List<Choice>()
   for f, flight in flights {
-    kind = kinds.find(flight.aircraft).map(at => at + 1) else 0
+    group = listed.find(flight.aircraft).map(at => at + 1) else 0
     for s, stand in airport.stands {
       if not stand.fits(flight) { continue }
       points = points_for(flight, before[f], s)
-      choices.push(Choice { flight: f, stand: s, hold: stand.hold(flight), kind, points })
+      choices.push(Choice { flight: f, stand: s, hold: stand.hold(flight), group, points })
     }
   }
 
@@ -258,7 +260,7 @@ pub fn Problem.keep_only(edit self, is_kept: [Bool]) {
   @choices = kept
 }
 
-fn restricted_aircraft(airport: Airport, flights: [Flight]) -> List<Aircraft> {
+fn listed_types(airport: Airport, flights: [Flight]) -> List<Aircraft> {
   var named = Set<Aircraft>()
   for (one, other) in airport.incompatible { named.extend([one, other]) }
   Set.of(flights.map(flight => flight.aircraft)).intersection(named).keys()
@@ -354,7 +356,7 @@ pub proof fn each_flight_counts_once(problem: Problem, picks: [Size], amounts: [
   sums.some_items(amounts, flights)
 }
 
-// Pairs each kind's rivals with all the kinds that can't be beside any of them.
+// Pairs each group's rivals with all the groups that can't be beside any of them.
 fn rivalries(incompatible: [List<Bool>]) -> List<(List<Bool>, List<Bool>)> {
   proved require every row in incompatible { row.size == incompatible.size }
 

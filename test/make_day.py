@@ -46,14 +46,14 @@ def make_day(folder, stand_count, flights_per_day, days, seed):
 
     flights = []
     for f in range(flights_per_day * days):
-        kind, span, _, shortest, longest = rng.choices(AIRCRAFT, [a[2] for a in AIRCRAFT])[0]
+        aircraft, span, _, shortest, longest = rng.choices(AIRCRAFT, [a[2] for a in AIRCRAFT])[0]
         hour = rng.choice([rng.gauss(8, 1.5), rng.gauss(18, 2), rng.uniform(5, 23), rng.uniform(5, 23)])
         arrives = f // flights_per_day * 1440 + int(hour * 12) * 5
         departs = arrives + rng.randrange(shortest, longest, 5)
         pier = rng.randrange(0, stand_count, PIER_SIZE)
         fitting = [s[0] for s in stands[pier:pier + PIER_SIZE] if s[1] >= span]
         preferred = " ".join(rng.sample(fitting, min(3, len(fitting))))
-        flights.append((f"F{f}", kind, span, clock(arrives), clock(departs), preferred))
+        flights.append((f"F{f}", aircraft, span, clock(arrives), clock(departs), preferred))
 
     delays = []
     for flight in rng.sample(flights, len(flights) // 10):

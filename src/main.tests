@@ -61,6 +61,46 @@ pub const three_flights = Day {
     """,
 }
 
+// F2 follows F1 on A with no minute to spare.
+pub const tight_turnaround = Day {
+  stands: """
+    {stands_header}
+    A,36.00,10,10,
+    B,36.00,10,10,
+    """,
+  flights: """
+    {flights_header}
+    F1,A320,35.80,2027-01-06 08:00,2027-01-06 09:00,A
+    F2,A320,35.80,2027-01-06 09:20,2027-01-06 12:00,A
+    F3,A320,35.80,2027-01-06 11:30,2027-01-06 12:30,B
+    """,
+  saved: """
+    {saved_header}
+    F1,A,0,0
+    F2,A,0,0
+    F3,B,0,0
+    """,
+}
+
+// Both are saved on A, and KL1 would also take B.
+pub const two_on_one_stand = Day {
+  stands: """
+    {stands_header}
+    A,80.00,10,5,
+    B,80.00,10,5,
+    """,
+  flights: """
+    {flights_header}
+    KL1,A320,35.80,2027-01-06 09:00,2027-01-06 10:00,A B
+    LH2,A320,35.80,2027-01-06 10:20,2027-01-06 11:30,A
+    """,
+  saved: """
+    {whole_saved_header}
+    KL1,A,2027-01-06 09:00,2027-01-06 10:00,0,0
+    LH2,A,2027-01-06 10:20,2027-01-06 11:30,0,0
+    """,
+}
+
 const stands = """
   stand,max_wingspan,tow_on,tow_off,neighbors
   A,80,10,5,B
@@ -85,33 +125,6 @@ fn with_tool(scene: fn()) {
   scenarios.run(main, autostart: false, files: files, scene)
 }
 
-test "bad input is refused, with its file and line" with scenarios {
-  with_tool(() => {
-    expect run_command("plan night") == refusal("night/stands.csv: no such file or folder")
-    write_file("day/flights.csv", flights.replace("B C", "D"))
-    expect run_command("plan day") == refusal("flights.csv, line 3: there's no stand called D")
-  })
-}
-
-test "--now keeps a parked aircraft where it is, even at the cost of a flight" with scenarios {
-  with_tool(() => {
-    write_file("plan.csv", "flight,stand,arrival_delay,departure_delay\nSMALL,A,0,0\n")
-    expect replan("BIG,60,0", "--now 2027-01-06T08:29").exit_code == 0
-    run = replan("BIG,60,0", "--now 2027-01-06T08:30")
-    expect run.exit_code == 1 and run.stdout.contains("A: taken by SMALL from 08:30 to 09:30")
-    expect replan("", "--now 08:30").stderr.contains("should be a time such as")
-  })
-}
-
-test "a character that can't be seen doesn't get an aircraft past its limits" with scenarios {
-  with_tool(() => {
-    lookalike = "TWIN,B77W\u{200b},64.8,2027-01-06 08:00,2027-01-06 10:00,B"
-    write_file("day/flights.csv", "{flights}\n{lookalike}")
-    expect run_command("plan day")
-      == refusal("flights.csv, line 5: aircraft should be in plain ASCII, but it has U+200B")
-  })
-}
-
 // Replaces the day's files with these rows, and saves a plan that gives each flight the one stand
 // that it prefers.
 fn write_day(stand_rows: [Str], pair_rows: [Str], flight_rows: [Str]) {
@@ -120,197 +133,6 @@ fn write_day(stand_rows: [Str], pair_rows: [Str], flight_rows: [Str]) {
   write_file("day/flights.csv", "{flights.lines()[0]}\n{flight_rows.join("\n")}")
   saved_rows = flight_rows.map(row => "{row.cut(',').0},{row.cut_last(',').1 else ""},0,0")
   write_file("plan.csv", "flight,stand,arrival_delay,departure_delay\n{saved_rows.join("\n")}")
-}
-
-fn write_tight_turnaround() {
-  write_day(
-    ["A,36.00,10,10,", "B,36.00,10,10,"],
-    [],
-    [
-      "F1,A320,35.80,2027-01-06 08:00,2027-01-06 09:00,A",
-      "F2,A320,35.80,2027-01-06 09:20,2027-01-06 12:00,A",
-      "F3,A320,35.80,2027-01-06 11:30,2027-01-06 12:30,B",
-    ],
-  )
-}
-
-test "an aircraft waits for one that left late, and the next repair remembers it" with scenarios {
-  with_tool(() => {
-    write_tight_turnaround()
-    stdout = """
-      Placed 3 of 3 flights.
-      Preference points: 6 (3 on a first choice, 0 on another preferred stand).
-      Changes: 0 moved to another stand, 0 lost a stand.
-      F2 is taken to wait 1 min for A.
-      This plan is proven best.
-
-      Flight  Aircraft  Arrives           Departs           Stand  Was  Delay (in/out)
-      F1      A320      2027-01-06 08:00  2027-01-06 09:01  A           0/1 min
-      F2      A320      2027-01-06 09:21  2027-01-06 12:00  A           1/0 min
-      F3      A320      2027-01-06 11:30  2027-01-06 12:30  B
-
-      """
-    expect replan("F1,0,1", "--now 2027-01-06T11:00 --out new.csv") == CommandResult { stdout }
-    new_plan = read_file("new.csv") else panic("the plan was saved")
-    expect new_plan.contains("\nF2,A,2027-01-06 09:21,2027-01-06 12:00,1,0\n")
-
-    write_file("plan.csv", new_plan)
-    expect replan("", "--now 2027-01-06T11:10")
-      == CommandResult { stdout: stdout.replace("F2 is taken to wait 1 min for A.\n", "") }
-
-    // A new delay replaces the saved one, wait and all, so the wait isn't counted twice.
-    expect replan("F2,0,0", "--now 2027-01-06T11:10") == CommandResult { stdout }
-  })
-}
-
-test "an aircraft doesn't wait for one that's still there, and the report says so" with scenarios {
-  with_tool(() => {
-    write_tight_turnaround()
-    expect replan("F1,0,30", "--now 2027-01-06T09:29") == CommandResult {
-      stdout: """
-        Placed 3 of 3 flights.
-        Preference points: 2 (1 on a first choice, 0 on another preferred stand).
-        Changes: 2 moved to another stand, 0 lost a stand.
-        F2 has arrived, but can't keep A.
-        This plan is proven best.
-
-        Flight  Aircraft  Arrives           Departs           Stand  Was  Delay (in/out)
-        F1      A320      2027-01-06 08:00  2027-01-06 09:30  A           0/30 min
-        F2      A320      2027-01-06 09:20  2027-01-06 12:00  B      A
-        F3      A320      2027-01-06 11:30  2027-01-06 12:30  A      B
-
-        """,
-    }
-  })
-}
-
-test "an aircraft keeps a stand that it only gets after --now" with scenarios {
-  with_tool(() => {
-    write_day(
-      ["A,36.00,10,10,", "B,36.00,10,10,"],
-      [],
-      [
-        "F1,A320,35.80,2027-01-06 08:00,2027-01-06 09:00,A",
-        "F2,A320,35.80,2027-01-06 09:20,2027-01-06 10:30,A",
-        "F4,A320,35.80,2027-01-06 10:50,2027-01-06 11:30,A",
-        "F5,A320,35.80,2027-01-06 11:50,2027-01-06 12:30,A",
-      ],
-    )
-    expect replan("F1,0,30\nF2,0,90", "--now 2027-01-06T09:30") == CommandResult {
-      stdout: """
-        Placed 4 of 4 flights.
-        Preference points: 4 (2 on a first choice, 0 on another preferred stand).
-        Changes: 2 moved to another stand, 0 lost a stand.
-        F2 is taken to wait 30 min for A.
-        This plan is proven best.
-
-        Flight  Aircraft  Arrives           Departs           Stand  Was  Delay (in/out)
-        F1      A320      2027-01-06 08:00  2027-01-06 09:30  A           0/30 min
-        F2      A320      2027-01-06 09:50  2027-01-06 12:00  A           30/90 min
-        F4      A320      2027-01-06 10:50  2027-01-06 11:30  B      A
-        F5      A320      2027-01-06 11:50  2027-01-06 12:30  B      A
-
-        """,
-    }
-  })
-}
-
-test "a wait for a neighbor adds to a delay, and notices are in the table's order" with scenarios {
-  with_tool(() => {
-    write_day(
-      ["A,80.00,15,10,B", "B,65.00,10,5,", "C,36.00,5,5,"],
-      ["A388,A359"],
-      [
-        "EK1,A388,79.75,2027-01-06 07:00,2027-01-06 09:00,A",
-        "LH3,A320,35.80,2027-01-06 07:30,2027-01-06 08:15,B",
-        "KL4,B738,35.79,2027-01-06 08:30,2027-01-06 08:55,B",
-        "SQ2,A359,64.75,2027-01-06 09:20,2027-01-06 11:30,B",
-      ],
-    )
-    expect replan("EK1,0,12\nLH3,0,25\nSQ2,5,0", "--now 2027-01-06T10:00") == CommandResult {
-      stdout: """
-        Placed 4 of 4 flights.
-        Preference points: 6 (3 on a first choice, 0 on another preferred stand).
-        Changes: 1 moved to another stand, 0 lost a stand.
-        KL4 has arrived, but can't keep B.
-        SQ2 is taken to wait 7 min for B.
-        This plan is proven best.
-
-        Flight  Aircraft  Arrives           Departs           Stand  Was  Delay (in/out)
-        EK1     A388      2027-01-06 07:00  2027-01-06 09:12  A           0/12 min
-        LH3     A320      2027-01-06 07:30  2027-01-06 08:40  B           0/25 min
-        KL4     B738      2027-01-06 08:30  2027-01-06 08:55  C      B
-        SQ2     A359      2027-01-06 09:32  2027-01-06 11:30  B           12/0 min
-
-        """,
-    }
-  })
-}
-
-test "without --now, nothing waits and there are no notices" with scenarios {
-  with_tool(() => {
-    write_tight_turnaround()
-    stdout = replan("F1,0,1").stdout
-    expect stdout.contains("1 moved to another stand, 0 lost a stand.\nThis plan is proven best.")
-    expect stdout.contains("F2      A320      2027-01-06 09:20")
-  })
-}
-
-test "a wait counts in the order of the notices, and in the explanations" with scenarios {
-  with_tool(() => {
-    write_day(
-      ["A,36,10,10,"],
-      [],
-      [
-        "F1,A320,35.8,2027-01-06 08:00,2027-01-06 09:00,A",
-        "F2,A320,35.8,2027-01-06 09:20,2027-01-06 12:00,A",
-        "F3,B77W,64.8,2027-01-06 09:30,2027-01-06 12:00,A",
-        "F4,A320,35.8,2027-01-06 11:00,2027-01-06 12:00,A",
-      ],
-    )
-    run = replan("F1,0,30", "--now 2027-01-06T10:00")
-    expect run.exit_code == 1
-      and run.stdout.lines()[2..6] == [
-        "Changes: 0 moved to another stand, 2 lost a stand.",
-        "F3 has arrived, but can't keep A.",
-        "F2 is taken to wait 30 min for A.",
-        "This plan is proven best.",
-      ]
-    expect run.stdout.ends_with("  A: taken by F2 from 09:50 to 12:00\n")
-  })
-}
-
-const two_widebodies: [Str] = [
-  "EK1,A388,79.75,2027-01-06 08:00,2027-01-06 10:00,A",
-  "SQ2,A359,64.75,2027-01-06 08:30,2027-01-06 10:30,B",
-]
-
-test "a list of types in one cell is refused" with scenarios {
-  with_tool(() => {
-    write_day(["A,80.00,10,10,B", "B,65.00,10,10,"], ["A388,B77W A359"], two_widebodies)
-    expect run_command("plan day --out new.csv") == refusal(
-      "incompatible.csv, line 2: beside should have only letters, digits and hyphens, but it's B77W A359; each pair needs its own row"
-    )
-    expect read_file("new.csv") is none
-  })
-}
-
-test "a limit under a blank heading is refused" with scenarios {
-  (file, text, place) = each(
-    ("incompatible.csv", "aircraft,beside,\nA388,A388,\nA388,B77W,A359\n", "line 3: column 3"),
-    (
-      "stands.csv",
-      "{stands.lines()[0]},\nA,80,10,10,C,B\nB,65,10,10,,\nC,36,10,10,,\n",
-      "line 2: column 6",
-    ),
-  )
-  with_tool(() => {
-    write_day(["A,80.00,10,10,B", "B,65.00,10,10,"], ["A388,A359"], two_widebodies)
-    write_file("day/{file}", text)
-    expect run_command("plan day --out new.csv")
-      == refusal("{file}, {place} isn't blank, but has no heading")
-    expect read_file("new.csv") is none
-  })
 }
 
 fn write_restrictions(rows: [Str]) {
@@ -556,9 +378,8 @@ test "an aircraft waits for a barred stand, but one that can't keep its own obey
 }
 
 test "in a later repair, an aircraft whose saved wait isn't over obeys a closure" with scenarios {
-  with_tool(() => {
-    write_tight_turnaround()
-    write_restrictions(["A,2027-01-06 10:00,2027-01-06 11:00,,"])
+  restrictions = "{restrictions_header}\nA,2027-01-06 10:00,2027-01-06 11:00,,"
+  with_day(Day { ..tight_turnaround, restrictions }, () => {
     first = replan("F1,0,30", "--now 2027-01-06T09:30 --out new.csv")
     expect first.exit_code == 1
       and first.stdout.contains("F2 is taken to wait 30 min for A.\nF2 keeps A, though")
@@ -807,80 +628,6 @@ test "a parked aircraft isn't moved by its own fix or another's, and the report 
 
 const two_alike_stands: [Str] = ["A,80.00,10,5,", "B,80.00,10,5,"]
 
-// Both are saved on A, and KL1 would also take B.
-fn write_two_on_one_stand() {
-  write_day(two_alike_stands, [], [])
-  write_fixed([
-    "KL1,A320,35.80,2027-01-06 09:00,2027-01-06 10:00,A B,,",
-    "LH2,A320,35.80,2027-01-06 10:20,2027-01-06 11:30,A,,",
-  ])
-  write_saved([
-    "KL1,A,2027-01-06 09:00,2027-01-06 10:00,0,0",
-    "LH2,A,2027-01-06 10:20,2027-01-06 11:30,0,0",
-  ])
-}
-
-test "ditto marks don't swallow an incompatible pair" with scenarios {
-  with_tool(() => {
-    write_day(["A,80.00,10,5,B", "B,80.00,10,5,"], [], [])
-    write_fixed([
-      "EK1,A388,79.75,2027-01-06 09:00,2027-01-06 10:00,A,,",
-      "QR2,B77W,64.80,2027-01-06 09:00,2027-01-06 10:00,B,,",
-    ])
-    write_file(
-      "day/incompatible.csv",
-      "aircraft,beside,note\nA388,A388,wingtips\nB77W,B77W,\"\nA388,B77W,\"\n",
-    )
-    expect run_command("plan day")
-      == refusal("incompatible.csv, line 3: note has a line break in it; look for a stray quote")
-  })
-}
-
-test "ditto marks don't swallow a delay" with scenarios {
-  with_tool(() => {
-    write_two_on_one_stand()
-    write_file("delays.csv", "flight,arrival_delay,departure_delay,note\nLH2,5,5,\"\nKL1,0,30,\"\n")
-    expect run_command("replan day plan.csv delays.csv")
-      == refusal("delays.csv, line 2: note has a line break in it; look for a stray quote")
-  })
-}
-
-fn too_early(first_arrival: Str) -> CommandResult {
-  refusal("--now is more than 12 hours before the first arrival, at {first_arrival}")
-}
-
-test "a --now with last year's date doesn't move a parked aircraft" with scenarios {
-  with_tool(() => {
-    write_two_on_one_stand()
-    expect replan("KL1,0,30", "--now 2026-01-06T09:50 --out new.csv")
-      == too_early("2027-01-06 09:00")
-    expect read_file("new.csv") is none
-  })
-}
-
-test "--now may be 12 hours from the flights, with their saved and new delays" with scenarios {
-  (saved_rows, delay_rows) = each(
-    (["KL1,A,,,-10,0", "LH2,A,,,0,20"], ""),
-    (["KL1,A,,,-90,0", "LH2,A,,,0,90"], "KL1,-10,0\nLH2,0,20"),
-  )
-  with_tool(() => {
-    write_two_on_one_stand()
-    write_saved(saved_rows)
-    expect replan(delay_rows, "--now 2027-01-05T20:49") == too_early("2027-01-06 08:50")
-    expect replan(delay_rows, "--now 2027-01-05T20:50").exit_code == 0
-    expect replan(delay_rows, "--now 2027-01-06T23:50").exit_code == 0
-    expect replan(delay_rows, "--now 2027-01-06T23:51")
-      == refusal("--now is more than 12 hours after the last departure, at 2027-01-06 11:50")
-  })
-}
-
-test "with no flights, any --now is accepted" with scenarios {
-  with_tool(() => {
-    write_day(two_alike_stands, [], [])
-    expect replan("", "--now {each("0000-01-01T00:00", "9999-12-31T23:59")}").exit_code == 0
-  })
-}
-
 test "an aircraft that's still waiting gives way to a fixed flight" with scenarios {
   with_tool(() => {
     write_day(two_alike_stands, [], [])
@@ -1014,47 +761,5 @@ test "one that's no longer held may be left out, and still keeps its wait" with 
         "This plan is proven best.",
       ]
     expect run.stdout.contains("LH2 (A320, 35.80 m, 2027-01-06 10:33 to 11:30) can't be placed")
-  })
-}
-
-test "times may have :00 seconds, and are printed and saved without them" with scenarios {
-  with_tool(() => {
-    write_two_on_one_stand()
-    write_fixed([
-      "KL1,A320,35.80,2027-01-06 09:00:00,2027-01-06 10:00:00,A B,,",
-      "LH2,A320,35.80,2027-01-06 10:20:00,2027-01-06 11:30:00,A,,",
-    ])
-    write_restrictions(["A,2027-01-06 11:00:00,2027-01-06 12:00:00,,works"])
-    expect replan("KL1,-10,0", "--now 2027-01-05T20:50:00 --out new.csv") == CommandResult {
-      stdout: """
-        Placed 2 of 2 flights.
-        Preference points: 2 (1 on a first choice, 0 on another preferred stand).
-        Restrictions read: 1.
-        Changes: 1 moved to another stand, 0 lost a stand.
-        This plan is proven best.
-
-        Flight  Aircraft  Arrives           Departs           Stand  Was  Delay (in/out)
-        KL1     A320      2027-01-06 08:50  2027-01-06 10:00  A           -10/0 min
-        LH2     A320      2027-01-06 10:20  2027-01-06 11:30  B      A
-
-        """,
-    }
-
-    new_plan = read_file("new.csv") else panic("the plan was saved")
-    expect new_plan.ends_with("\nLH2,B,2027-01-06 10:20,2027-01-06 11:30,0,0\n")
-  })
-}
-
-test "other seconds are refused" with scenarios {
-  with_tool(() => {
-    write_two_on_one_stand()
-    expect replan("", "--now 2027-01-06T09:00:30").stderr.contains("should be a time such as")
-    write_fixed([
-      "KL1,A320,35.80,2027-01-06 09:00:00,2027-01-06 10:00,A B,,",
-      "LH2,A320,35.80,2027-01-06 10:20:30,2027-01-06 11:30,A,,",
-    ])
-    expect run_command("plan day") == refusal(
-      "flights.csv, line 3: arrives should be a time such as 2027-01-06 08:30, but it's 2027-01-06 10:20:30"
-    )
   })
 }

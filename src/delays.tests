@@ -1,8 +1,7 @@
-fn delayed(lists: [Str]) -> List<(Int, Int)> {
-  var flights = ["F", "G"].map(name => {
-    Flight { name, aircraft: "A320", wingspan: 36, arrives: 100, departs: 160 }
-  })
+import ./samples { stay }
 
+fn delayed(lists: [Str]) -> List<(Int, Int)> {
+  var flights = ["F", "G"].map(name => stay(100, 160, name))
   for rows in lists {
     apply(edit flights, parse("d", "flight,arrival_delay,departure_delay\n{rows}"))
   }

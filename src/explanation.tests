@@ -1,8 +1,5 @@
 import ./airport { Airport }
-
-fn stay(name: Str, arrives: Int, departs: Int) -> Flight {
-  Flight { name, aircraft: "A320", wingspan: 35.8, arrives, departs }
-}
+import ./samples { stay }
 
 fn explain_last(stands: [Stand], flights: [Flight]) -> Text {
   var plan = Plan.new(Airport { stands }, flights)
@@ -16,7 +13,11 @@ test "every flight in the way is named, and stands with one reason share a line"
     Stand { name: "A", max_wingspan: 36, tow_on: 10, tow_off: 5 },
     Stand { name: "S2", max_wingspan: 30 },
   ]
-  flights = [stay("EARLY", -60, 70), stay("LATE", 120, 1500), stay("F", 60, 120)]
+  flights = [
+    stay(-60, 70, name: "EARLY"),
+    stay(120, 1500, name: "LATE"),
+    stay(60, 120, wingspan: 35.8),
+  ]
   expect explain_last(stands, flights).lines() == [
     "F (A320, 35.80 m, 1970-01-01 01:00 to 02:00) can't be placed:",
     "  S1, S2: too small, at 30.00 m",
@@ -25,10 +26,10 @@ test "every flight in the way is named, and stands with one reason share a line"
   ]
 }
 
-expect explain_last([], [stay("F", 0, 1)]).ends_with("placed:\n  the airport has no stands\n")
+expect explain_last([], [stay(0, 1)]).ends_with("placed:\n  the airport has no stands\n")
 
 test "a flight that has stayed overnight doesn't seem to have left the day before" {
-  flights = [stay("NIGHT", 480, 1440 + 600), stay("F", 1440 + 540, 1440 + 660)]
+  flights = [stay(480, 1440 + 600, name: "NIGHT"), stay(1440 + 540, 1440 + 660, wingspan: 35.8)]
   expect explain_last([Stand { name: "A", max_wingspan: 36 }], flights).lines() == [
     "F (A320, 35.80 m, 1970-01-02 09:00 to 11:00) can't be placed:",
     "  A: taken by NIGHT from 1970-01-01 08:00 to 1970-01-02 10:00",
@@ -49,9 +50,9 @@ fn read_stay(text: Str, day: Str) -> List<Minute?> {
 }
 
 test "the times of a flight in the way read back as they are" (at: WithinDays, length: WithinDays) {
-  rival = stay("R", at, at + length.abs() + 1)
+  rival = stay(at, at + length.abs() + 1, name: "R")
   stand = Stand { name: "A", max_wingspan: 36, tow_on: 10_000 }  // So the two always clash.
-  text = explain_last([stand], [rival, stay("F", 600, 660)])
+  text = explain_last([stand], [rival, stay(600, 660)])
   (_, some(rest)) = text.cut_text("taken by R from ") else panic("R is in the way")
   expect read_stay(rest.cut('(').0.trim(), "1970-01-01") == [rival.arrives, rival.departs]
 }
@@ -67,7 +68,7 @@ test "a restriction gives whichever it has of its kinds, start, end and reason" 
     Restriction { from: 120, reason: "works" },
   ]
   stand = Stand { name: "A", max_wingspan: 36, tow_on: 10, tow_off: 5, restrictions }
-  expect explain_last([stand], [stay("F", 60, 120)]).lines()[1].split_text("; ").list() == [
+  expect explain_last([stand], [stay(60, 120)]).lines()[1].split_text("; ").list() == [
     "  A: only for MAIL or INT or CARGO from 1970-01-01 00:00 until 1970-01-02 01:00 (customs)",
     "closed",
     "closed until 1970-01-01 01:01",
@@ -83,10 +84,10 @@ test "a fixed flight's other stands only give the fix, whatever else rules them 
     Stand { name: "A", max_wingspan: 36 },
     Stand { name: "B", max_wingspan: 36 },
   ]
-  expect explain_last(stands, [stay("G", 0, 70), Flight { ..stay("F", 60, 120), fixed: 1 }]).lines()
-    == [
-      "F (A320, 35.80 m, 1970-01-01 01:00 to 02:00) can't be placed:",
-      "  S, B: the flight is fixed to A",
-      "  A: taken by G from 00:00 to 01:10",
-    ]
+  flights = [stay(0, 70, name: "G"), stay(60, 120, wingspan: 35.8, fixed: 1)]
+  expect explain_last(stands, flights).lines() == [
+    "F (A320, 35.80 m, 1970-01-01 01:00 to 02:00) can't be placed:",
+    "  S, B: the flight is fixed to A",
+    "  A: taken by G from 00:00 to 01:10",
+  ]
 }

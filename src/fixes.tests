@@ -1,8 +1,5 @@
 import ./airport { Airport, Flight, Stand }
-
-fn fixed_stay(stand: Size, arrives: Int, departs: Int) -> Flight {
-  Flight { name: "F", aircraft: "A320", wingspan: 36, arrives, departs, fixed: stand }
-}
+import ./samples { stay }
 
 // The stands that are pinned before the search. A and B are neighbors.
 fn pinned(flights: List<Flight>) -> List<Size?> {
@@ -16,14 +13,14 @@ fn pinned(flights: List<Flight>) -> List<Size?> {
 }
 
 test "fixed flights are placed before the search, unless they're in each other's way" {
-  first = fixed_stay(0, 0, 60)
-  expect pinned([first, fixed_stay(0, 65, 90), fixed_stay(1, 0, 60)]) == [0, 0, 1]
-  expect pinned([first, fixed_stay(0, 64, 90), fixed_stay(1, 0, 60)]) == [none, none, 1]
-  expect pinned([first, Flight { ..fixed_stay(1, 0, 60), aircraft: "E190" }]) == [none, none]
+  first = stay(0, 60, fixed: 0)
+  expect pinned([first, stay(65, 90, fixed: 0), stay(0, 60, fixed: 1)]) == [0, 0, 1]
+  expect pinned([first, stay(64, 90, fixed: 0), stay(0, 60, fixed: 1)]) == [none, none, 1]
+  expect pinned([first, stay(0, 60, aircraft: "E190", fixed: 1)]) == [none, none]
 }
 
 test "a flight that isn't fixed, or can't have its stand, doesn't compete" {
-  first = fixed_stay(0, 0, 60)
+  first = stay(0, 60, fixed: 0)
   expect pinned([each(Flight { ..first, fixed: none }, Flight { ..first, wingspan: 65 }), first])
     == [none, 0]
 }

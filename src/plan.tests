@@ -1,4 +1,5 @@
 import ./airport { Restriction }
+import ./samples { stay }
 
 // A and B are neighbors, though only A says so. C stands alone.
 fn apron() -> Airport {
@@ -10,10 +11,6 @@ fn apron() -> Airport {
     ],
     incompatible: Set.of([("B777", "A350")]),
   }
-}
-
-fn flight(aircraft: Str, arrives: Int, departs: Int) -> Flight {
-  Flight { name: "{aircraft} at {arrives}", aircraft, wingspan: 36, arrives, departs }
 }
 
 // Returns what keeps the second flight off `stand` once the first is on `first_stand`.
@@ -31,38 +28,38 @@ fn obstacles_after(
 }
 
 test "wings may be as wide as the stand, and no wider" {
-  exact = flight("A320", 0, 60)
+  exact = stay(0, 60)
   plan = Plan.new(apron(), [exact, Flight { ..exact, wingspan: 36.01 }])
   expect plan.obstacles(0, 2).is_empty()
   expect plan.obstacles(1, 2) == [:too_small]
 }
 
 test "both tow buffers have to fit between two flights" {
-  first = flight("A320", 100, 160)
-  expect obstacles_after(first, 0, flight("A320", 175, 200), 0).is_empty()
-  expect obstacles_after(first, 0, flight("A320", 174, 200), 0) == [:taken_by(0)]
-  expect obstacles_after(first, 0, flight("A320", 50, 85), 0).is_empty()
-  expect obstacles_after(first, 0, flight("A320", 50, 86), 0) == [:taken_by(0)]
+  first = stay(100, 160)
+  expect obstacles_after(first, 0, stay(175, 200), 0).is_empty()
+  expect obstacles_after(first, 0, stay(174, 200), 0) == [:taken_by(0)]
+  expect obstacles_after(first, 0, stay(50, 85), 0).is_empty()
+  expect obstacles_after(first, 0, stay(50, 86), 0) == [:taken_by(0)]
 }
 
 test "incompatible aircraft aren't neighbors for a minute, whichever comes first" {
   (one, other) = each(("B777", "A350"), ("A350", "B777"))
-  first = flight(one, 100, 160)
-  expect obstacles_after(first, 0, flight(other, 167, 200), 1).is_empty()
-  expect obstacles_after(first, 0, flight(other, 166, 200), 1) == [:beside(0)]
-  expect obstacles_after(first, 1, flight(other, 173, 200), 0).is_empty()
-  expect obstacles_after(first, 1, flight(other, 172, 200), 0) == [:beside(0)]
+  first = stay(100, 160, aircraft: one)
+  expect obstacles_after(first, 0, stay(167, 200, aircraft: other), 1).is_empty()
+  expect obstacles_after(first, 0, stay(166, 200, aircraft: other), 1) == [:beside(0)]
+  expect obstacles_after(first, 1, stay(173, 200, aircraft: other), 0).is_empty()
+  expect obstacles_after(first, 1, stay(172, 200, aircraft: other), 0) == [:beside(0)]
 }
 
 test "other aircraft may be neighbors, and incompatible ones may be further apart" {
-  first = flight("B777", 100, 160)
-  expect obstacles_after(first, 0, flight("B777", 100, 160), 1).is_empty()
-  expect obstacles_after(first, 0, flight("A350", 100, 160), 2).is_empty()
+  first = stay(100, 160, aircraft: "B777")
+  expect obstacles_after(first, 0, stay(100, 160, aircraft: "B777"), 1).is_empty()
+  expect obstacles_after(first, 0, stay(100, 160, aircraft: "A350"), 2).is_empty()
 }
 
 test "a flight that's left out has every stand ruled out" {
-  wide = Flight { ..flight("A350", 130, 170), wingspan: 64.75 }
-  var plan = Plan.new(apron(), [flight("B777", 100, 140), flight("A320", 160, 200), wide])
+  wide = stay(130, 170, aircraft: "A350", wingspan: 64.75)
+  var plan = Plan.new(apron(), [stay(100, 140, aircraft: "B777"), stay(160, 200), wide])
   plan.fill()
   expect plan.stand_of == [0, 0, none]
   expect plan.explain(2) == [[:taken_by(0), :taken_by(1)], [:beside(0)], [:too_small]]
@@ -82,24 +79,24 @@ fn is_kept_off(restriction: Restriction, visitor: Flight) -> Bool {
 
 test "a closure bars a flight whose tow buffer shares a minute with it" {
   closure = Restriction { from: 100, until: 200 }
-  expect not is_kept_off(closure, flight("A320", 50, 95))
-  expect is_kept_off(closure, flight("A320", 50, 96))
-  expect is_kept_off(closure, flight("A320", 50, 250))
-  expect is_kept_off(closure, flight("A320", 209, 250))
-  expect not is_kept_off(closure, flight("A320", 210, 250))
+  expect not is_kept_off(closure, stay(50, 95))
+  expect is_kept_off(closure, stay(50, 96))
+  expect is_kept_off(closure, stay(50, 250))
+  expect is_kept_off(closure, stay(209, 250))
+  expect not is_kept_off(closure, stay(210, 250))
 }
 
 test "a closure with no start or no end covers even a tow buffer that's off the calendar" {
   (first, last) = (clock.first_minute, clock.last_minute)
-  expect is_kept_off(Restriction { until: first }, flight("A320", first, 0))
-  expect not is_kept_off(Restriction { until: first }, flight("A320", first + 10, 0))
-  expect is_kept_off(Restriction { from: last }, flight("A320", 0, last))
-  expect not is_kept_off(Restriction { from: last }, flight("A320", 0, last - 5))
+  expect is_kept_off(Restriction { until: first }, stay(first, 0))
+  expect not is_kept_off(Restriction { until: first }, stay(first + 10, 0))
+  expect is_kept_off(Restriction { from: last }, stay(0, last))
+  expect not is_kept_off(Restriction { from: last }, stay(0, last - 5))
 }
 
 test "a reserved stand takes just the traffic that's listed, and a closed one takes none" {
   reserved = Restriction { only: ["INT", "CARGO"] }
-  blank = flight("A320", 0, 60)
+  blank = stay(0, 60)
   expect not is_kept_off(reserved, Flight { ..blank, traffic: "INT" })
   expect not is_kept_off(reserved, Flight { ..blank, traffic: "CARGO" })
   expect is_kept_off(reserved, Flight { ..blank, traffic: "DOM" })
@@ -108,7 +105,7 @@ test "a reserved stand takes just the traffic that's listed, and a closed one ta
 }
 
 test "a barred stand gives each restriction and no flights, unless it's too small" {
-  domestic = Flight { ..flight("A320", 0, 60), traffic: "DOM" }
+  domestic = Flight { ..stay(0, 60), traffic: "DOM" }
   var plan = restricted(
     [Restriction { only: ["INT"] }, Restriction { only: ["DOM", "INT"] }, Restriction { from: 60 }],
     [
@@ -124,7 +121,7 @@ test "a barred stand gives each restriction and no flights, unless it's too smal
 }
 
 test "a fixed flight is given no other stand, even if it can't have its own" {
-  fixed = Flight { ..flight("A320", 0, 60), fixed: 1 }
+  fixed = stay(0, 60, fixed: 1)
   var plan = Plan.new(apron(), [fixed, fixed, Flight { ..fixed, wingspan: 65, fixed: 2 }])
   plan.fill()
   expect plan.stand_of == [1, none, none] and not plan.move(0, 0)
@@ -132,4 +129,4 @@ test "a fixed flight is given no other stand, even if it can't have its own" {
   expect plan.explain(2) == [[:fixed_to(2)], [:fixed_to(2)], [:too_small]]
 }
 
-expect is_kept_off(Restriction {}, Flight { ..flight("A320", 0, 60), fixed: 0 })
+expect is_kept_off(Restriction {}, stay(0, 60, fixed: 0))

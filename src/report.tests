@@ -1,9 +1,6 @@
-import ./airport { Airport, Flight, Restriction, Stand, Wingspan }
+import ./airport { Airport, Restriction, Stand, Wingspan }
 import ./model
-
-fn stay(wingspan: Wingspan) -> Flight {
-  Flight { name: "F", aircraft: "X", wingspan, arrives: 0, departs: 60 }
-}
+import ./samples { stay }
 
 test "an unproven verdict says what's settled, and how much better a plan could be" {
   expect verdict_text(:unproven(:placed, 2), is_repair: false).lines() == [
@@ -29,7 +26,7 @@ test "an unproven verdict says what's settled, and how much better a plan could 
 test "a repair that moves two flights to save a third's stand doesn't claim the fewest changes" {
   sizes: List<Wingspan> = [80, 65, 36]
   apron = Airport { stands: sizes.map(size => Stand { name: "S", max_wingspan: size }) }
-  flights = [stay(80), stay(65), stay(36), stay(36)]
+  flights = [stay(0, 60, wingspan: 80), stay(0, 60, wingspan: 65), stay(0, 60), stay(0, 60)]
   before: List<Size?> = [0, 0, 1, none]
   solution = solve.solve(apron, flights, before, none, 1)
   best = solution.plan
@@ -76,7 +73,7 @@ test "an aircraft that keeps a barred stand gets one line, for its hold after an
     Restriction { from: 70, only: ["INT"] },
   ]
   apron = Airport { stands: [Stand { name: "A", max_wingspan: 36, restrictions }] }
-  flights = [Flight { ..stay(36), name: "G", arrives: 30, departs: 120 }, stay(36)]
+  flights = [stay(30, 120, name: "G"), stay(0, 60)]
   before: List<Size?> = [0, 0]
   expect report(solve.solve(apron, flights, before, 60, 1), before).lines()[3..7] == [
     "F keeps A, though it's closed until 1970-01-01 01:00.",

@@ -1,5 +1,6 @@
 import ./airport { Airport, Stand }
 import ./model
+import ./samples { stay }
 import ./solve
 
 test "a verdict is true however soon the search stops" {
@@ -18,11 +19,8 @@ test "a verdict is true however soon the search stops" {
 
 test "a dive keeps one of two fixed flights that clash, however many others could use the stand" {
   airport = Airport { stands: ["A", "B"].map(name => Stand { name, max_wingspan: 36 }) }
-  long = Flight { name: "F", aircraft: "A320", wingspan: 36, arrives: 0, departs: 999, fixed: 0 }
-  flights = [long, long] + List.filled_by(60, f => {
-    Flight { ..long, arrives: 10 * f, departs: 10 * f + 20, fixed: none }
-  })
-
+  long = stay(0, 999, fixed: 0)
+  flights = [long, long] + List.filled_by(60, f => stay(10 * f, 10 * f + 20))
   problem = Problem.new(airport, flights, List<Size?>.filled(flights.size, none))
   expect dive.dive(problem, 200).score[..2] == [0, 60]
   expect dive_with_fixes(problem, 200, first_board(problem)).score[..2] == [1, 31]

@@ -1,5 +1,6 @@
 import ./airport { Stand }
 import ./model
+import ./samples { stay }
 
 // What the search is given for a day, if no flight is placed before it starts.
 pub fn narrowed_problem(day: model.Day) -> Problem {
@@ -123,13 +124,12 @@ test "a day with fixes gets the best plan among those that meet the most, which 
 
 test "a fixed flight that the search missed still gets its stand, and only those in its way lose" {
   airport = Airport { stands: [Stand { name: "A", max_wingspan: 36 }] }
-  stay = Flight { name: "F", aircraft: "A320", wingspan: 36, arrives: 0, departs: 20 }
   flights = [
-    stay,
-    Flight { ..stay, arrives: 10, departs: 30, fixed: 0 },
-    Flight { ..stay, arrives: 30, departs: 40 },
-    Flight { ..stay, arrives: 40, departs: 60, fixed: 0 },
-    Flight { ..stay, arrives: 50, departs: 70, fixed: 0 },
+    stay(0, 20),
+    stay(10, 30, fixed: 0),
+    stay(30, 40),
+    stay(40, 60, fixed: 0),
+    stay(50, 70, fixed: 0),
   ]
   problem = Problem.new(airport, flights, List<Size?>.filled(5, none))
   var board = Board.new(problem), plan = Plan.new(airport, flights)

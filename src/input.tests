@@ -1,14 +1,25 @@
 const stands_header = "stand,max_wingspan,tow_on,tow_off,neighbors\n"
 const flights_header = "flight,aircraft,wingspan,arrives,departs,preferred\n"
+const restrictions_header = "stand,from,until,only,reason\n"
 const two_stands = "{stands_header}A,65,10,5,B\nB,36.5,0,3,\n"
 
-fn stands_mistake(rows: Str) -> Text {
-  _ = read_stands("{stands_header}{rows}") catch e { return "{e.line}: {e.message}" }
-  "none"
+table File     | header: Str {
+  stands       | stands_header
+  flights      | flights_header
+  restrictions | restrictions_header
 }
 
-fn flights_mistake(rows: Str) -> Text {
-  _ = read_flights("{flights_header}{rows}", read_stands(two_stands)) catch e {
+// Returns what's wrong with these rows of a file, or "none". The other files are good.
+fn mistake(file: File, rows: Str, header: Str? = none) -> Text {
+  text = "{header else file.header}{rows}"
+  {
+    match file {
+      :stands => _ = read_stands(text)
+      :flights => _ = read_flights(text, read_stands(two_stands))
+      :restrictions => _ = read_airport(two_stands, "aircraft,beside\n", text)
+    }
+  } catch e {
+    expect e.file == "{file.name}.csv"
     return "{e.line}: {e.message}"
   }
 
@@ -37,31 +48,31 @@ test "an airport and its flights are read" {
 }
 
 test "mistakes in the stands" {
-  expect stands_mistake("A,36,0,0,\nA,36,0,0,") == "3: stand A is listed twice"
-  expect stands_mistake("A 1,36,0,0,") == "2: a stand's name can't have a space in it"
-  expect stands_mistake("A,36,0,0,Z") == "2: there's no stand called Z"
-  expect stands_mistake("A,36,0,0,A") == "2: a stand can't be its own neighbor"
-  expect stands_mistake("A,36,,0,") == "2: tow_on is blank"
+  expect mistake(:stands, "A,36,0,0,\nA,36,0,0,") == "3: stand A is listed twice"
+  expect mistake(:stands, "A 1,36,0,0,") == "2: a stand's name can't have a space in it"
+  expect mistake(:stands, "A,36,0,0,Z") == "2: there's no stand called Z"
+  expect mistake(:stands, "A,36,0,0,A") == "2: a stand can't be its own neighbor"
+  expect mistake(:stands, "A,36,,0,") == "2: tow_on is blank"
   tow = each("-1", "1.5", "9223372036854775807")
-  expect stands_mistake("A,36,0,{tow},")
+  expect mistake(:stands, "A,36,0,{tow},")
     == "2: tow_off should be whole minutes, 0 or more, but it's {tow}"
 }
 
 test "a wingspan is never rounded or guessed" {
   span = each("0", "-36", "36.001", "36m", "1e999")
-  expect stands_mistake("A,{span},0,0,")
+  expect mistake(:stands, "A,{span},0,0,")
     == "2: max_wingspan should be meters above 0, such as 35.80, but it's {span}"
 }
 
 test "mistakes in the flights" {
   good = "F,A320,36,2027-01-06 08:00,2027-01-06 09:00,"
-  expect flights_mistake(good) == "none"
-  expect flights_mistake("{good}\n{good}") == "3: flight F is listed twice"
-  expect flights_mistake("{good}Z") == "2: there's no stand called Z"
-  expect flights_mistake(good.replace("A320", "")) == "2: aircraft is blank"
-  expect flights_mistake(good.replace("09:00", each("08:00", "07:00")))
+  expect mistake(:flights, good) == "none"
+  expect mistake(:flights, "{good}\n{good}") == "3: flight F is listed twice"
+  expect mistake(:flights, "{good}Z") == "2: there's no stand called Z"
+  expect mistake(:flights, good.replace("A320", "")) == "2: aircraft is blank"
+  expect mistake(:flights, good.replace("09:00", each("08:00", "07:00")))
     == "2: F has to depart after it arrives"
-  expect flights_mistake(good.replace("2027-01-06 08", "08"))
+  expect mistake(:flights, good.replace("2027-01-06 08", "08"))
     == "2: arrives should be a time such as 2027-01-06 08:30, but it's 08:00"
 }
 
@@ -80,7 +91,7 @@ test "a damaged file is read or refused, and never crashes the reader" (at: u8, 
 test "a type with any character outside ASCII in it is refused, in either file" (drawn: Char) {
   c = each(drawn, '\u{a0}', '\u{ad}', '\u{410}', '\u{2013}', '\u{feff}')
   if Int(c) < 128 { return }
-  expect flights_mistake("F,B777{c}300,36,2027-01-06 08:00,2027-01-06 09:00,")
+  expect mistake(:flights, "F,B777{c}300,36,2027-01-06 08:00,2027-01-06 09:00,")
     .starts_with("2: aircraft ")
   pair = each("B777{c}300,A388", "A388,B777{c}300")
   expect read_airport(two_stands, "aircraft,beside\n{pair}") fails sheet.Mistake { line: 2, .. }
@@ -90,9 +101,9 @@ test "an ASCII type is read just if it's letters, digits and hyphens, in either 
   c = Char(u8(each(0..128)))
   is_allowed = "abcdefghijklmnopqrstuvwxyz0123456789-".contains("{c.lower_ascii()}")
   cell = "\"{"B77W{c}A359".replace("\"", "\"\"")}\""
-  mistake = flights_mistake("F,{cell},36,2027-01-06 08:00,2027-01-06 09:00,")
-  expect mistake.starts_with(if is_allowed { "none" } else { "2: aircraft " })
-  expect not mistake.contains("pair")
+  found = mistake(:flights, "F,{cell},36,2027-01-06 08:00,2027-01-06 09:00,")
+  expect found.starts_with(if is_allowed { "none" } else { "2: aircraft " })
+  expect not found.contains("pair")
 
   for pair in ["{cell},A388", "A388,{cell}"] {
     text = "aircraft,beside\n{pair}"
@@ -151,19 +162,8 @@ test "a cell under a blank heading in the flights is ignored" (position: u8) {
   expect read_flights(with_column(text, position, "", "B"), stands) == read_flights(text, stands)
 }
 
-const restrictions_header = "stand,from,until,only,reason\n"
-
 fn restricted(rows: Str) -> Airport {
   read_airport(two_stands, "aircraft,beside\n", "{restrictions_header}{rows}")
-}
-
-fn restrictions_mistake(rows: Str, header: Str = restrictions_header) -> Text {
-  _ = read_airport(two_stands, "aircraft,beside\n", "{header}{rows}") catch e {
-    expect e.file == "restrictions.csv"
-    return "{e.line}: {e.message}"
-  }
-
-  "none"
 }
 
 test "each stand gets the rows that name it, once each and in the file's order" {
@@ -177,26 +177,26 @@ test "each stand gets the rows that name it, once each and in the file's order" 
 }
 
 test "mistakes in the restrictions" {
-  expect restrictions_mistake("A,,,,\n,,,,works") == "3: stand is blank"
-  expect restrictions_mistake("A b,,,,") == "2: there's no stand called b"
-  expect restrictions_mistake("A,10:00,,,")
+  expect mistake(:restrictions, "A,,,,\n,,,,works") == "3: stand is blank"
+  expect mistake(:restrictions, "A b,,,,") == "2: there's no stand called b"
+  expect mistake(:restrictions, "A,10:00,,,")
     == "2: from should be a time such as 2027-01-06 08:30, but it's 10:00"
-  expect restrictions_mistake("A,,2027-01-06 24:00,,").starts_with("2: until should be a time")
-  expect restrictions_mistake("A,2027-01-06 10:00,2027-01-06 {each("10:00", "09:59")},,")
+  expect mistake(:restrictions, "A,,2027-01-06 24:00,,").starts_with("2: until should be a time")
+  expect mistake(:restrictions, "A,2027-01-06 10:00,2027-01-06 {each("10:00", "09:59")},,")
     == "2: until has to be after from"
-  expect restrictions_mistake("A,,,DOM INT/CARGO,")
+  expect mistake(:restrictions, "A,,,DOM INT/CARGO,")
     == "2: only should have only letters, digits and hyphens, but it's INT/CARGO"
-  expect restrictions_mistake("A,,,INT\u{a0}CARGO,")
+  expect mistake(:restrictions, "A,,,INT\u{a0}CARGO,")
     == "2: only should be in plain ASCII, but it has U+00A0"
-  expect restrictions_mistake("A,,,,,B", "stand,from,until,only,reason,\n")
+  expect mistake(:restrictions, "A,,,,,B", "stand,from,until,only,reason,\n")
     == "2: column 6 isn't blank, but has no heading"
 }
 
 test "restrictions.csv needs all its columns, even if it's empty" {
   column = each("stand", "from", "until", "only", "reason")
-  expect restrictions_mistake("", restrictions_header.replace(column, "note"))
+  expect mistake(:restrictions, "", restrictions_header.replace(column, "note"))
     == "1: there's no column called {column}"
-  expect restrictions_mistake("", "") == "1: there's no column called stand"
+  expect mistake(:restrictions, "", "") == "1: there's no column called stand"
 }
 
 fn read_traffic(restriction: Str, heading: Str, cell: Str) -> Traffic? {

@@ -8,9 +8,23 @@ const spans: [Wingspan; 3] = [36, 65, 80]
 const aircraft: [Str; 3] = ["X", "Y", "Z"]
 const traffic: List<Traffic> = ["DOM", "INT", "CARGO"]
 
+// Whether a day has a saved plan. With `:either`, every other seed gives one that has.
+pub type Job = first_plan | repair | either
+
+// The days are numbered, and the odd ones are repairs. Returns the number of the one that's asked
+// for.
+fn day_number(seed: Int, job: Job) -> Int {
+  match job {
+    :first_plan => 2 * seed
+    :repair => 2 * seed + 1
+    :either => seed
+  }
+}
+
 // The day is crowded, so most have flights that can't be placed, and many have ties.
-pub fn random_day(seed: Int, stand_count: Size, flight_count: Size) -> Day {
-  var rng = random.new(seed)
+pub fn random_day(seed: Int, stand_count: Size, flight_count: Size, job: Job = :either) -> Day {
+  number = day_number(seed, job)
+  var rng = random.new(number)
   var airport = Airport { stands: [] }, flights = List<Flight>()
   for s in 0..stand_count {
     airport.stands.push(Stand {
@@ -38,8 +52,8 @@ pub fn random_day(seed: Int, stand_count: Size, flight_count: Size) -> Day {
     })
   }
 
-  // Half the days are repairs, of a plan that's often no longer legal.
-  is_repair = stand_count > 0 and seed % 2 == 1
+  // A repair is of a plan that's often no longer legal.
+  is_repair = stand_count > 0 and number % 2 == 1
   before = List<Size?>.filled_by(flight_count, _ => {
     if is_repair and rng.chance(0.8) { rng.below(stand_count) } else { none }
   })
@@ -48,8 +62,9 @@ pub fn random_day(seed: Int, stand_count: Size, flight_count: Size) -> Day {
 }
 
 // The same day, with traffic for most flights, and restrictions that often overlap.
-pub fn restricted_day(seed: Int, stand_count: Size, flight_count: Size) -> Day {
-  var day = random_day(seed, stand_count, flight_count), rng = random.new(-1 - seed)
+pub fn restricted_day(seed: Int, stand_count: Size, flight_count: Size, job: Job = :either) -> Day {
+  var day = random_day(seed, stand_count, flight_count, job)
+  var rng = random.new(-1 - day_number(seed, job))
   for edit flight in day.flights {
     if rng.chance(0.8) { flight.traffic = traffic[rng.below(3)] }
   }
@@ -70,14 +85,15 @@ pub fn restricted_day(seed: Int, stand_count: Size, flight_count: Size) -> Day {
 }
 
 // The same day, with about half its flights fixed, often to a stand that they can't have.
-pub fn fixed_day(seed: Int, stand_count: Size, flight_count: Size) -> Day {
-  var day = if seed % 3 == 0 {
-    restricted_day(seed, stand_count, flight_count)
+pub fn fixed_day(seed: Int, stand_count: Size, flight_count: Size, job: Job = :either) -> Day {
+  number = day_number(seed, job)
+  var day = if number % 3 == 0 {
+    restricted_day(seed, stand_count, flight_count, job)
   } else {
-    random_day(seed, stand_count, flight_count)
+    random_day(seed, stand_count, flight_count, job)
   }
 
-  var rng = random.new(1_000_000 + seed)
+  var rng = random.new(1_000_000 + number)
   for edit flight in day.flights {
     if rng.chance(0.5) { flight.fixed = rng.below(stand_count) }
   }

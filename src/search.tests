@@ -29,7 +29,7 @@ test "a dive keeps one of two fixed flights that clash, however many others coul
 test "the plan by hand takes the flights by arrival, and gives each the first open stand" (
   seed: u16,
 ) {
-  day = model.restricted_day(2 * Int(seed), 5, 20)
+  day = model.restricted_day(seed, 5, 20, :first_plan)
   problem = solve.narrowed_problem(day)
   chosen = by_hand(problem, day.flights).chosen
   expect chosen.map(id => id.map(made => problem.choices[made].stand)) == day.by_hand()

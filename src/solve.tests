@@ -17,7 +17,7 @@ test "a small day gets the best plan, which is proven best" {
 }
 
 test "even with no search, a flight isn't moved from a stand that's still open to it" {
-  day = model.random_day(2 * each(0..40) + 1, 5, 20)
+  day = model.random_day(each(0..40), 5, 20, :repair)
   stand_of = solve(day.airport, day.flights, day.before, none, 0).plan.stand_of
   for f, stand in day.before {
     if stand is some(s) and stand_of[f] != s { expect not day.allows(stand_of, f, s) }
@@ -26,7 +26,7 @@ test "even with no search, a flight isn't moved from a stand that's still open t
 
 test "held flights stay, and the others get the best plan around them" {
   now = each(0, 6, 100)
-  day = model.Day { ..model.random_day(2 * each(0..30) + 1, 3, 7), now }
+  day = model.Day { ..model.random_day(each(0..30), 3, 7, :repair), now }
   effort = each(0, 1)
   solution = solve(day.airport, day.flights, day.before, now, effort)
   (with_waits, waited) = day.after_waits()
@@ -44,7 +44,7 @@ test "held flights stay, and the others get the best plan around them" {
 test "once all have left, an aircraft has only lost a stand that never came free for it" (
   seed: u16,
 ) {
-  day = model.random_day(2 * Int(seed) + 1, 4, 16)
+  day = model.random_day(seed, 4, 16, :repair)
   plan = solve(day.airport, day.flights, day.before, 100, 0).plan
   stayed = List<Size?>.filled_by(16, f => if plan.stand_of[f] == day.before[f] {
     day.before[f]
@@ -92,9 +92,8 @@ test "restrictions change nothing for a held aircraft, and each that's barred ha
   minute: u8,
 ) {
   now = Int(minute) % 30
-  day = model.restricted_day(2 * Int(seed) + 1, 4, 16)
-  (with_waits, waited) =
-    model.Day { ..model.random_day(2 * Int(seed) + 1, 4, 16), now }.after_waits()
+  day = model.restricted_day(seed, 4, 16, :repair)
+  (with_waits, waited) = model.Day { ..model.random_day(seed, 4, 16, :repair), now }.after_waits()
   Solution { plan, notices, .. } = solve(day.airport, day.flights, day.before, now, 0)
   planned = model.Day { ..day, flights: plan.flights }
   for f, stand in plan.stand_of {
@@ -111,7 +110,7 @@ test "restrictions change nothing for a held aircraft, and each that's barred ha
 
 test "around the held flights, the others get the best plan that obeys the restrictions" {
   now = each(0, 6, 100)
-  day = model.Day { ..model.restricted_day(2 * each(0..30) + 1, 3, 7), now }
+  day = model.Day { ..model.restricted_day(each(0..30), 3, 7, :repair), now }
   solution = solve(day.airport, day.flights, day.before, now, 1)
   expect day.score(solution.plan.stand_of) == day.best_score() and solution.verdict == :proven_best
 }
@@ -163,7 +162,7 @@ test "even with no search, a fixed flight only yields to a limit, a held aircraf
 test "on days when a waiting aircraft yields to a fix, it keeps its wait and the plan is the best" {
   var tried = 0
   for seed in 0..1500 {
-    day = model.Day { ..model.fixed_day(2 * seed + 1, 3, 7), now: 3 + seed % 10 }
+    day = model.Day { ..model.fixed_day(seed, 3, 7, :repair), now: 3 + seed % 10 }
     (with_waits, stand_of) = day.held()
     if stand_of == day.after_waits().1 { continue }
 
@@ -184,8 +183,8 @@ fn expect_as_good_as_by_hand(day: model.Day, effort: Effort) {
 
 test "even with no search, a first plan with no fixes is as good as the one by hand" (seed: u16) {
   (stands, flights) = each((2, 6), (5, 20))
-  expect_as_good_as_by_hand(model.random_day(2 * Int(seed), stands, flights), 0)
-  expect_as_good_as_by_hand(model.restricted_day(2 * Int(seed), stands, flights), 0)
+  expect_as_good_as_by_hand(model.random_day(seed, stands, flights, :first_plan), 0)
+  expect_as_good_as_by_hand(model.restricted_day(seed, stands, flights, :first_plan), 0)
   expect_as_good_as_by_hand(model.packed_day(seed, stands, 5), 0)
 }
 

@@ -5,7 +5,7 @@ test "the waits and the stands are those that playing the saved plan would give"
   seed: u16,
   now: u8,
 ) {
-  day = model.Day { ..model.random_day(2 * Int(seed) + 1, 4, 16), now: Int(now) % 30 }
+  day = model.Day { ..model.random_day(seed, 4, 16, :repair), now: Int(now) % 30 }
   plan = after_waits(day.airport, day.flights, day.before, Int(now) % 30)
   (with_waits, stand_of) = day.after_waits()
   expect plan.stand_of == stand_of and plan.flights == with_waits.flights
@@ -56,7 +56,7 @@ test "a wait may last for the whole calendar" {
 test "the held aircraft are those that have parked, or that wait and go against no fix" {
   for seed in 0..300 {
     now = seed % 20
-    day = model.Day { ..model.fixed_day(2 * seed + 1, 4, 16), now }
+    day = model.Day { ..model.fixed_day(seed, 4, 16, :repair), now }
     plan = held(day.airport, day.flights, day.before, now)
     (with_waits, stand_of) = day.held()
     expect plan.stand_of == stand_of and plan.flights == with_waits.flights

@@ -90,10 +90,13 @@ def set_fixes(folder, share, seed):
     """Fixes about this share of the flights to their first choices, in place of any earlier fixes."""
     rng = random.Random(seed)
     header, *flights = read(folder, "flights.csv")
-    kept, preferred = [*header, "fixed"].index("fixed"), header.index("preferred")
-    fixed = [[*flight[:kept], flight[preferred].partition(" ")[0] if rng.random() < share else ""]
-             for flight in flights]
-    write(folder, "flights.csv", " ".join([*header[:kept], "fixed"]), fixed)
+    if "fixed" not in header:
+        header, flights = [*header, "fixed"], [[*flight, ""] for flight in flights]
+    fixed, preferred = header.index("fixed"), header.index("preferred")
+    for flight in flights:
+        first_choice = flight[preferred].partition(" ")[0]
+        flight[fixed] = first_choice if rng.random() < share else ""
+    write(folder, "flights.csv", " ".join(header), flights)
 
 
 if __name__ == "__main__":

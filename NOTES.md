@@ -36,8 +36,8 @@ Plans:
 Files:
 - incompatible.csv is needed even if it only has its header.
 - A file in the folder can't be a symbolic link that leads out of it, so copy a shared stands.csv.
-- No column that's read may be there twice, even an optional one. Other named columns are ignored, and so
-  are blank rows. So is a column with a blank heading in flights.csv, the delays or a saved plan.
+- Every column has to be there just once, though `fixed` may be missing. Other named columns are ignored,
+  and so are blank rows. So is a column with a blank heading in flights.csv, the delays or a saved plan.
 - Aircraft types and column names ignore case. The names of flights and stands don't, and each has
   to be unique, so a flight number that comes twice needs two names.
 - No cell that's read may have a tab in it, even a reason. A line break is an LF or a CR, and is refused
